@@ -1,0 +1,83 @@
+// The company's own limits, and which of them were in force when.
+import json { Json }
+import ./spans { Span }
+
+// A length of time, written as hours and minutes, as in 9:30 or 144:00.
+pub data Hours { minutes: u32 }
+
+pub Hours is Shown {
+  fn text(self) -> Text { hours_text(@minutes) }
+}
+
+pub Hours is FromText {
+  misfit = "must be hours and minutes, such as 9:30"
+
+  fn read(text: Str) -> Hours? {
+    (hours, some(minutes)) = text.cut(':') else return none
+    whole = try u32.of(try hours.parse_digits(10))
+    part = try u32.of(try minutes.parse_digits(10))
+    if minutes.size != 2 or part >= 60 { return none }
+    Hours { minutes: try u32.of(Int(whole) * 60 + part) }
+  }
+}
+
+pub fn hours_text(minutes: Int) -> Text {
+  require minutes >= 0
+
+  "{minutes / 60}:{(minutes % 60).zero_pad(2)}"
+}
+
+pub type Days = u16 where it >= 1
+
+// A rest should last for `ordinary`. It may be cut to `shortest` if the difference is given back.
+pub data RestRule { ordinary: Hours, shortest: Hours, repay_within_days: Days }
+  where shortest.minutes <= ordinary.minutes, "shortest can't be more than ordinary"
+
+// The most time on duty in any period of this many times 24 hours.
+pub data RollingLimit { days: Days, most: Hours }
+
+pub data Limits {
+  daily_rest: RestRule,
+  weekly_rest: RestRule,
+  longest_split_break: Hours,
+  longest_working_day: Hours,
+  longest_working_week: Hours,
+  rolling_hours: List<RollingLimit>,
+}
+  where longest_split_break.minutes < daily_rest.shortest.minutes,
+    "longest_split_break must be less than the shortest daily rest",
+    daily_rest.ordinary.minutes <= weekly_rest.shortest.minutes,
+    "the shortest weekly rest can't be less than an ordinary daily rest"
+
+Limits is Json
+
+// Unknown fields are refused, since a misspelled limit would otherwise go unchecked.
+pub fn Limits.parse(text: Str) -> Limits { json.decode_strict<Limits>(text) }
+
+pub data Revision { from: Int, limits: Limits }
+
+// Old limits are kept, so that a new agreement can't erase the debts that arose under the last one.
+pub data Agreement { original: Limits, revisions: List<Revision> = [] }
+
+pub fn Agreement.at(self, minute: Int) -> read Limits {
+  if @revisions.last_where(revision => revision.from <= minute) is some(revision) {
+    revision.limits
+  } else {
+    @original
+  }
+}
+
+// Puts these limits in force for all time from the minute `from`.
+pub fn Agreement.revise(edit self, from: Int, take limits: Limits) {
+  @revisions.retain(revision => revision.from < from)
+  @revisions.push(Revision { from, limits })
+}
+
+// A gap between duties is either a rest, or a break in a split shift.
+pub fn Agreement.is_rest(self, gap: Span) -> Bool {
+  gap.minutes() > @at(gap.start).longest_split_break.minutes
+}
+
+pub fn Agreement.can_be_weekly_rest(self, gap: Span) -> Bool {
+  gap.minutes() >= @at(gap.start).weekly_rest.shortest.minutes
+}

@@ -1,0 +1,17 @@
+// Values that the tests of several modules share. Times count from midnight on day 0, a Monday.
+import ./limits { Agreement, Hours, Limits, RestRule, RollingLimit }
+
+pub fn hours(count: u16) -> Hours { Hours { minutes: u32(count) * 60 } }
+
+pub fn usual_limits() -> Limits {
+  Limits {
+    daily_rest: RestRule { ordinary: hours(11), shortest: hours(9), repay_within_days: 7 },
+    weekly_rest: RestRule { ordinary: hours(45), shortest: hours(24), repay_within_days: 21 },
+    longest_split_break: hours(4),
+    longest_working_day: hours(15),
+    longest_working_week: hours(144),
+    rolling_hours: [RollingLimit { days: 7, most: hours(70) }],
+  }
+}
+
+pub fn usual_agreement() -> Agreement { Agreement { original: usual_limits() } }
