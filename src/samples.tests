@@ -1,5 +1,6 @@
 // Values that the tests of several modules share. Times count from midnight on day 0, a Monday.
 import ./limits { Agreement, Hours, Limits, RestRule, RollingLimit }
+import ./spans { Span }
 
 pub fn hours(count: u16) -> Hours { Hours { minutes: u32(count) * 60 } }
 
@@ -15,3 +16,13 @@ pub fn usual_limits() -> Limits {
 }
 
 pub fn usual_agreement() -> Agreement { Agreement { original: usual_limits() } }
+
+pub fn at(day: Int, hour: Int) -> Int { (day * 24 + hour) * 60 }
+
+pub fn shift(day: Int, sign_on: Int, sign_off: Int) -> Span {
+  Span { start: at(day, sign_on), end: at(day, sign_off) }
+}
+
+pub fn shifts(days: [Int], sign_on: Int, sign_off: Int) -> List<Span> {
+  days.map(day => shift(day, sign_on, sign_off))
+}
