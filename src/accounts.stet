@@ -1,0 +1,118 @@
+// Where one driver stands. It's worked out afresh from the duties, so a correction to an old day
+// carries through to every debt.
+import ./breaches { Breach }
+import ./debts { Debt }
+import ./limits { Agreement, Days }
+import ./rests { Rest }
+import ./spans { Span, Timeline, minutes_per_day }
+
+// Duties that start before `actual_end` were worked, and the others are planned. Nothing is known
+// of the time from `roster_end` on.
+pub data Horizon { actual_end: Int, roster_end: Int } where actual_end <= roster_end
+
+pub type Account {
+  pub readonly horizon: Horizon,
+  pub readonly work: Timeline,
+  pub readonly rests: List<Rest>,
+  pub readonly debts: List<Debt>,
+  pub readonly breaches: List<Breach>,
+  certain_until: Int,
+}
+  claim @certain_until <= @horizon.actual_end
+
+pub fn Account.of(duties: [Span], agreement: Agreement, horizon: Horizon) -> Account {
+  // Nobody is on duty during a repayment.
+  claim every debt in result.debts {
+    every duty in duties {
+      if debt.repayment is some(block) { not block.overlaps(duty) }
+    }
+  }
+
+  work = Timeline.of(duties)
+  all_rests = rests.find(work, agreement, horizon.roster_end)
+  all_debts = debts.find(all_rests)
+  Account {
+    horizon,
+    certain_until: certain_until(all_rests, all_debts, horizon.actual_end),
+    breaches: breaches.find(work, agreement),
+    work,
+    rests: all_rests,
+    debts: all_debts,
+  }
+}
+
+// Returns the minute up to which repayments stand, whatever is worked from now on. A day off that
+// has been taken may yet have to serve as the weekly rest, if the planned weekend is worked.
+fn certain_until(all_rests: [Rest], all_debts: [Debt], now: Int) -> Int {
+  rest = all_rests.first_where(rest => rest.role_certain_at > now or rest.span.end >= now)
+    else return now
+
+  // As a break goes on it may come to fit a larger debt, which would push out a smaller one.
+  is_all_repaid = all_debts.all(debt => debt.rest.start >= now or debt.is_repaid_by(now))
+  if rest.role_certain_at <= now and is_all_repaid { now } else { min(rest.span.start, now) }
+}
+
+pub type Status =
+  | overdue    // The deadline has passed, and the time hasn't been given back.
+  | unplanned  // The roster has no break that repays it by the deadline.
+  | planned    // The roster repays it in time.
+  | taken      // The break has been taken, but may yet be needed as a weekly rest.
+  | settled
+
+pub fn Account.status(self, debt: Debt) -> Status {
+  // A plan settles nothing.
+  claim if result is :settled | :taken {
+    debt.repayment is some(block) and block.end <= @horizon.actual_end
+  }
+
+  claim (result is :overdue)
+    == (debt.deadline <= @horizon.actual_end
+      and not (debt.repayment is some(block) and block.end <= @horizon.actual_end))
+
+  if debt.is_repaid_by(@certain_until) { return :settled }
+  if debt.is_repaid_by(@horizon.actual_end) { return :taken }
+  if debt.deadline <= @horizon.actual_end { return :overdue }
+  if debt.is_repaid_in_time() { :planned } else { :unplanned }
+}
+
+pub fn Account.open_debts(self) -> List<Debt> {
+  // However old a debt is, it's listed until the driver has really had the time off.
+  claim every debt in @debts {
+    result.has(debt) or (debt.repayment is some(block) and block.end <= @horizon.actual_end)
+  }
+
+  @debts.filter(debt => @status(debt) is not :settled)
+}
+
+// Returns the debts that are overdue, or that are unplanned and fall due by `until`.
+pub fn Account.pressing_debts(self, until: Int) -> List<Debt> {
+  claim every debt in @debts {
+    if @status(debt) is :overdue { result.has(debt) }
+  }
+
+  @debts.filter(debt => match @status(debt) {
+    :overdue => true
+    :unplanned => debt.deadline <= until
+    :planned | :taken | :settled => false
+  })
+}
+
+// Returns when a weekly rest has to begin, for each one that's still to come and that the roster
+// doesn't give in time.
+pub fn Account.weekly_rests_due(self, agreement: Agreement) -> List<Int> {
+  weeks = breaches.working_weeks(@work, agreement)
+  var times = List<Int>()
+  for at, week in weeks {
+    due = week.start + agreement.at(week.start).longest_working_week.minutes
+    is_late = week.end > max(due, @horizon.actual_end)
+    remainder = Span { start: week.end, end: max(week.end, @horizon.roster_end) }
+    is_missing = at == weeks.size - 1 and not agreement.can_be_weekly_rest(remainder)
+    if is_late or is_missing { times.push(due) }
+  }
+
+  times
+}
+
+pub fn Account.minutes_on_duty(self, days: Days, until: Int) -> Int {
+  @work.minutes_within(Span { start: until - Int(days) * minutes_per_day, end: until })
+}

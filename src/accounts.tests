@@ -1,0 +1,63 @@
+import ./samples { at, shift, shifts, usual_agreement }
+
+fn account(duties: [Span], actual_days: Int, roster_days: Int) -> Account {
+  horizon = Horizon { actual_end: at(actual_days, 0), roster_end: at(roster_days, 0) }
+  Account.of(duties, usual_agreement(), horizon)
+}
+
+fn Account.first_status(self) -> Status { @status(@debts[0]) }
+
+// Monday night's rest is two hours short, and each later day leaves just eleven hours.
+fn short_rest_then(days: [Int]) -> List<Span> {
+  shifts(days, 7, 20) + [shift(0, 14, 22), shift(1, 7, 20)]
+}
+
+test "a debt goes from unplanned to planned, taken and settled" {
+  expect account(short_rest_then([2]), 2, 3).first_status() == :unplanned
+  duties = short_rest_then([2, 3, 4, 7, 8])
+  expect account(duties, 2, 9).first_status() == :planned
+  expect account(duties, 7, 9).first_status() == :taken
+  expect account(duties, 7, 9).open_debts().size == 1
+  expect account(duties, 9, 9).first_status() == :settled
+  expect account(duties, 9, 9).open_debts().is_empty()
+}
+
+test "a long night settles a debt as soon as the next sign-on is known" {
+  duties = short_rest_then([]) + [shift(2, 14, 22)]
+  expect account(duties, 2, 3).first_status() == :planned
+  expect account(duties, 3, 3).first_status() == :settled
+}
+
+test "a day off stops repaying a debt if it turns out to be the weekly rest" {
+  expect account(short_rest_then([3, 4, 7, 8]), 5, 9).first_status() == :taken
+  expect account(short_rest_then([3, 4, 5, 6, 7, 8]), 9, 9).first_status() == :overdue
+}
+
+test "long leave settles a debt before the driver is back" {
+  expect account(short_rest_then([]), 20, 20).first_status() == :settled
+}
+
+test "an overdue debt is still listed a year on, even with its repayment planned" {
+  year = account(short_rest_then(List.filled_by(365, day => day + 2)), 367, 374)
+  expect year.first_status() == :overdue and year.debts[0].repayment is not none
+  expect year.open_debts() == year.debts and year.pressing_debts(0) == year.debts
+}
+
+test "an unplanned debt is pressing once its deadline is near" {
+  driver = account(short_rest_then([2]), 2, 3)
+  expect driver.pressing_debts(at(8, 7) - 1).is_empty()
+  expect driver.pressing_debts(at(8, 7)).size == 1
+}
+
+test "a weekly rest is due unless the roster gives one in time" {
+  agreement = usual_agreement()
+  expect account(shifts([0, 1, 2], 8, 16), 1, 3).weekly_rests_due(agreement) == [at(6, 8)]
+  expect account(shifts([0, 1, 2], 8, 16), 1, 4).weekly_rests_due(agreement).is_empty()
+  long_week = shifts([0, 1, 2, 3, 4, 5, 6], 8, 16)
+  expect account(long_week, 1, 10).weekly_rests_due(agreement) == [at(6, 8)]
+  expect account(long_week, 9, 10).weekly_rests_due(agreement).is_empty()
+}
+
+test "rolling hours count only the part of a duty that's in the period" {
+  expect account([shift(0, 20, 28), shift(7, 22, 30)], 8, 8).minutes_on_duty(7, at(8, 0)) == 6 * 60
+}
