@@ -1,4 +1,3 @@
-import ./limits { RestRule }
 import ./samples { at, shift, usual_limits }
 
 // A daily rest that begins at midnight.

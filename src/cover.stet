@@ -1,0 +1,112 @@
+// Decides whether a driver can take an open shift, by comparing the account with and without it.
+import ./accounts { Account, Horizon }
+import ./breaches { Breach }
+import ./debts { Debt }
+import ./limits { Agreement }
+import ./spans { Span }
+
+pub type Refusal =
+  | on_duty(Span)
+  | breaks_limit(Breach)
+  | loses_repayment(Debt)  // It holds the debt as it stands without the shift.
+  | makes_unrepaid_debt(Debt)
+
+// What taking the shift would do. Each debt is as it would then stand.
+pub data Effects { new_debts: List<Debt>, moved_repayments: List<Debt> }
+
+pub type Verdict = suggested(Effects) | refused(Refusal)
+
+pub fn assess(duties: [Span], shift: Span, agreement: Agreement, horizon: Horizon) -> Verdict {
+  claim (result is :suggested(..)) == is_safe(
+    Account.of(duties, agreement, horizon),
+    with_shift(duties, shift, agreement, horizon),
+    shift,
+  )
+  claim if result is :suggested(..) {
+    every duty in duties { not duty.overlaps(shift) }
+  }
+
+  judge(
+    Account.of(duties, agreement, horizon),
+    with_shift(duties, shift, agreement, horizon),
+    shift,
+  )
+}
+
+fn with_shift(duties: [Span], shift: Span, agreement: Agreement, horizon: Horizon) -> Account {
+  Account.of(duties + [shift], agreement, horizon)
+}
+
+// The shift is part of no breach and causes none. Every debt is repaid in time, or else was owed
+// already and is repaid no later than it would have been.
+spec fn is_safe(before: Account, after: Account, shift: Span) -> Bool {
+  (every duty in before.work.spans { not duty.overlaps(shift) })
+    and (every breach in after.breaches {
+      before.breaches.has(breach) and not breach.span.touches(shift)
+    })
+    and every debt in after.debts {
+      debt.is_repaid_in_time() or any was in before.debts { is_no_worse(debt, was) }
+    }
+}
+
+fn judge(before: Account, after: Account, shift: Span) -> Verdict {
+  claim (result is :suggested(..)) == is_safe(before, after, shift)
+
+  // No debt is left without a repayment unless it had none before.
+  claim if result is :suggested(..) {
+    every debt in after.debts {
+      if debt.repayment is none { before.debts.has(debt) }
+    }
+  }
+
+  // A driver whose roster was in order still has one that's in order.
+  claim if result is :suggested(..) and is_in_order(before) { is_in_order(after) }
+
+  if before.work.spans.first_where(duty => duty.overlaps(shift)) is some(duty) {
+    return :refused(:on_duty(duty))
+  }
+
+  known = Set.of(before.breaches)
+  breach = after.breaches.first_where(each => each.span.touches(shift) or not known.has(each))
+  if breach is some(found) { return :refused(:breaks_limit(found)) }
+
+  harmed = after.debts.first_where(debt => {
+    not debt.is_repaid_in_time() and not before.debts.any(was => is_no_worse(debt, was))
+  })
+
+  if harmed is some(debt) {
+    was = earlier_form(debt, before) else return :refused(:makes_unrepaid_debt(debt))
+    return :refused(:loses_repayment(was))
+  }
+
+  :suggested(effects(before, after))
+}
+
+spec fn is_in_order(account: Account) -> Bool {
+  account.breaches.is_empty()
+    and every debt in account.debts { debt.repayment is some(block) and block.end <= debt.deadline }
+}
+
+fn is_same_debt(a: Debt, b: Debt) -> Bool { Debt { ..a, repayment: b.repayment } == b }
+
+fn is_no_worse(debt: Debt, was: Debt) -> Bool {
+  if not is_same_debt(debt, was) { return false }
+  planned = was.repayment else return true
+  debt.is_repaid_by(planned.end)
+}
+
+fn earlier_form(debt: Debt, before: Account) -> Debt? {
+  before.debts.first_where(was => is_same_debt(debt, was))
+}
+
+fn effects(before: Account, after: Account) -> Effects {
+  var found = Effects { new_debts: [], moved_repayments: [] }
+  for debt in after.debts {
+    match earlier_form(debt, before) {
+      none => found.new_debts.push(debt)
+      some(was) => if was.repayment != debt.repayment { found.moved_repayments.push(debt) }
+    }
+  }
+
+  found
+}

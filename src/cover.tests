@@ -1,0 +1,68 @@
+import ./samples { at, shift, shifts, usual_agreement }
+
+fn verdict(duties: [Span], open: Span, actual_days: Int, roster_days: Int) -> Verdict {
+  horizon = Horizon { actual_end: at(actual_days, 0), roster_end: at(roster_days, 0) }
+  assess(duties, open, usual_agreement(), horizon)
+}
+
+fn no_effects() -> Verdict { :suggested(Effects { new_debts: [], moved_repayments: [] }) }
+
+// Monday night's rest is two hours short, and each later day leaves just eleven hours.
+fn short_rest_then(days: [Int]) -> List<Span> {
+  shifts(days, 7, 20) + [shift(0, 14, 22), shift(1, 7, 20)]
+}
+
+test "a free driver is suggested, and a busy one isn't" {
+  expect verdict(shifts([0, 2], 8, 16), shift(1, 8, 16), 1, 7) == no_effects()
+  expect verdict(shifts([0, 2], 8, 16), shift(2, 15, 20), 1, 7)
+    == :refused(:on_duty(shift(2, 8, 16)))
+}
+
+test "each limit refuses a shift" {
+  (duties, open, kind) = each(
+    (shifts([0], 14, 23), shift(1, 7, 15), breaches.Kind.short_rest),
+    (shifts([2], 7, 15), shift(1, 14, 23), breaches.Kind.short_rest),
+    (shifts([1], 5, 13), shift(1, 13, 21), breaches.Kind.long_day),
+    (shifts([0, 1, 2, 4, 5, 6], 8, 16), shift(3, 8, 16), breaches.Kind.long_week),
+    (shifts([3, 4, 5, 6, 7], 7, 20), shift(1, 8, 16), breaches.Kind.rolling_hours),
+  )
+  expect verdict(duties, open, 1, 14) is :refused(:breaks_limit(breach)) and breach.kind == kind
+}
+
+test "an old breach doesn't bar a driver, but one that the shift is part of does" {
+  expect verdict([shift(0, 4, 22)], shift(2, 8, 16), 1, 7) == no_effects()
+  expect verdict([shift(1, 4, 12), shift(1, 15, 22)], shift(1, 13, 14), 1, 7)
+    is :refused(:breaks_limit(_))
+}
+
+test "a shift can't take the only break that repays a debt" {
+  expect verdict(short_rest_then([2, 3, 4, 7, 8]), shift(5, 7, 10), 2, 9)
+      is :refused(:loses_repayment(debt))
+    and debt.minutes == 120
+}
+
+test "a shift can't push a repayment past its deadline" {
+  expect verdict(short_rest_then([2, 3, 4, 7, 8]), shift(5, 7, 10), 2, 30)
+    is :refused(:loses_repayment(_))
+}
+
+test "a shift can't put off the repayment of an overdue debt" {
+  duties = short_rest_then([2, 3, 4, 7, 8]) + [shift(5, 7, 10)]
+  expect verdict(duties, shift(9, 7, 20), 9, 30) is :refused(:loses_repayment(_))
+}
+
+test "a shift may take one break if another repays the debt in time" {
+  expect verdict(short_rest_then([3, 4, 7, 8]), shift(2, 7, 20), 2, 9) is :suggested(effects)
+    and effects.moved_repayments.map(debt => debt.repayment) == [shift(6, 17, 19)]
+}
+
+test "a shift may shorten a rest only if the roster gives the time back" {
+  duties = shifts([0], 14, 22)
+  expect verdict(duties, shift(1, 7, 15), 1, 7) is :suggested(effects)
+    and effects.new_debts.map(debt => debt.minutes) == [120]
+  expect verdict(duties, shift(1, 7, 15), 1, 2) is :refused(:makes_unrepaid_debt(_))
+}
+
+test "a debt that had no repayment doesn't bar a driver" {
+  expect verdict(short_rest_then([]), shift(2, 7, 20), 2, 3) == no_effects()
+}
