@@ -1,0 +1,2 @@
+// Why input was refused, in words for the scheduler.
+pub data Problem { message: Text }
