@@ -1,0 +1,96 @@
+// Reads a CSV file of duties, which may be actual times or a roster.
+import csv
+import time { Date }
+import unicode
+import ./calendars { Calendar, ClockTime }
+import ./problems { Problem }
+import ./spans { Span }
+
+data Row { driver: Text, date: Date, sign_on: ClockTime, sign_off: ClockTime }
+Row is csv.Csv
+
+data Duty { line: Int, driver: Text, date: Date, span: Span }
+
+pub data DateRange { first: Date, last: Date } where first <= last
+
+pub data DriverDuties { name: Text, duties: List<Span> }
+
+// Every duty that signs on within `days`, by `driver_key`. All other time in those days is rest.
+pub data Sheet { days: Span, drivers: Map<Text, DriverDuties> }
+
+// If "ann" weren't "Ann", each would seem to rest while the other worked.
+pub fn driver_key(name: Str) -> Text { unicode.name_key(name) }
+
+// The sheet covers the `stated` days, or else the days that it has duties on.
+pub fn Sheet.parse(text: Str, calendar: Calendar, stated: DateRange?) -> Sheet {
+  duties = read_duties(text, calendar)
+  range = stated else range_of(duties)
+  if duties.first_where(duty => duty.date < range.first or duty.date > range.last) is some(duty) {
+    fail on_line(duty.line, "{duty.date} is outside --from and --to")
+  }
+
+  var drivers = Map<Text, DriverDuties>()
+  for key, own in duties
+      .sorted_by(duty => duty.span.start)
+      .group_by(duty => driver_key(duty.driver)) {
+    for at in 1..own.size {
+      if own[at].span.overlaps(own[at - 1].span) {
+        fail on_line(
+          own[at].line,
+          "{own[at].driver} is already on duty, on line {own[at - 1].line}",
+        )
+      }
+    }
+
+    drivers[key] = DriverDuties { name: own[0].driver, duties: own.map(duty => duty.span) }
+  }
+
+  Sheet { days: calendar.days(range.first, range.last), drivers }
+}
+
+pub fn Sheet.duties_of(self, key: Str) -> List<Span> {
+  driver = @drivers.get(key) else return []
+  driver.duties
+}
+
+fn on_line(line: Int, message: Str) -> Problem { Problem { message: "line {line}: {message}" } }
+
+fn read_duties(text: Str, calendar: Calendar) -> List<Duty> {
+  var reader = csv.named_reader(text, csv.guess_separator(text))
+  reader.rename_columns(name => name.trim().lower_ascii())
+  var duties = List<Duty>()
+  while reader.next() {
+    line = reader.line
+    row = reader.decode<Row>(csv.RecordOptions { trim_cells: true })
+    driver = unicode.trim(row.driver)
+    if driver.is_empty() or driver.chars.any(char => char.is_unsafe_to_print()) {
+      fail on_line(line, "the driver's name is blank or can't be printed")
+    }
+
+    span = calendar.duty(row.date, row.sign_on, row.sign_off) catch problem {
+      fail on_line(line, problem.message)
+    }
+
+    duties.push(Duty { line, driver, date: row.date, span })
+  }
+
+  duties
+}
+
+// A day with no duties is likelier to be a lost file or a mistyped date than a day off for
+// everyone, and it would repay debts, so it counts only if the scheduler states the range.
+fn range_of(duties: [Duty]) -> DateRange {
+  var dates = duties.map(duty => duty.date).sorted()
+  dates.dedup()
+  advice = "If nobody works then, give the days that the file covers with --from and --to"
+  if dates.is_empty() { fail Problem { message: "the file has no duties. {advice}" } }
+  for at in 1..dates.size {
+    if time.days_between(dates[at - 1], dates[at]) > 1 {
+      fail Problem {
+        message: "there are no duties between {dates[at - 1]} and {dates[at]}. {advice}",
+      }
+    }
+  }
+
+  DateRange { first: dates[0], last: dates[dates.size - 1] }
+}

@@ -1,0 +1,60 @@
+const header = "driver,date,sign_on,sign_off\n"
+
+fn june(day: Int) -> Date { Date.of(2026, 6, day) else panic("not a date") }
+
+fn parse(rows: Str, stated: DateRange? = none) -> Sheet {
+  Sheet.parse(header + rows, Calendar("UTC"), stated)
+}
+
+test "a driver's duties are gathered in order, however the name is typed" {
+  sheet =
+    parse("ann ,2026-06-02,06:00,13:00\nBo,2026-06-01,06:00,14:00\nAnn,2026-06-01,22:00,04:00")
+  expect sheet.days.minutes() == 48 * 60
+  expect sheet.duties_of("ann").map(duty => duty.minutes()) == [360, 420]
+  expect sheet.drivers.values().map(driver => driver.name).sorted() == ["Ann", "Bo"]
+}
+
+test "a spreadsheet's export is read, with its other columns" {
+  text = "\u{feff}Date;Route;Driver;Sign_on;Sign_off\r\n2026-06-01;7;Ann;6:00;14:00\r\n"
+  expect Sheet.parse(text, Calendar("UTC"), none) == parse("Ann,2026-06-01,06:00,14:00")
+}
+
+test "a bad row is refused, with its line" {
+  (row, message) = each(
+    ("ANN,2026-06-01,13:59,18:00", "line 3: ANN is already on duty, on line 2"),
+    ("Ann,2026-06-01,06:00,14:00", "line 3: Ann is already on duty, on line 2"),
+    (" ,2026-06-01,06:00,14:00", "line 3: the driver's name is blank or can't be printed"),
+    ("B\u{1b}o,2026-06-01,06:00,14:00", "line 3: the driver's name is blank or can't be printed"),
+    ("Bo,2026-06-01,06:00,06:00", "line 3: the sign-off must come after the sign-on"),
+  )
+  _ = parse("Ann,2026-06-01,06:00,14:00\n{row}") catch Problem(problem) {
+    expect problem.message == message
+    return
+  }
+
+  panic("the row was accepted")
+}
+
+test "a duty with no sign-off is refused" {
+  expect parse("Ann,2026-06-01,06:00,") fails csv.RecordError { column: "sign_off", line: 2, .. }
+}
+
+test "days with no duties have to be stated" {
+  rows = each("", "Ann,2026-06-01,06:00,14:00\nAnn,2026-06-03,06:00,14:00")
+  expect parse(rows) fails Problem { .. }
+  expect parse(rows, DateRange { first: june(1), last: june(4) }).days.minutes() == 96 * 60
+}
+
+test "a duty outside the stated days is refused" {
+  expect parse("Ann,2026-06-01,06:00,14:00", DateRange {
+    first: june(2),
+    last: june(4),
+  }) fails Problem { message: "line 2: 2026-06-01 is outside --from and --to" }
+}
+
+test "a damaged file doesn't panic" (position: u16, new_byte: u8?) {
+  var input = concat([header, "Ann,2026-10-24,22:00,01:30+01:00\n\"B,o\",2026-10-25,6:00,14:00\n"])
+  index = Int(position) % input.size
+  if new_byte is some(byte) { input[index] = byte } else { input.truncate(index) }
+  _ = Sheet.parse(input.utf8_lossy(), Calendar("Europe/London"), none) catch _ { return }
+}
