@@ -1,0 +1,183 @@
+// All that's kept between runs: the limits, the duties, and which days have been loaded.
+import bytes { Bytes }
+import ./accounts { Account, Horizon }
+import ./calendars { Calendar }
+import ./limits { Agreement }
+import ./problems { Problem }
+import ./sheets { Sheet }
+import ./spans { Span }
+
+pub data Driver { name: Text, worked: List<Span> = [], planned: List<Span> = [] }
+
+pub fn Driver.duties(self) -> List<Span> { @worked + @planned }
+
+// The loaded days run from `start` to the horizon without a gap, since a gap would pass for rest.
+pub data Loaded { start: Int, horizon: Horizon }
+
+pub data Ledger {
+  zone_name: Text,
+  agreement: Agreement,
+  loaded: Loaded? = none,
+  drivers: Map<Text, Driver> = Map(),  // By `sheets.driver_key`.
+}
+
+pub Ledger is Bytes { is_saved = true }
+
+pub fn Ledger.calendar(self) -> Calendar { Calendar(@zone_name) }
+
+pub fn Ledger.horizon(self) -> Horizon {
+  loaded = @loaded else fail Problem { message: "load at least one day of actual times first" }
+  loaded.horizon
+}
+
+pub fn Ledger.account(self, driver: Driver) -> Account {
+  Account.of(driver.duties(), @agreement, @horizon())
+}
+
+pub fn Ledger.driver(self, name: Str) -> Driver {
+  @drivers.get(sheets.driver_key(name))
+    else fail Problem { message: "there's no driver named {name}" }
+}
+
+pub fn Ledger.drivers_by_name(self) -> List<Driver> {
+  @drivers.values().sorted_by(driver => sheets.driver_key(driver.name))
+}
+
+spec fn Ledger.knows(self, minute: Int) -> Bool {
+  @loaded is some(loaded) and loaded.start <= minute < loaded.horizon.roster_end
+}
+
+// What a load did. A new or absent driver may be a slip in the file, so they're named.
+pub data Receipt { duty_count: Int = 0, new_drivers: List<Text> = [], absent: List<Text> = [] }
+
+pub fn Ledger.load_actuals(edit self, sheet: Sheet, now: Int, may_replace: Bool) -> Receipt {
+  // The only time that becomes known is the time that the sheet covers.
+  claim every minute: Int {
+    if succeeds {
+      @knows(minute) == ((old self).knows(minute) or sheet.days.start <= minute < sheet.days.end)
+    }
+  }
+
+  days = sheet.days
+  calendar = @calendar()
+  refuse_future(sheet, now, calendar)
+  was = @loaded else Loaded {
+    start: days.start,
+    horizon: Horizon { actual_end: days.start, roster_end: days.start },
+  }
+
+  refuse_gap(was.horizon.actual_end, days.start, calendar)
+  refuse_gap(days.end, was.start, calendar)
+  if not may_replace { @refuse_changes(sheet, days, driver => driver.worked) }
+
+  var receipt = Receipt { new_drivers: add_drivers(edit @drivers, sheet, days) }
+  for key, edit driver in @drivers {
+    duties = sheet.duties_of(key)
+    if duties.is_empty() and driver.planned.any(duty => starts_in(duty, days)) {
+      receipt.absent.push(driver.name)
+    }
+
+    receipt.duty_count += duties.size
+    replace_days(edit driver.worked, days, duties)
+    replace_days(edit driver.planned, days, [])
+  }
+
+  drop_idle_drivers(edit @drivers)
+  @loaded = Loaded {
+    start: min(was.start, days.start),
+    horizon: Horizon {
+      actual_end: max(was.horizon.actual_end, days.end),
+      roster_end: max(was.horizon.roster_end, days.end),
+    },
+  }
+
+  receipt
+}
+
+// Rows for days that already have actual times are left out.
+pub fn Ledger.load_roster(edit self, sheet: Sheet, may_replace: Bool) -> Receipt {
+  claim every minute: Int {
+    if @knows(minute) {
+      (old self).knows(minute) or sheet.days.start <= minute < sheet.days.end
+    }
+  }
+
+  was = @horizon()
+  if sheet.days.end <= was.actual_end {
+    fail Problem { message: "all of this roster's days already have actual times" }
+  }
+
+  days = Span { start: max(sheet.days.start, was.actual_end), end: sheet.days.end }
+  refuse_gap(was.roster_end, days.start, @calendar())
+  if not may_replace { @refuse_changes(sheet, days, driver => driver.planned) }
+
+  var receipt = Receipt { new_drivers: add_drivers(edit @drivers, sheet, days) }
+  for key, edit driver in @drivers {
+    duties = sheet.duties_of(key).filter(duty => starts_in(duty, days))
+    receipt.duty_count += duties.size
+    replace_days(edit driver.planned, days, duties)
+  }
+
+  drop_idle_drivers(edit @drivers)
+  if edit @loaded is some(loaded) { loaded.horizon.roster_end = max(was.roster_end, days.end) }
+  receipt
+}
+
+fn starts_in(duty: Span, days: Span) -> Bool { days.start <= duty.start < days.end }
+
+fn replace_days(edit duties: List<Span>, days: Span, replacements: [Span]) {
+  duties.retain(duty => not starts_in(duty, days))
+  duties.extend(replacements)
+}
+
+// Returns the names that are new.
+fn add_drivers(edit drivers: Map<Text, Driver>, sheet: Sheet, days: Span) -> List<Text> {
+  var names = List<Text>()
+  for key, listed in sheet.drivers {
+    if drivers.has(key) or not listed.duties.any(duty => starts_in(duty, days)) { continue }
+    drivers[key] = Driver { name: listed.name }
+    names.push(listed.name)
+  }
+
+  names.sorted()
+}
+
+// This is how a misspelled name goes away once its rows have been corrected.
+fn drop_idle_drivers(edit drivers: Map<Text, Driver>) {
+  drivers.retain((_, driver) => not driver.worked.is_empty() or not driver.planned.is_empty())
+}
+
+// Hours that are still to come would pass for rest that has been taken.
+fn refuse_future(sheet: Sheet, now: Int, calendar: Calendar) {
+  if sheet.days.end > now {
+    day = calendar.date(sheet.days.end - 1)
+    fail Problem { message: "{day} isn't over yet, so load its times as roster for now" }
+  }
+
+  for _, driver in sheet.drivers {
+    if driver.duties.any(duty => duty.end > now) {
+      fail Problem { message: "{driver.name} has a sign-off that's still in the future" }
+    }
+  }
+}
+
+fn refuse_gap(from: Int, until: Int, calendar: Calendar) {
+  if from >= until { return }
+  advice = "Load it first, or if nobody works then, include it with --from and --to"
+  fail Problem { message: "{calendar.date(from)} would be skipped. {advice}" }
+}
+
+// A file that has only some of a day's duties would otherwise turn the others into rest.
+fn Ledger.refuse_changes(self, sheet: Sheet, days: Span, loaded: fn(Driver) -> List<Span>) {
+  for key, driver in @drivers {
+    listed = Set.of(sheet.duties_of(key))
+    for duty in loaded(driver) {
+      if starts_in(duty, days) and not listed.has(duty) {
+        lost = "{driver.name}'s duty of {@calendar().span_text(duty)}"
+        fail Problem {
+          message: "this would remove or change {lost}. If that's right, add --replace",
+        }
+      }
+    }
+  }
+}

@@ -1,0 +1,84 @@
+import ./samples { at, shift, usual_agreement }
+
+// Each duty is a driver, a day, and the hours of sign-on and sign-off.
+fn sheet(duties: [(Str, Int, Int, Int)]) -> Sheet {
+  var text = "driver,date,sign_on,sign_off\n"
+  for (name, day, sign_on, sign_off) in duties {
+    text.add("{name},1970-01-{(day + 1).zero_pad(2)},{sign_on}:00,{sign_off}:00\n")
+  }
+
+  Sheet.parse(text, Calendar("UTC"), none)
+}
+
+const later = 1_000_000
+
+// Day 2 has been worked, and days 3 and 4 are on the roster.
+fn started() -> Ledger {
+  var ledger = Ledger { zone_name: "UTC", agreement: usual_agreement() }
+  _ = ledger.load_actuals(sheet([("Ann", 2, 14, 22), ("Bo", 2, 6, 14)]), later, false)
+  _ = ledger.load_roster(sheet([("Ann", 3, 9, 17), ("Bo", 3, 6, 14), ("Ann", 4, 5, 9)]), false)
+  ledger
+}
+
+test "actual times take the place of that day's roster" {
+  var ledger = started()
+  expect ledger.load_actuals(sheet([("ann", 3, 7, 17), ("Cy", 3, 6, 14)]), later, false)
+    == Receipt { duty_count: 2, new_drivers: ["Cy"], absent: ["Bo"] }
+  expect ledger.driver("ANN") == Driver {
+    name: "Ann",
+    worked: [shift(2, 14, 22), shift(3, 7, 17)],
+    planned: [shift(4, 5, 9)],
+  }
+
+  expect ledger.horizon() == Horizon { actual_end: at(4, 0), roster_end: at(5, 0) }
+}
+
+test "loading the same file twice changes nothing" {
+  var ledger = started()
+  _ = ledger.load_actuals(sheet([("Ann", 2, 14, 22), ("Bo", 2, 6, 14)]), later, false)
+  expect ledger == started()
+}
+
+test "a loaded duty is removed only on request" {
+  var ledger = started()
+  expect ledger.load_actuals(sheet([("Ann", 2, 14, 22)]), later, false) fails Problem { .. }
+  expect ledger.load_roster(sheet([("Ann", 3, 9, 17)]), false) fails Problem { .. }
+  expect ledger == started()
+  _ = ledger.load_actuals(sheet([("Ann", 2, 14, 22)]), later, true)
+  _ = ledger.load_roster(sheet([("Ann", 3, 9, 17)]), true)
+  expect ledger.drivers.keys() == ["ann"]
+  expect ledger.horizon() == started().horizon()
+}
+
+test "no day can be skipped" {
+  var ledger = started()
+  expect ledger.load_actuals(sheet([("Ann", each(0, 4), 6, 14)]), later, true) fails Problem { .. }
+  expect ledger.load_roster(sheet([("Ann", 6, 6, 14)]), true) fails Problem { .. }
+}
+
+test "earlier history can be added, and brings its debts" {
+  var ledger = started()
+  _ = ledger.load_actuals(sheet([("Bo", 1, 13, 21)]), later, false)
+  expect ledger.account(ledger.driver("Bo")).debts.map(debt => debt.minutes) == [120]
+}
+
+test "actual times can't reach into the future" {
+  var ledger = started()
+  expect ledger.load_actuals(sheet([("Ann", 3, 6, 14)]), at(4, 0) - 1, false) fails Problem { .. }
+  expect ledger.load_actuals(sheet([("Ann", 3, 20, 2)]), at(4, 1), false) fails Problem { .. }
+  _ = ledger.load_actuals(sheet([("Ann", 3, 6, 14)]), at(4, 0), false)
+}
+
+test "a roster never changes what was worked" {
+  var ledger = started()
+  expect ledger.load_roster(sheet([("Ann", 2, 6, 14)]), true) fails Problem { .. }
+  expect ledger.load_roster(sheet([("Ann", 2, 6, 14), ("Cy", 2, 6, 14), ("Ann", 3, 6, 14)]), true)
+    == Receipt { duty_count: 1 }
+  expect ledger.driver("Ann").worked == [shift(2, 14, 22)]
+}
+
+test "a night that overran into the next rostered duty is accepted" {
+  var ledger = started()
+  _ = ledger.load_actuals(sheet([("Ann", 3, 22, 6)]), later, false)
+  expect ledger.account(ledger.driver("Ann")).work.spans == [shift(2, 14, 22), shift(3, 22, 33)]
+}
