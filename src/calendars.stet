@@ -36,7 +36,7 @@ pub fn Calendar.new(zone_name: Str) -> Calendar {
   Calendar { zone: found }
 }
 
-fn minute_of(moment: Moment) -> Int { moment.ms().floor_div(60_000) }
+pub fn minute_of(moment: Moment) -> Int { moment.ms().floor_div(60_000) }
 
 fn moment_of(minute: Int) -> Moment { Moment.from_ms(minute * 60_000) }
 

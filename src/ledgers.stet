@@ -48,7 +48,12 @@ spec fn Ledger.knows(self, minute: Int) -> Bool {
 }
 
 // What a load did. A new or absent driver may be a slip in the file, so they're named.
-pub data Receipt { duty_count: Int = 0, new_drivers: List<Text> = [], absent: List<Text> = [] }
+pub data Receipt {
+  days: Span,
+  duty_count: Int = 0,
+  new_drivers: List<Text> = [],
+  absent: List<Text> = [],
+}
 
 pub fn Ledger.load_actuals(edit self, sheet: Sheet, now: Int, may_replace: Bool) -> Receipt {
   // The only time that becomes known is the time that the sheet covers.
@@ -70,7 +75,7 @@ pub fn Ledger.load_actuals(edit self, sheet: Sheet, now: Int, may_replace: Bool)
   refuse_gap(days.end, was.start, calendar)
   if not may_replace { @refuse_changes(sheet, days, driver => driver.worked) }
 
-  var receipt = Receipt { new_drivers: add_drivers(edit @drivers, sheet, days) }
+  var receipt = Receipt { days, new_drivers: add_drivers(edit @drivers, sheet, days) }
   for key, edit driver in @drivers {
     duties = sheet.duties_of(key)
     if duties.is_empty() and driver.planned.any(duty => starts_in(duty, days)) {
@@ -111,7 +116,7 @@ pub fn Ledger.load_roster(edit self, sheet: Sheet, may_replace: Bool) -> Receipt
   refuse_gap(was.roster_end, days.start, @calendar())
   if not may_replace { @refuse_changes(sheet, days, driver => driver.planned) }
 
-  var receipt = Receipt { new_drivers: add_drivers(edit @drivers, sheet, days) }
+  var receipt = Receipt { days, new_drivers: add_drivers(edit @drivers, sheet, days) }
   for key, edit driver in @drivers {
     duties = sheet.duties_of(key).filter(duty => starts_in(duty, days))
     receipt.duty_count += duties.size

@@ -23,7 +23,7 @@ fn started() -> Ledger {
 test "actual times take the place of that day's roster" {
   var ledger = started()
   expect ledger.load_actuals(sheet([("ann", 3, 7, 17), ("Cy", 3, 6, 14)]), later, false)
-    == Receipt { duty_count: 2, new_drivers: ["Cy"], absent: ["Bo"] }
+    == Receipt { days: shift(3, 0, 24), duty_count: 2, new_drivers: ["Cy"], absent: ["Bo"] }
   expect ledger.driver("ANN") == Driver {
     name: "Ann",
     worked: [shift(2, 14, 22), shift(3, 7, 17)],
@@ -73,7 +73,7 @@ test "a roster never changes what was worked" {
   var ledger = started()
   expect ledger.load_roster(sheet([("Ann", 2, 6, 14)]), true) fails Problem { .. }
   expect ledger.load_roster(sheet([("Ann", 2, 6, 14), ("Cy", 2, 6, 14), ("Ann", 3, 6, 14)]), true)
-    == Receipt { duty_count: 1 }
+    == Receipt { days: shift(3, 0, 24), duty_count: 1 }
   expect ledger.driver("Ann").worked == [shift(2, 14, 22)]
 }
 
