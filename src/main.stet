@@ -21,6 +21,8 @@ type Command =
   | init(limits_file: cli.File, Init)  // start a ledger with the limits in a JSON file
   | actuals(file: cli.File, Load)      // load actual sign-on and sign-off times from a CSV file
   | roster(file: cli.File, Load)       // load the coming roster from a CSV file
+  | debts(Debts)                       // list the rest that's owed
+  | due(Due)                           // list who needs time off soon
 
 data Init {
   zone: Text,  // the depot's time zone, such as Europe/London
@@ -32,9 +34,19 @@ data Load {
   replace: Bool,  // let it remove or change duties that were loaded for those days
 }
 
+data Debts {
+  all: Bool,  // include settled debts
+}
+
+data Due {
+  days: u16 = 7,  // how far to look beyond the last day with actual times
+}
+
 Options is cli.Cli { command as "COMMAND" }
 Init is cli.Cli { zone as "--zone NAME" }
 Load is cli.Cli { from as "--from DATE", to as "--to DATE" }
+Debts is cli.Cli
+Due is cli.Cli
 
 fn Load.stated_days(self) -> DateRange? {
   match (@from, @to) {
@@ -86,6 +98,8 @@ fn run(options: Options) -> Text {
     :init(file, init) => start_ledger(path, file, init.zone)
     :actuals(file, load) => load_actuals(path, file, load)
     :roster(file, load) => load_roster(path, file, load)
+    :debts(debts) => reports.debt_list(storage.load(path), debts.all)
+    :due(due) => reports.time_off(storage.load(path), due.days)
   }
 }
 
