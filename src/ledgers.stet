@@ -2,6 +2,7 @@
 import bytes { Bytes }
 import ./accounts { Account, Horizon }
 import ./calendars { Calendar }
+import ./cover { Verdict }
 import ./limits { Agreement }
 import ./problems { Problem }
 import ./sheets { Sheet }
@@ -41,6 +42,35 @@ pub fn Ledger.driver(self, name: Str) -> Driver {
 
 pub fn Ledger.drivers_by_name(self) -> List<Driver> {
   @drivers.values().sorted_by(driver => sheets.driver_key(driver.name))
+}
+
+// A shift beyond the roster can't be judged, since the duties around it aren't known.
+pub fn Ledger.check_open_shift(self, shift: Span) {
+  horizon = @horizon()
+  day = @calendar().date(shift.start)
+  if shift.start < horizon.actual_end { fail Problem { message: "{day} already has actual times" } }
+  if shift.start >= horizon.roster_end {
+    fail Problem { message: "load the roster for {day} first" }
+  }
+}
+
+pub fn Ledger.assess(self, driver: Driver, shift: Span) -> Verdict {
+  cover.assess(driver.duties(), shift, @agreement, @horizon())
+}
+
+// Adds the shift to the driver's roster, unless the verdict refuses it.
+pub fn Ledger.assign(edit self, name: Str, shift: Span) -> Verdict {
+  claim if succeeds and result is :refused(_) { identical(self, old self) }
+
+  @check_open_shift(shift)
+  var driver = @driver(name)
+  verdict = @assess(driver, shift)
+  if verdict is :suggested(_) {
+    driver.planned.push(shift)
+    @drivers[sheets.driver_key(name)] = driver
+  }
+
+  verdict
 }
 
 spec fn Ledger.knows(self, minute: Int) -> Bool {

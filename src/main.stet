@@ -3,7 +3,7 @@ import cli
 import io
 import system
 import time { Date }
-import ./calendars { Calendar }
+import ./calendars { Calendar, ClockTime }
 import ./ledgers { Ledger }
 import ./limits { Agreement, Limits }
 import ./problems { Problem }
@@ -23,6 +23,10 @@ type Command =
   | roster(file: cli.File, Load)       // load the coming roster from a CSV file
   | debts(Debts)                       // list the rest that's owed
   | due(Due)                           // list who needs time off soon
+  // list who can take an open shift
+  | cover(date: Date, sign_on: ClockTime, sign_off: ClockTime)
+  // add an open shift to a driver's roster, if they can take it
+  | assign(driver: Text, date: Date, sign_on: ClockTime, sign_off: ClockTime)
 
 data Init {
   zone: Text,  // the depot's time zone, such as Europe/London
@@ -91,6 +95,22 @@ fn load_roster(path: Path, file: cli.File, load: Load) -> Text {
   })
 }
 
+// The check and the change share one turn at the ledger, so that two schedulers can't each give a
+// driver a shift that's safe only without the other.
+fn assign(path: Path, driver: Str, date: Date, sign_on: ClockTime, sign_off: ClockTime) -> Text {
+  storage.change(path, (edit ledger) => {
+    calendar = ledger.calendar()
+    shift = calendar.duty(date, sign_on, sign_off)
+    name = ledger.driver(driver).name
+    match ledger.assign(name, shift) {
+      :suggested(effects) => reports.assignment(name, shift, effects, calendar)
+      :refused(refusal) => fail Problem {
+        message: "{name} can't take it: {reports.refusal_text(refusal, calendar)}",
+      }
+    }
+  })
+}
+
 // Returns what to print.
 fn run(options: Options) -> Text {
   path: Path = if options.ledger is some(file) { file.path() } else { "rest-owed.ledger" }
@@ -100,6 +120,11 @@ fn run(options: Options) -> Text {
     :roster(file, load) => load_roster(path, file, load)
     :debts(debts) => reports.debt_list(storage.load(path), debts.all)
     :due(due) => reports.time_off(storage.load(path), due.days)
+    :cover(date, sign_on, sign_off) => {
+      ledger = storage.load(path)
+      reports.candidates(ledger, ledger.calendar().duty(date, sign_on, sign_off))
+    }
+    :assign(name, date, sign_on, sign_off) => assign(path, name, date, sign_on, sign_off)
   }
 }
 

@@ -133,7 +133,62 @@ test "an overdue debt stays listed when time off is only planned" with scenarios
   })
 }
 
-const changes: [Str] = ["actuals thursday.csv", "roster later.csv"]
+test "cover lists who can take a shift, and why the others can't" with scenarios {
+  with_example(() => {
+    expect output("cover 2026-06-13 07:00 13:00") == """
+      Actual times to 2026-06-10, roster to 2026-06-18.
+
+      Open shift: 2026-06-13 07:00 to 13:00
+
+      Can take it  7-day hours  Notes
+      Dee          38:00
+      Cy           46:00        new debt of 1:00, repaid 2026-06-16 04:00 to 05:00
+
+      Can't take it  Why
+      Ann            on duty 2026-06-13 06:00 to 10:00
+      Bo             would lose the planned repayment of 1:30 due by 2026-06-17 06:00
+
+      """
+    expect output("cover 2026-06-14 08:00 13:00")
+      .contains("253:00 with no weekly rest, over the limit of 144:00")
+    expect_refused("cover 2026-06-10 23:59 06:00", "2026-06-10 already has actual times")
+    expect_refused("cover 2026-06-19 00:00 06:00", "load the roster for 2026-06-19 first")
+  })
+}
+
+test "a driver with nothing on the roster is flagged, and comes last" with scenarios {
+  with_example(() => {
+    write_file("may.csv", header + "Abe,2026-05-31,06:00,14:00\n")
+    _ = output("actuals may.csv")
+    expect output("cover 2026-06-13 07:00 13:00").lines()[7]
+      == "Abe          6:00         has no rostered duties"
+  })
+}
+
+test "an assigned shift counts against the next one" with scenarios {
+  with_example(() => {
+    expect output("assign cy 2026-06-13 07:00 13:00") == """
+      Added 2026-06-13 07:00 to 13:00 to Cy's roster.
+      Note: new debt of 1:00, repaid 2026-06-16 04:00 to 05:00
+
+      """
+    expect output("assign Cy 2026-06-15 18:00 22:00")
+      .contains("repayment of 1:00 moves to 2026-06-17 04:00 to 05:00")
+    expect_refused(
+      "assign Cy 2026-06-13 12:00 15:00",
+      "Cy can't take it: on duty 2026-06-13 07:00 to 13:00",
+    )
+    expect_refused("assign Zed 2026-06-13 12:00 15:00", "there's no driver named Zed")
+  })
+}
+
+// Dee can take either of the two shifts, but not both.
+const changes: [Str] = [
+  "actuals thursday.csv",
+  "roster later.csv",
+  "assign Dee 2026-06-12 05:00 12:00",
+  "assign Dee 2026-06-12 14:00 21:00",
+]
 
 test "two commands at once act as if one ran after the other" with scenarios {
   (first, second) = (each(changes), each(changes))

@@ -1,11 +1,13 @@
 // Words what the commands print.
 import unicode
 import ./accounts { Account, Status }
+import ./breaches { Breach }
 import ./calendars { Calendar }
+import ./cover { Effects, Refusal }
 import ./debts { Debt }
 import ./ledgers { Ledger, Receipt }
 import ./limits { hours_text }
-import ./spans { minutes_per_day }
+import ./spans { Span, Timeline, minutes_per_day }
 
 pub fn receipt(what: Str, loaded: Receipt, calendar: Calendar) -> Text {
   first = calendar.date(loaded.days.start)
@@ -102,6 +104,88 @@ pub fn time_off(ledger: Ledger, days: u16) -> Text {
     rows.push([need.driver, calendar.time_text(need.deadline) + warning, need.description])
   }
 
-  nobody = "Nobody needs more time off in the next {Int(days).with_noun("day", "days")}."
+  nobody = "Nobody needs more time off in the next {days_text(days)}."
   heading(ledger) + table_text(["Driver", "By", "Needs"], rows, nobody)
+}
+
+fn breach_text(breach: Breach, calendar: Calendar) -> Text {
+  hours = hours_text(breach.minutes)
+  found = match breach.kind {
+    :short_rest => "a rest of {hours}, under"
+    :long_day => "a working day of {hours}, over"
+    :long_week => "{hours} with no weekly rest, over"
+    :rolling_hours =>
+      "{hours} on duty in {days_text(breach.span.minutes() / minutes_per_day)}, over"
+  }
+
+  "{found} the limit of {breach.limit} ({calendar.span_text(breach.span)})"
+}
+
+fn days_text(count: Int) -> Text { count.with_noun("day", "days") }
+
+fn debt_text(debt: Debt, calendar: Calendar) -> Text {
+  "{hours_text(debt.minutes)} due by {calendar.time_text(debt.deadline)}"
+}
+
+pub fn refusal_text(refusal: Refusal, calendar: Calendar) -> Text {
+  match refusal {
+    :on_duty(duty) => "on duty {calendar.span_text(duty)}"
+    :breaks_limit(breach) => breach_text(breach, calendar)
+    :loses_repayment(debt) => "would lose the planned repayment of {debt_text(debt, calendar)}"
+    :makes_unrepaid_debt(debt) =>
+      "no rostered break would repay a new debt of {debt_text(debt, calendar)}"
+  }
+}
+
+fn effect_notes(effects: Effects, calendar: Calendar) -> List<Text> {
+  added = effects.new_debts.map(debt => {
+    "new debt of {hours_text(debt.minutes)}, repaid {repayment_text(debt, calendar)}"
+  })
+
+  moved = effects.moved_repayments.map(debt => {
+    "repayment of {hours_text(debt.minutes)} moves to {repayment_text(debt, calendar)}"
+  })
+
+  added + moved
+}
+
+pub fn assignment(name: Str, shift: Span, effects: Effects, calendar: Calendar) -> Text {
+  notes = effect_notes(effects, calendar).map(note => "Note: {note}\n")
+  "Added {calendar.span_text(shift)} to {name}'s roster.\n" + notes.join("")
+}
+
+data Candidate { name: Text, is_unrostered: Bool, minutes: Int, new_debt: Int, notes: List<Text> }
+
+pub fn candidates(ledger: Ledger, shift: Span) -> Text {
+  ledger.check_open_shift(shift)
+  calendar = ledger.calendar()
+  week = Span { start: shift.end - 7 * minutes_per_day, end: shift.end }
+  var able = List<Candidate>(), unable = List<List<Text>>()
+  for driver in ledger.drivers_by_name() {
+    match ledger.assess(driver, shift) {
+      :refused(refusal) => unable.push([driver.name, refusal_text(refusal, calendar)])
+      :suggested(effects) => able.push(Candidate {
+        name: driver.name,
+        is_unrostered: driver.planned.is_empty(),
+        minutes: Timeline.of(driver.duties() + [shift]).minutes_within(week),
+        new_debt: effects.new_debts.sum(debt => debt.minutes),
+        notes: effect_notes(effects, calendar),
+      })
+    }
+  }
+
+  // Someone who has left, or is away, would otherwise come first as the best rested.
+  able.sort_by(each => (each.is_unrostered, each.new_debt, each.notes.size, each.minutes))
+  able_table = table_text(
+    ["Can take it", "7-day hours", "Notes"],
+    able.map(candidate_cells),
+    "Nobody can take it.",
+  )
+  unable_table = table_text(["Can't take it", "Why"], unable, "Nobody is ruled out.")
+  "{heading(ledger)}Open shift: {calendar.span_text(shift)}\n\n{able_table}\n{unable_table}"
+}
+
+fn candidate_cells(candidate: Candidate) -> List<Text> {
+  warnings: List<Text> = if candidate.is_unrostered { ["has no rostered duties"] } else { [] }
+  [candidate.name, hours_text(candidate.minutes), (warnings + candidate.notes).join("; ")]
 }
