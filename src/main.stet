@@ -23,6 +23,9 @@ type Command =
   | roster(file: cli.File, Load)       // load the coming roster from a CSV file
   | debts(Debts)                       // list the rest that's owed
   | due(Due)                           // list who needs time off soon
+  | hours                              // list each driver's rolling hours
+  | breaches                           // list where worked or rostered duties break a limit
+  | driver(name: Text)                 // show one driver's rests and debts
   // list who can take an open shift
   | cover(date: Date, sign_on: ClockTime, sign_off: ClockTime)
   // add an open shift to a driver's roster, if they can take it
@@ -120,6 +123,9 @@ fn run(options: Options) -> Text {
     :roster(file, load) => load_roster(path, file, load)
     :debts(debts) => reports.debt_list(storage.load(path), debts.all)
     :due(due) => reports.time_off(storage.load(path), due.days)
+    :hours => reports.rolling_hours(storage.load(path))
+    :breaches => reports.breach_list(storage.load(path))
+    :driver(name) => reports.statement(storage.load(path), name)
     :cover(date, sign_on, sign_off) => {
       ledger = storage.load(path)
       reports.candidates(ledger, ledger.calendar().duty(date, sign_on, sign_off))

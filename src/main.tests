@@ -183,6 +183,52 @@ test "an assigned shift counts against the next one" with scenarios {
 }
 
 // Dee can take either of the two shifts, but not both.
+test "rolling hours are carried forward as days are loaded" with scenarios {
+  with_example(() => {
+    expect output("hours") == """
+      Actual times to 2026-06-10, roster to 2026-06-18.
+
+      Driver  Last 7 days (limit 60:00)  Last 14 days (limit 120:00)
+      Ann     54:00                      80:00
+      Bo      44:30                      71:30
+      Cy      40:00                      64:10
+      Dee     32:00                      56:00
+
+      """
+    _ = output("actuals thursday.csv")
+    expect output("hours").contains("Ann     58:00                      93:00")
+  })
+}
+
+test "a breach is loaded, listed and still owed, until it's corrected" with scenarios {
+  with_example(() => {
+    expect output("breaches").ends_with("No limit is broken.\n")
+    write_file("late.csv", header + "Bo,2026-06-11,14:00,22:00\n")
+    _ = output("actuals late.csv")
+    expect output("breaches").lines()[3..] == [
+      "Bo      rostered  a rest of 8:00, under the limit of 9:00 (2026-06-11 22:00 to 2026-06-12 06:00)",
+    ]
+    expect output("debts").contains("Bo      3:00   2026-06-11 22:00 (daily)")
+    _ = output("actuals thursday.csv --replace")
+    expect output("breaches").ends_with("No limit is broken.\n")
+    expect output("debts").contains("Bo      0:45   2026-06-11 19:45 (daily)")
+  })
+}
+
+test "a driver's statement shows what each rest counted for" with scenarios {
+  with_example(() => {
+    lines = output("driver cy").lines()
+    expect lines[2..6] == [
+      "Cy's rest                             Length  Kind       Requires  Short by  Repays",
+      "2026-06-01 17:00 to 2026-06-02 15:00  22:00   daily      11:00",
+      "2026-06-02 23:10 to 2026-06-03 09:00  9:50    daily      11:00     1:10",
+      "2026-06-03 17:00 to 2026-06-04 09:00  16:00   daily      11:00               1:10",
+    ]
+    expect lines.last()
+      == "1:10  2026-06-02 23:10 (daily)  2026-06-10 09:00  settled  2026-06-04 04:00 to 05:10"
+  })
+}
+
 const changes: [Str] = [
   "actuals thursday.csv",
   "roster later.csv",

@@ -7,6 +7,7 @@ import ./cover { Effects, Refusal }
 import ./debts { Debt }
 import ./ledgers { Ledger, Receipt }
 import ./limits { hours_text }
+import ./rests { Rest }
 import ./spans { Span, Timeline, minutes_per_day }
 
 pub fn receipt(what: Str, loaded: Receipt, calendar: Calendar) -> Text {
@@ -189,3 +190,60 @@ fn candidate_cells(candidate: Candidate) -> List<Text> {
   warnings: List<Text> = if candidate.is_unrostered { ["has no rostered duties"] } else { [] }
   [candidate.name, hours_text(candidate.minutes), (warnings + candidate.notes).join("; ")]
 }
+
+pub fn rolling_hours(ledger: Ledger) -> Text {
+  now = ledger.horizon().actual_end
+  rules = ledger.agreement.at(now).rolling_hours
+  var rows = List<List<Text>>()
+  for driver in ledger.drivers_by_name() {
+    account = ledger.account(driver)
+    rows.push(
+      [driver.name] + rules.map(rule => hours_text(account.minutes_on_duty(rule.days, now)))
+    )
+  }
+
+  titles = rules.map(rule => "Last {days_text(rule.days)} (limit {rule.most})")
+  heading(ledger) + table_text(["Driver"] + titles, rows, "There are no drivers.")
+}
+
+pub fn breach_list(ledger: Ledger) -> Text {
+  calendar = ledger.calendar()
+  var rows = List<List<Text>>()
+  for driver in ledger.drivers_by_name() {
+    worked = Set.of(breaches.find(Timeline.of(driver.worked), ledger.agreement))
+    for breach in breaches.without_repeats(ledger.account(driver).breaches) {
+      source: Text = if worked.has(breach) { "worked" } else { "rostered" }
+      rows.push([driver.name, source, breach_text(breach, calendar)])
+    }
+  }
+
+  heading(ledger) + table_text(["Driver", "As", "Breach"], rows, "No limit is broken.")
+}
+
+pub fn statement(ledger: Ledger, name: Str) -> Text {
+  calendar = ledger.calendar()
+  driver = ledger.driver(name)
+  account = ledger.account(driver)
+  rest_table = table_text(
+    ["{driver.name}'s rest", "Length", "Kind", "Requires", "Short by", "Repays"],
+    account.rests.map(rest => rest_cells(rest, account.debts, calendar)),
+    "There are no rests.",
+  )
+  debt_rows = account.debts.map(debt => debt_cells(debt, account.status(debt), calendar))
+  "{heading(ledger)}{rest_table}\n{table_text(debt_titles, debt_rows, "No rest has been cut short.")}"
+}
+
+fn rest_cells(rest: Rest, all_debts: [Debt], calendar: Calendar) -> List<Text> {
+  owed = all_debts.filter(debt => debt.rest == rest.span)
+  repaid = all_debts.filter(debt => debt.repayment is some(block) and rest.span.contains(block))
+  [
+    calendar.span_text(rest.span),
+    hours_text(rest.span.minutes()),
+    rest.role.name,
+    "{rest.rule.ordinary}",
+    amounts_text(owed),
+    amounts_text(repaid),
+  ]
+}
+
+fn amounts_text(listed: [Debt]) -> Text { listed.map(debt => hours_text(debt.minutes)).join(" + ") }
