@@ -3,7 +3,7 @@ import bytes { Bytes }
 import ./accounts { Account, Horizon }
 import ./calendars { Calendar }
 import ./cover { Verdict }
-import ./limits { Agreement }
+import ./limits { Agreement, Limits }
 import ./problems { Problem }
 import ./sheets { Sheet }
 import ./spans { Span }
@@ -42,6 +42,24 @@ pub fn Ledger.driver(self, name: Str) -> Driver {
 
 pub fn Ledger.drivers_by_name(self) -> List<Driver> {
   @drivers.values().sorted_by(driver => sheets.driver_key(driver.name))
+}
+
+// Returns the minute from which the limits apply, or none if they replace the original ones.
+pub fn Ledger.revise_limits(edit self, revised: Limits, asked: Int?, may_replace: Bool) -> Int? {
+  actual_end = @loaded?.horizon.actual_end
+  from = (asked else actual_end) else {
+    @agreement = Agreement { original: revised }
+    return none
+  }
+
+  if actual_end is some(end) and from < end and not may_replace {
+    fail Problem {
+      message: "this may change what's owed for days already worked. If that's right, add --replace",
+    }
+  }
+
+  @agreement.revise(from, revised)
+  from
 }
 
 // A shift beyond the roster can't be judged, since the duties around it aren't known.

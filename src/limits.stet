@@ -54,6 +54,8 @@ Limits is Json
 // Unknown fields are refused, since a misspelled limit would otherwise go unchecked.
 pub fn Limits.parse(text: Str) -> Limits { json.decode_strict<Limits>(text) }
 
+pub fn Limits.json_text(self) -> Text { json.encode(self) }
+
 pub data Revision { from: Int, limits: Limits }
 
 // Old limits are kept, so that a new agreement can't erase the debts that arose under the last one.

@@ -19,13 +19,14 @@ data Options {
 
 type Command =
   | init(limits_file: cli.File, Init)  // start a ledger with the limits in a JSON file
-  | actuals(file: cli.File, Load)      // load actual sign-on and sign-off times from a CSV file
-  | roster(file: cli.File, Load)       // load the coming roster from a CSV file
-  | debts(Debts)                       // list the rest that's owed
-  | due(Due)                           // list who needs time off soon
-  | hours                              // list each driver's rolling hours
-  | breaches                           // list where worked or rostered duties break a limit
-  | driver(name: Text)                 // show one driver's rests and debts
+  | limits(limits_file: cli.File?, Revise)  // print the limits, or put new ones in force
+  | actuals(file: cli.File, Load)  // load actual sign-on and sign-off times from a CSV file
+  | roster(file: cli.File, Load)  // load the coming roster from a CSV file
+  | debts(Debts)  // list the rest that's owed
+  | due(Due)  // list who needs time off soon
+  | hours  // list each driver's rolling hours
+  | breaches  // list where worked or rostered duties break a limit
+  | driver(name: Text)  // show one driver's rests and debts
   // list who can take an open shift
   | cover(date: Date, sign_on: ClockTime, sign_off: ClockTime)
   // add an open shift to a driver's roster, if they can take it
@@ -33,6 +34,11 @@ type Command =
 
 data Init {
   zone: Text,  // the depot's time zone, such as Europe/London
+}
+
+data Revise {
+  from: Date?,    // when they take effect, if not on the first day with no actual times
+  replace: Bool,  // let them apply to days already worked, which may change what's owed
 }
 
 data Load {
@@ -51,6 +57,7 @@ data Due {
 
 Options is cli.Cli { command as "COMMAND" }
 Init is cli.Cli { zone as "--zone NAME" }
+Revise is cli.Cli { from as "--from DATE" }
 Load is cli.Cli { from as "--from DATE", to as "--to DATE" }
 Debts is cli.Cli
 Due is cli.Cli
@@ -77,6 +84,16 @@ fn start_ledger(path: Path, file: cli.File, zone_name: Str) -> Text {
   _ = Calendar(zone_name)
   storage.create(path, Ledger { zone_name, agreement: Agreement { original: read_limits(file) } })
   "Started {path}.\n"
+}
+
+fn revise_limits(path: Path, file: cli.File, revise: Revise) -> Text {
+  revised = read_limits(file)
+  storage.change(path, (edit ledger) => {
+    calendar = ledger.calendar()
+    asked = revise.from.map(date => calendar.start_of(date))
+    from = ledger.revise_limits(revised, asked, revise.replace) else return "Replaced the limits.\n"
+    "The new limits apply from {calendar.date(from)} on.\n"
+  })
 }
 
 fn load_actuals(path: Path, file: cli.File, load: Load) -> Text {
@@ -119,6 +136,8 @@ fn run(options: Options) -> Text {
   path: Path = if options.ledger is some(file) { file.path() } else { "rest-owed.ledger" }
   match options.command {
     :init(file, init) => start_ledger(path, file, init.zone)
+    :limits(none, _) => reports.limit_history(storage.load(path))
+    :limits(some(file), revise) => revise_limits(path, file, revise)
     :actuals(file, load) => load_actuals(path, file, load)
     :roster(file, load) => load_roster(path, file, load)
     :debts(debts) => reports.debt_list(storage.load(path), debts.all)

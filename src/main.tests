@@ -229,6 +229,41 @@ test "a driver's statement shows what each rest counted for" with scenarios {
   })
 }
 
+test "new limits leave old debts alone, unless they're backdated on purpose" with scenarios {
+  with_example(() => {
+    write_file("looser.json", limits_json.replace("11:00", "9:00"))
+    expect output("limits looser.json") == "The new limits apply from 2026-06-11 on.\n"
+    expect output("debts").contains("2:00   2026-06-01 21:00 (daily)   2026-06-09 06:00  OVERDUE")
+    history = output("limits").lines()
+    expect Limits.parse(history[1]) == Limits.parse(limits_json)
+      and history[3] == "From 2026-06-11:"
+
+    expect_refused(
+      "limits looser.json --from 2026-06-01",
+      "this may change what's owed for days already worked. If that's right, add --replace",
+    )
+    _ = output("limits looser.json --from 2026-06-01 --replace")
+    expect not output("debts").contains("(daily)")
+  })
+}
+
+test "a new ledger takes new limits, but no roster until it has actual times" with scenarios {
+  with_example(() => {
+    _ = output("init limits.json --zone UTC --ledger new")
+    expect output("limits limits.json --ledger new") == "Replaced the limits.\n"
+    for command in [
+      "roster roster.csv",
+      "debts",
+      "due",
+      "hours",
+      "breaches",
+      "cover 2026-06-13 07:00 13:00",
+    ] {
+      expect_refused("{command} --ledger new", "load at least one day of actual times first")
+    }
+  })
+}
+
 const changes: [Str] = [
   "actuals thursday.csv",
   "roster later.csv",

@@ -23,6 +23,16 @@ fn names_line(label: Str, names: [Text]) -> Text {
   if names.is_empty() { "" } else { "{label}: {names.join(", ")}\n" }
 }
 
+pub fn limit_history(ledger: Ledger) -> Text {
+  calendar = ledger.calendar()
+  var text = "From the start:\n{ledger.agreement.original.json_text()}\n"
+  for revision in ledger.agreement.revisions {
+    text += "\nFrom {calendar.date(revision.from)}:\n{revision.limits.json_text()}\n"
+  }
+
+  text
+}
+
 // Every report begins by saying how far the records go, so that stale ones are noticed.
 fn heading(ledger: Ledger) -> Text {
   calendar = ledger.calendar()
