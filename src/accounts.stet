@@ -97,20 +97,24 @@ pub fn Account.pressing_debts(self, until: Int) -> List<Debt> {
   })
 }
 
-// Returns when a weekly rest has to begin, for each one that's still to come and that the roster
-// doesn't give in time.
-pub fn Account.weekly_rests_due(self, agreement: Agreement) -> List<Int> {
+pub type WeeklyNeed = begin_by(Int) | stay_off_until(Int)
+
+// Returns a need for each weekly rest that's still to come and that the roster doesn't give.
+pub fn Account.weekly_needs(self, agreement: Agreement) -> List<WeeklyNeed> {
   weeks = breaches.working_weeks(@work, agreement)
-  var times = List<Int>()
+  var needs = List<WeeklyNeed>()
   for at, week in weeks {
     due = week.start + agreement.at(week.start).longest_working_week.minutes
-    is_late = week.end > max(due, @horizon.actual_end)
-    remainder = Span { start: week.end, end: max(week.end, @horizon.roster_end) }
-    is_missing = at == weeks.size - 1 and not agreement.can_be_weekly_rest(remainder)
-    if is_late or is_missing { times.push(due) }
+    rested = week.end + agreement.at(week.end).weekly_rest.shortest.minutes
+    is_unfinished = at == weeks.size - 1 and rested > @horizon.roster_end
+    if is_unfinished and week.end <= due <= @horizon.roster_end {
+      needs.push(:stay_off_until(rested))
+    } else if is_unfinished or week.end > max(due, @horizon.actual_end) {
+      needs.push(:begin_by(due))
+    }
   }
 
-  times
+  needs
 }
 
 pub fn Account.minutes_on_duty(self, days: Days, until: Int) -> Int {

@@ -51,11 +51,16 @@ test "an unplanned debt is pressing once its deadline is near" {
 
 test "a weekly rest is due unless the roster gives one in time" {
   agreement = usual_agreement()
-  expect account(shifts([0, 1, 2], 8, 16), 1, 3).weekly_rests_due(agreement) == [at(6, 8)]
-  expect account(shifts([0, 1, 2], 8, 16), 1, 4).weekly_rests_due(agreement).is_empty()
+  expect account(shifts([0, 1, 2], 8, 16), 1, 3).weekly_needs(agreement) == [:begin_by(at(6, 8))]
+  expect account(shifts([0, 1, 2], 8, 16), 1, 4).weekly_needs(agreement).is_empty()
   long_week = shifts([0, 1, 2, 3, 4, 5, 6], 8, 16)
-  expect account(long_week, 1, 10).weekly_rests_due(agreement) == [at(6, 8)]
-  expect account(long_week, 9, 10).weekly_rests_due(agreement).is_empty()
+  expect account(long_week, 1, 10).weekly_needs(agreement) == [:begin_by(at(6, 8))]
+  expect account(long_week, 9, 10).weekly_needs(agreement).is_empty()
+}
+
+test "a weekly rest that began in time isn't late while it's under way" {
+  resting = account(shifts([0, 1, 2, 3, 4, 5], 8, 16) + [shift(6, 4, 7)], 7, 7)
+  expect resting.weekly_needs(usual_agreement()) == [:stay_off_until(at(7, 7))]
 }
 
 test "rolling hours count only the part of a duty that's in the period" {

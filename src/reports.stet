@@ -104,8 +104,15 @@ pub fn time_off(ledger: Ledger, days: u16) -> Text {
       needs.push(Need { driver: driver.name, deadline: debt.deadline, description })
     }
 
-    for deadline in account.weekly_rests_due(ledger.agreement).filter(due => due <= until) {
-      needs.push(Need { driver: driver.name, deadline, description: "to begin a weekly rest" })
+    for weekly in account.weekly_needs(ledger.agreement) {
+      (deadline, description) = match weekly {
+        :begin_by(minute) => (minute, "to begin a weekly rest")
+        :stay_off_until(minute) => (minute, "to stay off until then, to complete a weekly rest")
+      }
+
+      if deadline <= until {
+        needs.push(Need { driver: driver.name, deadline, description })
+      }
     }
   }
 
