@@ -151,6 +151,8 @@ test "cover lists who can take a shift, and why the others can't" with scenarios
       """
     expect output("cover 2026-06-14 08:00 13:00")
       .contains("253:00 with no weekly rest, over the limit of 144:00")
+    expect output("cover 2026-06-18 10:00 13:01").contains("The roster ends too soon")
+    expect not output("cover 2026-06-18 10:00 13:00").contains("The roster ends too soon")
     expect_refused("cover 2026-06-10 23:59 06:00", "2026-06-10 already has actual times")
     expect_refused("cover 2026-06-19 00:00 06:00", "load the roster for 2026-06-19 first")
   })

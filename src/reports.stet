@@ -200,7 +200,14 @@ pub fn candidates(ledger: Ledger, shift: Span) -> Text {
     "Nobody can take it.",
   )
   unable_table = table_text(["Can't take it", "Why"], unable, "Nobody is ruled out.")
-  "{heading(ledger)}Open shift: {calendar.span_text(shift)}\n\n{able_table}\n{unable_table}"
+  "{heading(ledger)}{shift_heading(ledger, shift)}\n{able_table}\n{unable_table}"
+}
+
+fn shift_heading(ledger: Ledger, shift: Span) -> Text {
+  title = "Open shift: {ledger.calendar().span_text(shift)}\n"
+  rested = shift.end + ledger.agreement.at(shift.end).daily_rest.ordinary.minutes
+  if rested <= ledger.horizon().roster_end { return title }
+  title + "The roster ends too soon to check the rest that follows it.\n"
 }
 
 fn candidate_cells(candidate: Candidate) -> List<Text> {
