@@ -21,6 +21,9 @@ pub type Account {
   claim @certain_until <= @horizon.actual_end
 
 pub fn Account.of(duties: [Span], agreement: Agreement, horizon: Horizon) -> Account {
+  claim result.rests == rests.find(result.work, agreement, horizon.roster_end)
+  claim result.debts == debts.find(result.rests)
+
   // Nobody is on duty during a repayment.
   claim every debt in result.debts {
     every duty in duties {

@@ -22,9 +22,20 @@ pub spec fn are_in_order(rests: [Rest]) -> Bool {
   }
 }
 
+// Every gap between two duties that's longer than a split shift's break is among these.
+spec fn misses_no_rest(found: [Span], work: Timeline, agreement: Agreement) -> Bool {
+  every i in 1..work.spans.size {
+    (start, end) = (work.spans[i - 1].end, work.spans[i].start)
+    if end - start > agreement.at(start).longest_split_break.minutes {
+      any span in found { span.start == start and span.end == end }
+    }
+  }
+}
+
 // The last rest is cut off at `roster_end`, since nothing is known of the time after that.
 pub fn find(work: Timeline, agreement: Agreement, roster_end: Int) -> List<Rest> {
   claim are_in_order(result)
+  claim misses_no_rest(result.map(rest => rest.span), work, agreement)
   claim every rest in result {
     every duty in work.spans { not rest.span.overlaps(duty) }
   }
@@ -59,6 +70,7 @@ pub fn find(work: Timeline, agreement: Agreement, roster_end: Int) -> List<Rest>
 
 fn rest_gaps(work: Timeline, agreement: Agreement, roster_end: Int) -> List<Span> {
   claim spans.are_in_order(result)
+  claim misses_no_rest(result, work, agreement)
   claim every gap in result {
     every duty in work.spans { not gap.overlaps(duty) }
   }
