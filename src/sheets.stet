@@ -58,6 +58,10 @@ fn on_line(line: Int, message: Str) -> Problem { Problem { message: "line {line}
 fn read_duties(text: Str, calendar: Calendar) -> List<Duty> {
   var reader = csv.named_reader(text, csv.guess_separator(text))
   reader.rename_columns(name => name.trim().lower_ascii())
+  for column in csv.column_names<Row>() {
+    if not reader.names.has(column) { fail on_line(1, "the header has no column named {column}") }
+  }
+
   var duties = List<Duty>()
   while reader.next() {
     line = reader.line

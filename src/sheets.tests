@@ -45,6 +45,15 @@ test "days with no duties have to be stated" {
   expect parse(rows, DateRange { first: june(1), last: june(4) }).days.minutes() == 96 * 60
 }
 
+test "a lone duty isn't mistaken for the header of an empty file" {
+  stated = DateRange { first: june(1), last: june(1) }
+  expect Sheet.parse(
+    each("Ann,2026-06-01,06:00,14:00\n", ""),
+    Calendar("UTC"),
+    stated,
+  ) fails Problem { message: "line 1: the header has no column named driver" }
+}
+
 test "a duty outside the stated days is refused" {
   expect parse("Ann,2026-06-01,06:00,14:00", DateRange {
     first: june(2),
