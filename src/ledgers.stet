@@ -192,7 +192,7 @@ fn add_drivers(edit drivers: Map<Text, Driver>, sheet: Sheet, days: Span) -> Lis
     names.push(listed.name)
   }
 
-  names.sorted()
+  names
 }
 
 // This is how a misspelled name goes away once its rows have been corrected.

@@ -20,7 +20,7 @@ pub fn receipt(what: Str, loaded: Receipt, calendar: Calendar) -> Text {
 }
 
 fn names_line(label: Str, names: [Text]) -> Text {
-  if names.is_empty() { "" } else { "{label}: {names.join(", ")}\n" }
+  if names.is_empty() { "" } else { "{label}: {names.sorted().join(", ")}\n" }
 }
 
 pub fn limit_history(ledger: Ledger) -> Text {
