@@ -1,5 +1,21 @@
 # Notes
 
+## Open questions
+The spec doesn't give the agreement's terms, so these need checking against it.
+- **Is anything owed for a weekly rest that's late or missed altogether?** Today it's a breach, with
+  no debt, as no one rest was cut short. So a week whose longest rest is just under the shortest
+  weekly rest shows a breach, while one just over it shows a large debt.
+- **Which breaks may repay?** Today any rest may, with the time after its full ordinary length, and
+  the block has to end by the deadline. A weekly rest includes that night's daily rest.
+- **When is the deadline?** Today it's so many times 24 hours after the short rest ends, and not the
+  end of a calendar week.
+- **May an extra shift make a debt that the roster doesn't yet repay?** Today it may not, even if
+  the deadline is beyond the roster's end. The driver is listed with that reason.
+- **Should a break be kept for a larger debt?** Today the earliest deadline chooses first, so that
+  repayments don't move later on. Another matching could sometimes repay more.
+- **Do leave and sickness count as rest, and can a debt be paid out?** Today all time off duty is
+  rest, and only rest settles a debt. A driver who's away, or has left, can still be suggested.
+
 ## Rules that must always hold
 1. Every shortened rest is remembered as a debt of exactly the missing time.
 2. A debt is repaid only by one unbroken block of later time off, as long as the debt.
@@ -8,3 +24,31 @@
 5. A driver is never suggested for a shift that would remove the only planned repayment of a debt.
 6. An overdue debt stays visible until it's settled, and a plan settles nothing.
 7. A day that nobody has loaded never counts as rest.
+
+## Other rules
+- A driver's first sign-on counts as the end of a weekly rest, with nothing owed. To bring in older
+  debts and hours, load the earlier days.
+- At least one day of actual times has to be loaded before a roster or a report.
+- Reports take the end of the last day with actual times as the present. The clock is used only to
+  refuse actual times that are in the future.
+- A duty belongs to the day on which it signs on. All of it counts toward rolling hours.
+- Duties that break a limit are loaded all the same. A daily rest below the shortest is a breach,
+  and is owed in full too.
+- One driver's duties can't overlap within a file. Across files they're joined, as when a night
+  overran into the next rostered duty.
+- A roster's rows for days that have actual times are left out. A roster's end never moves back.
+- A rest is `undecided` while the roster is too short to tell whether it's the weekly one. It makes
+  no debt yet, and repays only with time beyond a full weekly rest.
+- An open shift has to sign on within the rostered days. `cover` warns if the rest after it runs
+  past them.
+- A driver is also refused a shift that would put off a repayment that's already late.
+- `cover` orders drivers by least new debt, then fewest debts affected, then fewest hours in the
+  seven days that end with the shift. Those with no rostered duties are flagged, and come last.
+- `breaches` shows only the worst of the overlapping periods that break one rolling limit. A breach
+  is `rostered` if its figures depend on a planned duty, and otherwise `worked`.
+- A rest, a working day or a working week is judged by the limits in force when it began. A rolling
+  period is judged by those of the duty that starts or ends it.
+- New limits replace any that were to start on or after their day. Backdating them needs `--replace`.
+- Names that differ only in case or surrounding spaces are one driver.
+- Lengths are real time across clock changes. A time that the clocks skip is refused, and one that
+  they show twice needs its offset, as in `01:30+01:00`.
