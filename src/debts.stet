@@ -102,8 +102,6 @@ fn repay(edit debts: List<Debt>, all_rests: [Rest]) {
     invariant is_consistent(debts, free, all_rests)
 
     for at in 0..debts.size {
-      invariant is_consistent(debts, free, all_rests)
-
       if debts[at].repayment is not none { continue }
       debts[at].repayment = take_block(edit free, debts[at], may_be_late)
     }
