@@ -40,12 +40,25 @@ fn with_shift(duties: [Span], shift: Span, agreement: Agreement, horizon: Horizo
 // The shift is part of no breach and causes none. Every debt is repaid in time, or else was owed
 // already and is repaid no later than it would have been.
 spec fn is_safe(before: Account, after: Account, shift: Span) -> Bool {
-  (every duty in before.work.spans { not duty.overlaps(shift) })
+  (every duty in before.work.spans { duty.end <= shift.start or shift.end <= duty.start })
     and (every breach in after.breaches {
-      before.breaches.has(breach) and not breach.span.touches(shift)
+      before.breaches.has(breach)
+        and (breach.span.end < shift.start or shift.end < breach.span.start)
     })
     and every debt in after.debts {
-      debt.is_repaid_in_time() or any was in before.debts { is_no_worse(debt, was) }
+      (debt.repayment is some(block) and block.end <= debt.deadline)
+        or any was in before.debts { waits_no_longer(debt, was) }
+    }
+}
+
+// This restates `is_no_worse` on purpose, so that a slip there can't change the claim too.
+spec fn waits_no_longer(debt: Debt, was: Debt) -> Bool {
+  (debt.rest, debt.role, debt.minutes, debt.deadline)
+      == (was.rest, was.role, was.minutes, was.deadline)
+    and match (was.repayment, debt.repayment) {
+      (none, _) => true
+      (some(_), none) => false
+      (some(planned), some(block)) => block.end <= planned.end
     }
 }
 

@@ -21,6 +21,12 @@ pub spec fn are_in_order(spans: [Span]) -> Bool {
   }
 }
 
+spec fn is_covered(whole: Span, parts: [Span]) -> Bool {
+  every minute in whole.start..whole.end {
+    any part in parts { part.start <= minute < part.end }
+  }
+}
+
 // The times when one driver is at work.
 pub type Timeline { pub readonly spans: List<Span> }
   claim are_in_order(@spans)
@@ -31,6 +37,9 @@ pub fn Timeline.of(duties: [Span]) -> Timeline {
   claim every duty in duties {
     any span in result.spans { span.contains(duty) }
   }
+
+  // No time off is taken for work, which could hide a short rest.
+  claim every span in result.spans { is_covered(span, duties) }
 
   Timeline { spans: join(duties.sorted_by(duty => duty.start), _ => false) }
 }
@@ -46,6 +55,10 @@ fn join(spans: [Span], is_bridged: fn(Span) -> Bool) -> List<Span> {
   claim are_in_order(result)
   claim every span in spans {
     any run in result { run.contains(span) }
+  }
+
+  claim if (every gap: Span { not is_bridged(gap) }) {
+    every run in result { is_covered(run, spans) }
   }
 
   var runs = List<Span>()
