@@ -1,22 +1,235 @@
-// Compares the rules with a slow model on random rosters. The model is written from README.md. It
-// marks off a diary hour by hour, under the usual limits, and calls none of the program's code.
+// Compares the rules with a slow model on random rosters. The model is written from README.md and
+// NOTES.md. It marks off a diary one tick at a time, and calls none of the program's code.
 import random
 import ./accounts { Account, Horizon }
+import ./breaches { Breach, Kind }
 import ./cover
+import ./debts { Debt }
+import ./limits { Hours, Limits }
+import ./rests { Role }
+import ./rosters { Roster, limits_at, pick, random_roster, random_shift }
 import ./samples { usual_agreement }
 import ./spans { Span }
 
-const diary_hours = 45 * 24
+// `worked[n]` is how many minutes the driver is on duty in the first n ticks.
+data Diary { roster: Roster, is_on: List<Bool>, worked: List<Int> }
 
-// These lie on both sides of each limit, and the common ones are repeated.
+fn diary_of(roster: Roster) -> Diary {
+  end = max(roster.end, roster.duties.map(duty => duty.end).max() else 0)
+  var is_on = List.filled(end / roster.tick, false), worked: List<Int> = [0]
+  for duty in roster.duties {
+    for at in duty.start / roster.tick..duty.end / roster.tick { is_on[at] = true }
+  }
+
+  for at, is_working in is_on {
+    worked.push(worked[at] + if is_working { roster.tick } else { 0 })
+  }
+
+  Diary { roster, is_on, worked }
+}
+
+fn Diary.limits(self, minute: Int) -> Limits { limits_at(@roster.agreement, minute) }
+
+fn Diary.minutes_on(self, span: Span) -> Int {
+  @worked[(span.end / @roster.tick).clamp(0, @is_on.size)]
+    - @worked[(span.start / @roster.tick).clamp(0, @is_on.size)]
+}
+
+fn length(span: Span) -> Int { span.end - span.start }
+
+// Returns the free stretch after each spell on duty. The last goes as far as the diary does.
+fn Diary.free_stretches(self) -> List<Span> {
+  var stretches = List<Span>()
+  for at in 1..=@is_on.size {
+    if not @is_on[at - 1] or @is_on.get(at) == true { continue }
+    until = at + (@is_on[at..].find(true) else (@is_on.size - at))
+    stretches.push(Span { start: at * @roster.tick, end: until * @roster.tick })
+  }
+
+  stretches
+}
+
+// Returns the work from the first sign-on, cut at each free stretch that `ends_run` picks.
+fn Diary.runs(self, ends_run: fn(Span) -> Bool) -> List<Span> {
+  stretches = @free_stretches()
+  var runs = List<Span>(), start = (@is_on.find(true) else 0) * @roster.tick
+  for free in stretches {
+    if free != stretches.last() and not ends_run(free) { continue }
+    runs.push(Span { start, end: free.start })
+    start = free.end
+  }
+
+  runs
+}
+
+fn Diary.is_rest(self, free: Span) -> Bool {
+  length(free) > @limits(free.start).longest_split_break.minutes
+}
+
+fn Diary.is_long_enough(self, free: Span) -> Bool {
+  length(free) >= @limits(free.start).weekly_rest.shortest.minutes
+}
+
+fn Diary.shortfall(self, free: Span) -> Int {
+  max(@limits(free.start).weekly_rest.ordinary.minutes - length(free), 0)
+}
+
+fn Diary.rests(self) -> List<(Span, Role)> {
+  stretches = @free_stretches()
+  last = stretches.last() else return []
+  var roles = Map<Span, Role>(), week_start = (@is_on.find(true) else 0) * @roster.tick
+  for free in stretches.filter(free => free == last or @is_rest(free)) { roles[free] = :daily }
+  while roles.get(last) == :daily {
+    due = week_start + @limits(week_start).longest_working_week.minutes
+    later = stretches.filter(free => {
+      free.start > week_start and (free == last or @is_long_enough(free))
+    })
+
+    var best = later[0]
+    for free in later {
+      if free.start <= due and @shortfall(free) <= @shortfall(best) { best = free }
+    }
+
+    may_improve = @shortfall(best) > 0 and (best == last or last.start <= due)
+    roles[best] = if may_improve { :undecided } else { :weekly }
+    week_start = best.end
+  }
+
+  roles.map((free, role) => (free, role))
+}
+
+fn Diary.debts(self) -> List<Debt> {
+  tick = @roster.tick
+  var owed = List<Debt>(), is_spare = List.filled(@is_on.size, false)
+  for (rest, role) in @rests() {
+    rules = @limits(rest.start)
+    rule = if role is :daily { rules.daily_rest } else { rules.weekly_rest }
+    for at in (rest.start + rule.ordinary.minutes) / tick..rest.end / tick { is_spare[at] = true }
+    minutes = rule.ordinary.minutes - length(rest)
+    deadline = rest.end + Int(rule.repay_within_days) * 24 * 60
+    if minutes > 0 and role is not :undecided { owed.push(Debt { rest, role, minutes, deadline }) }
+  }
+
+  owed.sort_by(debt => debt.deadline)
+  for must_be_in_time in [true, false] {
+    for edit debt in owed {
+      var spare_minutes = 0
+      for at in debt.rest.end / tick..is_spare.size {
+        end = (at + 1) * tick
+        if debt.repayment is not none or (must_be_in_time and end > debt.deadline) { break }
+        spare_minutes = if is_spare[at] { spare_minutes + tick } else { 0 }
+        if spare_minutes < debt.minutes { continue }
+        debt.repayment = Span { start: end - debt.minutes, end }
+        for used in (end - debt.minutes) / tick..=at { is_spare[used] = false }
+      }
+    }
+  }
+
+  owed
+}
+
+fn breach_if_over(kind: Kind, span: Span, minutes: Int, limit: Hours) -> List<Breach> {
+  if minutes > limit.minutes { [Breach { kind, span, minutes, limit }] } else { [] }
+}
+
+fn Diary.breaches(self) -> List<Breach> {
+  var found = List<Breach>(), between_duties = @free_stretches()
+  _ = between_duties.pop()
+  for span in between_duties.filter(free => @is_rest(free)) {
+    limit = @limits(span.start).daily_rest.shortest
+    if length(span) < limit.minutes {
+      found.push(Breach { kind: :short_rest, span, minutes: length(span), limit })
+    }
+  }
+
+  for day in @runs(free => @is_rest(free)) {
+    found += breach_if_over(:long_day, day, length(day), @limits(day.start).longest_working_day)
+  }
+
+  for week in @runs(free => @is_long_enough(free)) {
+    limit = @limits(week.start).longest_working_week
+    found += breach_if_over(:long_week, week, length(week), limit)
+  }
+
+  for duty in @runs(_ => true) {
+    for rule in @limits(duty.start).rolling_hours {
+      period = Int(rule.days) * 24 * 60
+      for start in [duty.end - period, duty.start] {
+        span = Span { start, end: start + period }
+        found += breach_if_over(:rolling_hours, span, @minutes_on(span), rule.most)
+      }
+    }
+  }
+
+  found.sorted_by(breach => breach.span.start)
+}
+
+// Tries every period that overlaps the shift, and not only those that `breaches` measures.
+fn Diary.has_overfull_period(self, shift: Span) -> Bool {
+  tick = @roster.tick
+  for rule in @roster.agreement.original.rolling_hours {
+    period = Int(rule.days) * 24 * 60
+    for at in (shift.start - period) / tick + 1..shift.end / tick {
+      span = Span { start: at * tick, end: at * tick + period }
+      if @minutes_on(span) > rule.most.minutes { return true }
+    }
+  }
+
+  false
+}
+
+fn is_limit_broken(before: Diary, after: Diary, shift: Span) -> Bool {
+  found = after.breaches()
+  involved = found.filter(each => each.span.start <= shift.end and shift.start <= each.span.end)
+  if after.roster.agreement.revisions.is_empty() {
+    return after.has_overfull_period(shift) or involved.any(each => each.kind is not :rolling_hours)
+  }
+
+  not involved.is_empty() or not Set.of(before.breaches()).has_all(Set.of(found))
+}
+
+fn repaid_at(debt: Debt) -> Int { debt.repayment?.end else 1_000_000 }
+
+fn is_harmed(debt: Debt, before: [Debt]) -> Bool {
+  repaid_at(debt) > debt.deadline and not before.any(was => {
+    (was.rest, was.minutes) == (debt.rest, debt.minutes) and repaid_at(debt) <= repaid_at(was)
+  })
+}
+
+fn model_verdict(roster: Roster, shift: Span) -> Text {
+  before = diary_of(roster)
+  if before.minutes_on(shift) > 0 { return "on duty" }
+  after = diary_of(roster.with_shift(shift))
+  if is_limit_broken(before, after, shift) { return "limit" }
+  owed_before = before.debts()
+  if after.debts().any(debt => is_harmed(debt, owed_before)) { "debt" } else { "suggested" }
+}
+
+fn account_of(roster: Roster, now: Int) -> Account {
+  Account.of(roster.duties, roster.agreement, Horizon { actual_end: now, roster_end: roster.end })
+}
+
+// Expects the model's verdict, and returns it.
+fn checked_verdict(roster: Roster, shift: Span) -> Text {
+  horizon = Horizon { actual_end: 0, roster_end: roster.end }
+  verdict: Text = match cover.assess(roster.duties, shift, roster.agreement, horizon) {
+    :suggested(_) => "suggested"
+    :refused(:on_duty(_)) => "on duty"
+    :refused(:breaks_limit(_)) => "limit"
+    :refused(:loses_repayment(_) | :makes_unrepaid_debt(_)) => "debt"
+  }
+
+  expect verdict == model_verdict(roster, shift)
+  verdict
+}
+
+// These lie on both sides of each of the usual limits, and the common ones are repeated.
 const gap_hours: [Int] = [2, 4, 5, 9, 9, 10, 11, 11, 11, 12, 13, 16, 23, 24, 33, 44, 45, 47, 62]
 const duty_hours: [Int] = [3, 5, 8, 8, 10, 13, 15]
 
-fn pick(edit rng: random.Rng, choices: [Int]) -> Int { choices[rng.below(choices.size)] }
-
 fn in_minutes(start: Int, end: Int) -> Span { Span { start: start * 60, end: end * 60 } }
 
-fn random_duties(edit rng: random.Rng, from: Int, until: Int) -> List<Span> {
+fn hourly_duties(edit rng: random.Rng, from: Int, until: Int) -> List<Span> {
   var duties = List<Span>(), hour = from
   while hour < until {
     end = hour + pick(edit rng, duty_hours)
@@ -27,153 +240,69 @@ fn random_duties(edit rng: random.Rng, from: Int, until: Int) -> List<Span> {
   duties
 }
 
-fn horizon(actual_hours: Int) -> Horizon {
-  Horizon { actual_end: actual_hours * 60, roster_end: diary_hours * 60 }
-}
-
-// Says for each hour whether the driver is on duty.
-fn diary_of(duties: [Span]) -> List<Bool> {
-  List.filled_by(diary_hours, hour => duties.any(duty => duty.start <= hour * 60 < duty.end))
-}
-
-// Returns the first and the after-last hour of each free stretch that follows a duty.
-fn free_stretches(diary: [Bool]) -> List<(Int, Int)> {
-  var stretches = List<(Int, Int)>()
-  for hour in 1..diary.size {
-    if diary[hour] or not diary[hour - 1] { continue }
-    stretches.push((hour, hour + (diary[hour..].find(true) else (diary.size - hour))))
-  }
-
-  stretches
-}
-
-fn weekly_rests(diary: [Bool]) -> List<(Int, Int)> {
-  var chosen = List<(Int, Int)>(), week_start = diary.find(true) else 0
-  loop {
-    later = free_stretches(diary).filter(((from, to)) => from > week_start and to - from >= 24)
-    var best = later.first() else return chosen
-    for (from, to) in later {
-      if from <= week_start + 144 and to - from >= min(best.1 - best.0, 45) { best = (from, to) }
-    }
-
-    chosen.push(best)
-    week_start = best.1
-  }
-}
-
-data Owed { since: Int, hours: Int, deadline: Int, repaid_from: Int? = none }
-
-fn model_debts(diary: [Bool]) -> List<Owed> {
-  weekly = weekly_rests(diary)
-  var owed = List<Owed>(), is_spare = List.filled(diary.size, false)
-  for (from, to) in free_stretches(diary).filter(((from, to)) => to - from > 4) {
-    (needed, days) = if weekly.has((from, to)) { (45, 21) } else { (11, 7) }
-    for hour in from..to { is_spare[hour] = hour - from >= needed }
-    if to - from < needed {
-      owed.push(Owed { since: to, hours: needed - (to - from), deadline: to + days * 24 })
-    }
-  }
-
-  owed.sort_by(debt => debt.deadline)
-  for must_be_in_time in [true, false] {
-    for edit debt in owed {
-      latest = if must_be_in_time { min(debt.deadline, diary.size) } else { diary.size }
-      for hour in debt.since..=latest - debt.hours {
-        if debt.repaid_from is none and not is_spare[hour..hour + debt.hours].has(false) {
-          debt.repaid_from = hour
-          for used in hour..hour + debt.hours { is_spare[used] = false }
-        }
-      }
-    }
-  }
-
-  owed
-}
-
-// Measures the run of work around an hour on duty, as far as `gap` free hours on each side.
-fn run_around(diary: [Bool], hour: Int, gap: Int) -> Int {
-  var first = hour, last = hour
-  for other in hour..diary.size {
-    if diary[other] and other - last <= gap { last = other }
-  }
-
-  for other in reverse 0..hour {
-    if diary[other] and first - other <= gap { first = other }
-  }
-
-  last + 1 - first
-}
-
-fn is_limit_broken(diary: [Bool], start: Int, end: Int) -> Bool {
-  for first in start - 167..end {
-    if diary[max(first, 0)..first + 168].count(is_on => is_on) > 70 { return true }
-  }
-
-  free_stretches(diary).any(((from, to)) => (to == start or from == end) and 4 < to - from < 9)
-    or run_around(diary, start, 5) > 15
-    or run_around(diary, start, 24) > 144
-}
-
-fn is_harmed(debt: Owed, before: [Owed]) -> Bool {
-  repaid_from = debt.repaid_from else 1_000_000
-  repaid_from + debt.hours > debt.deadline and not before.any(was => {
-    (was.since, was.hours) == (debt.since, debt.hours)
-      and repaid_from <= (was.repaid_from else 1_000_000)
-  })
-}
-
-fn model_verdict(duties: [Span], start: Int, end: Int) -> Text {
-  before = diary_of(duties)
-  after = diary_of(duties + [in_minutes(start, end)])
-  if before[start..end].has(true) { return "on duty" }
-  if is_limit_broken(after, start, end) { return "limit" }
-  owed_before = model_debts(before)
-  if model_debts(after).any(debt => is_harmed(debt, owed_before)) { "debt" } else { "suggested" }
+// A life-size roster of 45 days, in whole hours.
+fn usual_roster(duties: List<Span>) -> Roster {
+  Roster { agreement: usual_agreement(), duties, end: 45 * 24 * 60, tick: 60 }
 }
 
 test "debts and their repayments match the model's" (seed: u64) {
   var rng = random.new(seed)
-  duties = random_duties(edit rng, 0, 40 * 24)
-  found = Account.of(duties, usual_agreement(), horizon(0)).debts.map(debt => Owed {
-    since: debt.rest.end / 60,
-    hours: debt.minutes / 60,
-    deadline: debt.deadline / 60,
-    repaid_from: debt.repayment.map(block => block.start / 60),
-  })
-
-  expect found == model_debts(diary_of(duties))
+  roster = usual_roster(hourly_duties(edit rng, 0, 40 * 24))
+  expect account_of(roster, 0).debts == diary_of(roster).debts()
 }
 
 test "verdicts on open shifts match the model's, and every kind comes up" {
   set_time_limit(120s)
   var rng = random.new(1), seen = Map<Text, Int>()
   for _ in 0..3000 {
-    duties = random_duties(edit rng, 0, 35 * 24)
+    roster = usual_roster(hourly_duties(edit rng, 0, 35 * 24))
     start = rng.below(35 * 24)
-    end = start + pick(edit rng, duty_hours)
-    verdict = match cover.assess(duties, in_minutes(start, end), usual_agreement(), horizon(0)) {
-      :suggested(_) => "suggested"
-      :refused(:on_duty(_)) => "on duty"
-      :refused(:breaks_limit(_)) => "limit"
-      :refused(:loses_repayment(_) | :makes_unrepaid_debt(_)) => "debt"
-    }
-
-    expect verdict == model_verdict(duties, start, end)
-    seen.increment(verdict)
+    seen.increment(checked_verdict(roster, in_minutes(start, start + pick(edit rng, duty_hours))))
   }
 
   expect seen.size == 4 and seen.values().all(count => count >= 30)
 }
 
+test "under any limits, rests, debts and breaches match the model's, and every kind comes up" {
+  set_time_limit(120s)
+  var rng = random.new(2), seen = Map<Text, Int>()
+  for _ in 0..1500 {
+    roster = random_roster(edit rng)
+    (account, diary) = (account_of(roster, 0), diary_of(roster))
+    expect account.rests.map(rest => (rest.span, rest.role)) == diary.rests()
+    expect account.debts == diary.debts()
+    expect account.breaches == diary.breaches()
+    for breach in account.breaches { seen.increment(breach.kind.name) }
+    for rest in account.rests {
+      seen.increment("{rest.role.name} {rest == account.rests.last()}")
+    }
+  }
+
+  // Those are four kinds of breach, three roles for a rest that has ended, and two for the last.
+  expect seen.size == 9 and seen.values().all(count => count >= 100)
+}
+
+test "under any limits, and at the roster's end, verdicts match the model's" {
+  set_time_limit(120s)
+  var rng = random.new(3), seen = Map<(Text, Bool), Int>()
+  for _ in 0..4000 {
+    roster = random_roster(edit rng)
+    shift = random_shift(edit rng, roster)
+    seen.increment((checked_verdict(roster, shift), shift.end + 100 > roster.end))
+  }
+
+  expect seen.size == 8 and seen.values().all(count => count >= 20)
+}
+
 test "a settled debt stays settled by the same block, whatever is worked next" (seed: u64) {
   var rng = random.new(seed)
-  planned = random_duties(edit rng, 0, 40 * 24)
+  planned = hourly_duties(edit rng, 0, 40 * 24)
   for day in 1..35 {
     now = day * 24
     worked = planned.filter(duty => duty.start < now * 60)
-      + random_duties(edit rng, now + pick(edit rng, [0, 0, 3, 20, 80]), 40 * 24)
-    early = Account.of(planned, usual_agreement(), horizon(now))
-    late = Account.of(worked, usual_agreement(), horizon(now + 24 * (1 + rng.below(5))))
+      + hourly_duties(edit rng, now + pick(edit rng, [0, 0, 3, 20, 80]), 40 * 24)
+    early = account_of(usual_roster(planned), now * 60)
+    late = account_of(usual_roster(worked), (now + 24 * (1 + rng.below(5))) * 60)
     for debt in early.debts.filter(debt => early.status(debt) is :settled) {
       expect late.debts.has(debt) and late.status(debt) == :settled
     }
