@@ -1,4 +1,5 @@
-import ./samples { at, shift, shifts, usual_agreement }
+import ./limits { Limits, RestRule }
+import ./samples { at, hours, shift, shifts, usual_agreement, usual_limits }
 
 fn account(duties: [Span], actual_days: Int, roster_days: Int) -> Account {
   horizon = Horizon { actual_end: at(actual_days, 0), roster_end: at(roster_days, 0) }
@@ -31,6 +32,17 @@ test "a long night settles a debt as soon as the next sign-on is known" {
 test "a day off stops repaying a debt if it turns out to be the weekly rest" {
   expect account(short_rest_then([3, 4, 7, 8]), 5, 9).first_status() == :taken
   expect account(short_rest_then([3, 4, 5, 6, 7, 8]), 9, 9).first_status() == :overdue
+}
+
+test "a day off settles nothing while a weekend that began under longer limits can still fall short" {
+  longer = RestRule { ..usual_limits().weekly_rest, ordinary: hours(96) }
+  var agreement = usual_agreement()
+  agreement.revise(at(3, 0), Limits { ..usual_limits(), weekly_rest: longer })
+  agreement.revise(at(6, 0), usual_limits())
+  week = short_rest_then([]) + [shift(3, 17, 23), shift(4, 10, 23), shift(5, 10, 20)]
+  horizon = Horizon { actual_end: at(9, 0), roster_end: at(10, 0) }
+  expect Account.of(week + [shift(9, 6, 14)], agreement, horizon).first_status() == :overdue
+  expect Account.of(week, agreement, horizon).first_status() == :taken
 }
 
 test "long leave settles a debt before the driver is back" {

@@ -62,6 +62,12 @@ pub data Revision { from: Int, limits: Limits }
 pub data Agreement { original: Limits, revisions: List<Revision> = [] }
 
 pub fn Agreement.at(self, minute: Int) -> read Limits {
+  claim if (every revision in @revisions { minute < revision.from }) { result == @original }
+  claim every i in 0..@revisions.size {
+    is_latest = every j in i + 1..@revisions.size { minute < @revisions[j].from }
+    if @revisions[i].from <= minute and is_latest { result == @revisions[i].limits }
+  }
+
   if @revisions.last_where(revision => revision.from <= minute) is some(revision) {
     revision.limits
   } else {
@@ -71,8 +77,31 @@ pub fn Agreement.at(self, minute: Int) -> read Limits {
 
 // Puts these limits in force for all time from the minute `from`.
 pub fn Agreement.revise(edit self, from: Int, take limits: Limits) {
+  claim every minute in from..Int.max_value() { @at(minute) == old limits }
+  claim every minute in Int.min_value()..from { @at(minute) == (old self).at(minute) }
+
   @revisions.retain(revision => revision.from < from)
   @revisions.push(Revision { from, limits })
+}
+
+// Returns the most minutes that an ordinary weekly rest has to last, if it begins between these
+// two.
+pub fn Agreement.longest_weekly_rest(self, first: Int, last: Int) -> Int {
+  claim every minute in first..=last { @at(minute).weekly_rest.ordinary.minutes <= result }
+
+  var longest = Int(@at(first).weekly_rest.ordinary.minutes)
+  for at, revision in @revisions {
+    invariant longest >= @at(first).weekly_rest.ordinary.minutes
+    invariant every seen in @revisions[..at] {
+      if first < seen.from <= last { seen.limits.weekly_rest.ordinary.minutes <= longest }
+    }
+
+    if first < revision.from <= last {
+      longest = max(longest, revision.limits.weekly_rest.ordinary.minutes)
+    }
+  }
+
+  longest
 }
 
 // A gap between duties is either a rest, or a break in a split shift.

@@ -5,7 +5,7 @@ import ./accounts { Account, Horizon }
 import ./breaches { Breach, Kind }
 import ./cover
 import ./debts { Debt }
-import ./limits { Hours, Limits }
+import ./limits { Agreement, Hours, Limits }
 import ./rests { Role }
 import ./rosters { Roster, limits_at, pick, random_roster, random_shift }
 import ./samples { usual_agreement }
@@ -305,6 +305,65 @@ test "a settled debt stays settled by the same block, whatever is worked next" (
     late = account_of(usual_roster(worked), (now + 24 * (1 + rng.below(5))) * 60)
     for debt in early.debts.filter(debt => early.status(debt) is :settled) {
       expect late.debts.has(debt) and late.status(debt) == :settled
+    }
+  }
+}
+
+// Loads actual times up to `now` that may differ from the plan, and a new roster that may be
+// longer. New limits sometimes start on the first day that had no actual times.
+fn carried_on(edit rng: random.Rng, roster: Roster, was: Int, now: Int) -> Roster {
+  var agreement = roster.agreement
+  if rng.below(8) == 0 { agreement.revise(was, rosters.random_limits(edit rng)) }
+  end = max(roster.end, now + pick(edit rng, [0, 0, 200, 1500]))
+  changed_from = pick(edit rng, [was, now, roster.end, roster.end])
+  kept = roster.duties.filter(duty => duty.start < changed_from)
+  resumes = changed_from + pick(edit rng, [0, 0, 100, 300, 700])
+  Roster { agreement, duties: kept + rosters.random_duties(edit rng, agreement, resumes, end), end }
+}
+
+test "a settled debt stays settled while days are loaded, the roster grows and limits change" {
+  set_time_limit(120s)
+  var rng = random.new(4), settled_count = 0
+  for _ in 0..3000 {
+    var roster = Roster { agreement: rosters.random_agreement(edit rng), duties: [], end: 0 }
+    var now = 0, settled = List<Debt>()
+    while now < 6000 {
+      was = now
+      now += rng.between(1, 300)
+      roster = carried_on(edit rng, roster, was, now)
+      account = account_of(roster, now)
+      for debt in settled {
+        expect account.debts.has(debt) and account.status(debt) == :settled
+      }
+
+      settled = account.debts.filter(debt => account.status(debt) is :settled)
+    }
+
+    settled_count += settled.size
+  }
+
+  expect settled_count >= 1000
+}
+
+// Once it is, a week under the old limit can outlast the next, and choose a later weekly rest.
+fn is_week_shortened(agreement: Agreement) -> Bool {
+  agreement.revisions.any(revision => {
+    was = limits_at(agreement, revision.from - 1).longest_working_week
+    revision.limits.longest_working_week.minutes < was.minutes
+  })
+}
+
+test "a longer roster takes no debt away, unless a revision shortens the working week" {
+  set_time_limit(120s)
+  var rng = random.new(5)
+  for _ in 0..5000 {
+    long = random_roster(edit rng)
+    end = rng.between(1, long.end)
+    short = Roster { ..long, duties: long.duties.filter(duty => duty.start < end), end }
+    owed = account_of(long, 0).debts.map(debt => Debt { ..debt, repayment: none })
+    for debt in account_of(short, 0).debts {
+      expect owed.has(Debt { ..debt, repayment: none })
+        or (debt.role is :weekly and is_week_shortened(long.agreement))
     }
   }
 }

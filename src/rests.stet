@@ -111,15 +111,11 @@ fn week_from(start: Int, gaps: [Span], first: Int, agreement: Agreement) -> Week
     chosen,
     is_decided: weekly_shortfall(gaps[chosen], agreement) == 0 or not candidates.has(last),
     // By then, every rest that began in time has either ended or lasted for a whole weekly rest.
-    certain_at: due + max(weekly_minutes(start, agreement), weekly_minutes(due, agreement)),
+    certain_at: due + agreement.longest_weekly_rest(start, due),
     candidates,
   }
 }
 
-fn weekly_minutes(at: Int, agreement: Agreement) -> Int {
-  agreement.at(at).weekly_rest.ordinary.minutes
-}
-
 fn weekly_shortfall(gap: Span, agreement: Agreement) -> Int {
-  max(weekly_minutes(gap.start, agreement) - gap.minutes(), 0)
+  max(agreement.at(gap.start).weekly_rest.ordinary.minutes - gap.minutes(), 0)
 }
