@@ -44,6 +44,8 @@ The spec doesn't give the agreement's terms, so these need checking against it.
 - An open shift has to sign on within the rostered days. `cover` warns if the rest after it runs
   past them.
 - A driver is also refused a shift that would put off a repayment that's already late.
+- A driver is refused a shift that would turn a rest that has a debt into an `undecided` one. A
+  longer roster lets it be judged.
 - `cover` orders drivers by least new debt, then fewest debts affected, then fewest hours in the
   seven days that end with the shift. Those with no rostered duties are flagged, and come last.
 - `breaches` shows only the worst of the overlapping periods that break one rolling limit. A breach

@@ -10,6 +10,7 @@ pub type Refusal =
   | breaks_limit(Breach)
   | loses_repayment(Debt)  // It holds the debt as it stands without the shift.
   | makes_unrepaid_debt(Debt)
+  | hides_debt(Debt)  // The roster would be too short to tell whether it's still owed.
 
 // What taking the shift would do. Each debt is as it would then stand.
 pub data Effects { new_debts: List<Debt>, moved_repayments: List<Debt> }
@@ -38,16 +39,24 @@ fn with_shift(duties: [Span], shift: Span, agreement: Agreement, horizon: Horizo
 }
 
 // The shift is part of no breach and causes none. Every debt is repaid in time, or else was owed
-// already and is repaid no later than it would have been.
+// already and is repaid no later than it would have been. No rest that had a debt is left
+// undecided.
 spec fn is_safe(before: Account, after: Account, shift: Span) -> Bool {
   (every duty in before.work.spans { duty.end <= shift.start or shift.end <= duty.start })
     and (every breach in after.breaches {
       before.breaches.has(breach)
         and (breach.span.end < shift.start or shift.end < breach.span.start)
     })
-    and every debt in after.debts {
+    and (every debt in after.debts {
       (debt.repayment is some(block) and block.end <= debt.deadline)
         or any was in before.debts { waits_no_longer(debt, was) }
+    })
+    and every was in before.debts {
+      every rest in after.rests {
+        rest.role is not :undecided
+          or rest.span.start < was.rest.start
+          or was.rest.end < rest.span.end
+      }
     }
 }
 
@@ -91,6 +100,11 @@ fn judge(before: Account, after: Account, shift: Span) -> Verdict {
     was = earlier_form(debt, before) else return :refused(:makes_unrepaid_debt(debt))
     return :refused(:loses_repayment(was))
   }
+
+  // An undecided rest makes no debt, so nothing would keep its repayment from going to another.
+  undecided = after.rests.filter(rest => rest.role is :undecided)
+  hidden = before.debts.first_where(was => undecided.any(rest => was.rest.contains(rest.span)))
+  if hidden is some(was) { return :refused(:hides_debt(was)) }
 
   :suggested(effects(before, after))
 }

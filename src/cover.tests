@@ -66,3 +66,13 @@ test "a shift may shorten a rest only if the roster gives the time back" {
 test "a debt that had no repayment doesn't bar a driver" {
   expect verdict(short_rest_then([]), shift(2, 7, 20), 2, 3) == no_effects()
 }
+
+// The shift moves the first weekly rest later, and the next week's end beyond the roster. The new
+// debt would take the hour that repays the third rest, whose own debt would be out of sight.
+test "a shift can't leave it undecided whether a debt is owed" {
+  duties: List<Span> = [shift(0, 8, 16), shift(2, 13, 21), shift(4, 17, 23), shift(5, 10, 20)]
+  later = [shift(6, 7, 9), shift(8, 5, 11), shift(8, 23, 29)]
+  expect verdict(duties + later, shift(0, 16, 18), 0, 10) is :refused(:hides_debt(debt))
+    and (debt.rest.start, debt.repayment) == (at(6, 9), shift(8, 22, 23))
+  expect verdict(duties + later, shift(0, 16, 18), 0, 13) is :suggested(_)
+}

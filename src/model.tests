@@ -202,7 +202,12 @@ fn model_verdict(roster: Roster, shift: Span) -> Text {
   after = diary_of(roster.with_shift(shift))
   if is_limit_broken(before, after, shift) { return "limit" }
   owed_before = before.debts()
-  if after.debts().any(debt => is_harmed(debt, owed_before)) { "debt" } else { "suggested" }
+  if after.debts().any(debt => is_harmed(debt, owed_before)) { return "debt" }
+  is_hidden = after.rests().any(((rest, role)) => {
+    role is :undecided and owed_before.any(was => was.rest.start <= rest.start < was.rest.end)
+  })
+
+  if is_hidden { "debt" } else { "suggested" }
 }
 
 fn account_of(roster: Roster, now: Int) -> Account {
@@ -216,7 +221,7 @@ fn checked_verdict(roster: Roster, shift: Span) -> Text {
     :suggested(_) => "suggested"
     :refused(:on_duty(_)) => "on duty"
     :refused(:breaks_limit(_)) => "limit"
-    :refused(:loses_repayment(_) | :makes_unrepaid_debt(_)) => "debt"
+    :refused(:loses_repayment(_) | :makes_unrepaid_debt(_) | :hides_debt(_)) => "debt"
   }
 
   expect verdict == model_verdict(roster, shift)

@@ -152,6 +152,8 @@ pub fn refusal_text(refusal: Refusal, calendar: Calendar) -> Text {
     :loses_repayment(debt) => "would lose the planned repayment of {debt_text(debt, calendar)}"
     :makes_unrepaid_debt(debt) =>
       "no rostered break would repay a new debt of {debt_text(debt, calendar)}"
+    :hides_debt(debt) =>
+      "the roster would end too soon to check the debt of {debt_text(debt, calendar)}"
   }
 }
 
