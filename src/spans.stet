@@ -1,6 +1,8 @@
 // Stretches of time. An instant is a count of minutes since 1970 in UTC, so a length is the time
 // that really passed, even on a night when the clocks change.
 
+part proofs/spans
+
 pub const minutes_per_day = 24 * 60
 
 // The minutes from `start` up to `end`, which isn't one of them.
@@ -27,9 +29,24 @@ spec fn is_covered(whole: Span, parts: [Span]) -> Bool {
   }
 }
 
+// There's some time between each span and the next.
+pub spec fn are_separate(spans: [Span]) -> Bool {
+  every j in 0..spans.size {
+    every i in 0..j { spans[i].end < spans[j].start }
+  }
+}
+
+// The time from `start` to `end` is all that lies between one duty and the next.
+pub spec fn is_gap(start: Int, end: Int, duties: [Span]) -> Bool {
+  start < end
+    and (any duty in duties { duty.end == start })
+    and (any duty in duties { duty.start == end })
+    and (every duty in duties { duty.end <= start or end <= duty.start })
+}
+
 // The times when one driver is at work.
 pub type Timeline { pub readonly spans: List<Span> }
-  claim are_in_order(@spans)
+  claim are_separate(@spans)
 
 // Duties may come in any order. Those that touch become one, as when a late finish runs into the
 // next duty on the roster.
@@ -41,48 +58,118 @@ pub fn Timeline.of(duties: [Span]) -> Timeline {
   // No time off is taken for work, which could hide a short rest.
   claim every span in result.spans { is_covered(span, duties) }
 
-  Timeline { spans: join(duties.sorted_by(duty => duty.start), _ => false) }
-}
+  claim every span in result.spans { is_bounded_by(span, duties) }
 
-// Returns the runs of work that are left once the gaps that `is_bridged` picks are filled in.
-pub fn Timeline.runs(self, is_bridged: fn(Span) -> Bool) -> List<Span> { join(@spans, is_bridged) }
-
-fn join(spans: [Span], is_bridged: fn(Span) -> Bool) -> List<Span> {
-  proved require every j in 0..spans.size {
-    every i in 0..j { spans[i].start <= spans[j].start }
-  }
-
-  claim are_in_order(result)
-  claim every span in spans {
-    any run in result { run.contains(span) }
-  }
-
-  claim if (every gap: Span { not is_bridged(gap) }) {
-    every run in result { is_covered(run, spans) }
-  }
-
-  var runs = List<Span>()
-  var current = spans.first() else return runs
-  for span in spans {
-    if span.start <= current.end or is_bridged(Span { start: current.end, end: span.start }) {
-      current = Span { start: current.start, end: max(current.end, span.end) }
+  sorted = duties.sorted_by(duty => duty.start)
+  var joined = List<Span>()
+  var current = sorted.first() else return Timeline { spans: joined }
+  for duty in sorted {
+    if duty.start <= current.end {
+      current = Span { start: current.start, end: max(current.end, duty.end) }
     } else {
-      runs.push(current)
-      current = span
+      joined.push(current)
+      current = duty
     }
   }
 
-  runs.push(current)
+  joined.push(current)
+  Timeline { spans: joined }
+}
+
+// The whole starts with one of the parts, and ends with one.
+pub spec fn is_bounded_by(whole: Span, parts: [Span]) -> Bool {
+  (any part in parts { part.start == whole.start })
+    and (any part in parts { part.end == whole.end })
+}
+
+// Returns the time off just before one of the spans.
+pub fn Timeline.gap_before(self, at: Int) -> Span {
+  require 1 <= at < @spans.size
+
+  Span { start: @spans[at - 1].end, end: @spans[at].start }
+}
+
+// A run starts with the span at `first`, and goes on at least as far as the one at `last`.
+pub spec fn Timeline.runs_on(self, first: Int, last: Int, is_bridged: fn(Span) -> Bool) -> Bool {
+  0 <= first <= last < @spans.size
+    and (first == 0 or not is_bridged(@gap_before(first)))
+    and every at in first + 1..last + 1 { is_bridged(@gap_before(at)) }
+}
+
+// Returns the runs of work that are left once the gaps that `is_bridged` picks are filled in.
+pub fn Timeline.runs(self, is_bridged: fn(Span) -> Bool) -> List<Span> {
+  claim every first in 0..@spans.size {
+    every last in first..@spans.size {
+      if @runs_on(first, last, is_bridged) {
+        any run in result {
+          run.start == @spans[first].start and @spans[last].end <= run.end
+        }
+      }
+    }
+  }
+
+  claim every run in result {
+    any last in 0..@spans.size {
+      any first in 0..last + 1 {
+        @runs_on(first, last, is_bridged)
+          and run.start == @spans[first].start
+          and run.end == @spans[last].end
+      }
+    }
+  }
+
+  var runs = List<Span>(), first_at = 0
+  for at, span in @spans {
+    invariant 0 <= first_at <= at
+    invariant first_at == @spans.size or @runs_on(first_at, at, is_bridged)
+    invariant every first in 0..first_at {
+      every last in first..@spans.size {
+        if @runs_on(first, last, is_bridged) {
+          any run in runs {
+            run.start == @spans[first].start and @spans[last].end <= run.end
+          }
+        }
+      }
+    }
+
+    if at + 1 < @spans.size and is_bridged(@gap_before(at + 1)) { continue }
+    runs.push(Span { start: @spans[first_at].start, end: span.end })
+    first_at = at + 1
+  }
+
   runs
 }
 
+pub spec fn Timeline.is_on_duty(self, minute: Int) -> Bool {
+  any span in @spans { span.start <= minute < span.end }
+}
+
+// Counts the minutes on duty from `start` up to `end`, one at a time.
+pub spec fn Timeline.count_on_duty(self, start: Int, end: Int) -> Int {
+  range_list(start, end).count(minute => @is_on_duty(minute))
+}
+
 pub fn Timeline.minutes_within(self, window: Span) -> Int {
+  claim result == @count_on_duty(window.start, window.end)
+
   first = @spans.partition_point(span => span.end <= window.start)
   var total = 0
-  for span in @spans[first..] {
+  spec var counted_to = window.start
+  for at in first..@spans.size {
+    invariant window.start <= counted_to <= window.end
+      and total == @count_on_duty(window.start, counted_to)
+    invariant counted_to
+      == if at == first { window.start } else { min(@spans[at - 1].end, window.end) }
+
+    span = @spans[at]
     if span.start >= window.end { break }
-    total += min(span.end, window.end) - max(span.start, window.start)
+    (start, end) = (max(span.start, window.start), min(span.end, window.end))
+    total += end - start
+    proof counts_free(self, window.start, counted_to, start)
+    proof counts_busy(self, window.start, start, end)
+    spec counted_to = end
   }
 
+  proof counts_free(self, window.start, counted_to, window.end)
   total
 }
