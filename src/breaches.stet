@@ -9,6 +9,12 @@ pub data Breach { kind: Kind, span: Span, minutes: Int, limit: Hours }
 
 // Returns the breaches in order of their start.
 pub fn find(work: Timeline, agreement: Agreement) -> List<Breach> {
+  claim has_short_rests(result, work, agreement)
+  claim has_long_runs(result, :long_day, work, agreement)
+  claim has_long_runs(result, :long_week, work, agreement)
+  claim has_overfull_periods(result, work, agreement)
+  claim every breach in result { is_real(breach, work, agreement) }
+
   found = short_rests(work, agreement)
     + long_days(work, agreement)
     + long_weeks(work, agreement)
@@ -17,9 +23,12 @@ pub fn find(work: Timeline, agreement: Agreement) -> List<Breach> {
 }
 
 fn short_rests(work: Timeline, agreement: Agreement) -> List<Breach> {
+  claim has_short_rests(result, work, agreement)
+  claim every breach in result { is_real(breach, work, agreement) }
+
   var found = List<Breach>()
   for at in 1..work.spans.size {
-    span = Span { start: work.spans[at - 1].end, end: work.spans[at].start }
+    span = work.gap_before(at)
     limit = agreement.at(span.start).daily_rest.shortest
     if agreement.is_rest(span) and span.minutes() < limit.minutes {
       found.push(Breach { kind: :short_rest, span, minutes: span.minutes(), limit })
@@ -30,17 +39,44 @@ fn short_rests(work: Timeline, agreement: Agreement) -> List<Breach> {
 }
 
 fn long_days(work: Timeline, agreement: Agreement) -> List<Breach> {
-  work
-    .runs(gap => not agreement.is_rest(gap))
+  claim has_long_runs(result, :long_day, work, agreement)
+  claim every breach in result { is_real(breach, work, agreement) }
+
+  working_days(work, agreement)
     .filter_map(day => too_long(:long_day, day, agreement.at(day.start).longest_working_day))
+}
+
+fn working_days(work: Timeline, agreement: Agreement) -> List<Span> {
+  claim work.has_runs(result, gap => goes_on(:long_day, gap, agreement))
+
+  days = work.runs(gap => not agreement.is_rest(gap))
+  proof spans.same_runs(
+    work,
+    days,
+    gap => not agreement.is_rest(gap),
+    gap => goes_on(:long_day, gap, agreement),
+  )
+  days
 }
 
 // Returns the runs of work between rests that are long enough to be weekly ones.
 pub fn working_weeks(work: Timeline, agreement: Agreement) -> List<Span> {
-  work.runs(gap => not agreement.can_be_weekly_rest(gap))
+  claim work.has_runs(result, gap => goes_on(:long_week, gap, agreement))
+
+  weeks = work.runs(gap => not agreement.can_be_weekly_rest(gap))
+  proof spans.same_runs(
+    work,
+    weeks,
+    gap => not agreement.can_be_weekly_rest(gap),
+    gap => goes_on(:long_week, gap, agreement),
+  )
+  weeks
 }
 
 fn long_weeks(work: Timeline, agreement: Agreement) -> List<Breach> {
+  claim has_long_runs(result, :long_week, work, agreement)
+  claim every breach in result { is_real(breach, work, agreement) }
+
   working_weeks(work, agreement)
     .filter_map(week => too_long(:long_week, week, agreement.at(week.start).longest_working_week))
 }
@@ -53,6 +89,9 @@ fn too_long(kind: Kind, span: Span, limit: Hours) -> Breach? {
 // Of all the periods that overlap a duty, the fullest starts at some sign-on or ends at some
 // sign-off, so only those are measured.
 fn overfull_periods(work: Timeline, agreement: Agreement) -> List<Breach> {
+  claim has_overfull_periods(result, work, agreement)
+  claim every breach in result { is_real(breach, work, agreement) }
+
   var found = List<Breach>()
   for duty in work.spans {
     for rule in agreement.at(duty.start).rolling_hours {
@@ -85,4 +124,86 @@ pub fn without_repeats(all: [Breach]) -> List<Breach> {
   }
 
   kept.sorted_by(breach => breach.span.start)
+}
+
+// The rest of this file is for claims. It states the limits without the helpers that the code uses
+// to measure them, so that a slip there can't change the claims too.
+spec fn is_too_short(start: Int, end: Int, agreement: Agreement) -> Bool {
+  rules = agreement.at(start)
+  rules.longest_split_break.minutes < end - start < rules.daily_rest.shortest.minutes
+}
+
+// A working day goes on across a split break, and a week across any gap that's too short to end it.
+spec fn goes_on(kind: Kind, gap: Span, agreement: Agreement) -> Bool {
+  rules = agreement.at(gap.start)
+  if kind is :long_day {
+    gap.end - gap.start <= rules.longest_split_break.minutes
+  } else {
+    gap.end - gap.start < rules.weekly_rest.shortest.minutes
+  }
+}
+
+spec fn longest_run(kind: Kind, start: Int, agreement: Agreement) -> Int {
+  rules = agreement.at(start)
+  if kind is :long_day {
+    rules.longest_working_day.minutes
+  } else {
+    rules.longest_working_week.minutes
+  }
+}
+
+spec fn has_breach(found: [Breach], kind: Kind, start: Int, end: Int) -> Bool {
+  any breach in found {
+    breach.kind == kind and breach.span.start == start and end <= breach.span.end
+  }
+}
+
+spec fn has_short_rests(found: [Breach], work: Timeline, agreement: Agreement) -> Bool {
+  every at in 1..work.spans.size {
+    (start, end) = (work.spans[at - 1].end, work.spans[at].start)
+    if is_too_short(start, end, agreement) { has_breach(found, :short_rest, start, end) }
+  }
+}
+
+spec fn has_long_runs(found: [Breach], kind: Kind, work: Timeline, agreement: Agreement) -> Bool {
+  every first in 0..work.spans.size {
+    every last in first..work.spans.size {
+      (start, end) = (work.spans[first].start, work.spans[last].end)
+      if work.runs_on(first, last, gap => goes_on(kind, gap, agreement))
+          and end - start > longest_run(kind, start, agreement) {
+        has_breach(found, kind, start, end)
+      }
+    }
+  }
+}
+
+spec fn has_period(found: [Breach], work: Timeline, start: Int, end: Int, most: Hours) -> Bool {
+  work.count_on_duty(start, end) <= most.minutes or has_breach(found, :rolling_hours, start, end)
+}
+
+spec fn has_overfull_periods(found: [Breach], work: Timeline, agreement: Agreement) -> Bool {
+  every duty in work.spans {
+    every rule in agreement.at(duty.start).rolling_hours {
+      has_period(found, work, duty.start, duty.start + rule.days * 24 * 60, rule.most)
+        and has_period(found, work, duty.end - rule.days * 24 * 60, duty.end, rule.most)
+    }
+  }
+}
+
+// Nobody is refused a shift for a breach that isn't one.
+spec fn is_real(breach: Breach, work: Timeline, agreement: Agreement) -> Bool {
+  (start, end) = (breach.span.start, breach.span.end)
+  match breach.kind {
+    :short_rest => is_too_short(start, end, agreement) and any at in 1..work.spans.size {
+      start == work.spans[at - 1].end and end == work.spans[at].start
+    }
+    :long_day | :long_week => end - start > longest_run(breach.kind, start, agreement)
+      and work.is_in_run(breach.span, gap => goes_on(breach.kind, gap, agreement))
+    :rolling_hours => any duty in work.spans {
+      (start == duty.start or end == duty.end)
+        and any rule in agreement.at(duty.start).rolling_hours {
+          end - start == rule.days * 24 * 60 and work.count_on_duty(start, end) > rule.most.minutes
+        }
+    }
+  }
 }

@@ -96,31 +96,38 @@ pub spec fn Timeline.runs_on(self, first: Int, last: Int, is_bridged: fn(Span) -
     and every at in first + 1..last + 1 { is_bridged(@gap_before(at)) }
 }
 
-// Returns the runs of work that are left once the gaps that `is_bridged` picks are filled in.
-pub fn Timeline.runs(self, is_bridged: fn(Span) -> Bool) -> List<Span> {
-  claim every first in 0..@spans.size {
+// The span is a run, or the first part of one.
+pub spec fn Timeline.is_in_run(self, span: Span, is_bridged: fn(Span) -> Bool) -> Bool {
+  any last in 0..@spans.size {
+    any first in 0..last + 1 {
+      @runs_on(first, last, is_bridged)
+        and span.start == @spans[first].start
+        and span.end == @spans[last].end
+    }
+  }
+}
+
+// These are all of the runs, and each goes as far as it should.
+pub spec fn Timeline.has_runs(self, runs: [Span], is_bridged: fn(Span) -> Bool) -> Bool {
+  (every run in runs { @is_in_run(run, is_bridged) }) and every first in 0..@spans.size {
     every last in first..@spans.size {
       if @runs_on(first, last, is_bridged) {
-        any run in result {
+        any run in runs {
           run.start == @spans[first].start and @spans[last].end <= run.end
         }
       }
     }
   }
+}
 
-  claim every run in result {
-    any last in 0..@spans.size {
-      any first in 0..last + 1 {
-        @runs_on(first, last, is_bridged)
-          and run.start == @spans[first].start
-          and run.end == @spans[last].end
-      }
-    }
-  }
+// Returns the runs of work that are left once the gaps that `is_bridged` picks are filled in.
+pub fn Timeline.runs(self, is_bridged: fn(Span) -> Bool) -> List<Span> {
+  claim @has_runs(result, is_bridged)
 
   var runs = List<Span>(), first_at = 0
   for at, span in @spans {
     invariant 0 <= first_at <= at
+    invariant every run in runs { @is_in_run(run, is_bridged) }
     invariant first_at == @spans.size or @runs_on(first_at, at, is_bridged)
     invariant every first in 0..first_at {
       every last in first..@spans.size {

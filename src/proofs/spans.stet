@@ -53,3 +53,16 @@ pub proof fn fullest_period(work: Timeline, spell: Span, start: Int, length: Int
     }
   }
 }
+
+// Two tests that agree on every gap make the same runs.
+pub proof fn same_runs(work: Timeline, runs: [Span], f: fn(Span) -> Bool, g: fn(Span) -> Bool) {
+  require work.has_runs(runs, f)
+  require every at in 1..work.spans.size { f(work.gap_before(at)) == g(work.gap_before(at)) }
+  claim work.has_runs(runs, g)
+
+  prove every first in 0..work.spans.size {
+    every last in first..work.spans.size {
+      work.runs_on(first, last, f) == work.runs_on(first, last, g)
+    }
+  }
+}
