@@ -21,6 +21,8 @@ pub type Account {
   claim @certain_until <= @horizon.actual_end
 
 pub fn Account.of(duties: [Span], agreement: Agreement, horizon: Horizon) -> Account {
+  claim result.horizon == horizon and result.work == Timeline.of(duties)
+  claim result.breaches == breaches.find(result.work, agreement)
   claim result.rests == rests.find(result.work, agreement, horizon.roster_end)
   claim result.debts == debts.find(result.rests)
 

@@ -1,6 +1,8 @@
 // Finds where a driver's duties break a limit.
-import ./limits { Agreement, Hours }
+import ./limits { Agreement, Hours, RollingLimit }
 import ./spans { Span, Timeline, minutes_per_day }
+
+part proofs/breaches
 
 pub type Kind = short_rest | long_day | long_week | rolling_hours
 
@@ -9,10 +11,7 @@ pub data Breach { kind: Kind, span: Span, minutes: Int, limit: Hours }
 
 // Returns the breaches in order of their start.
 pub fn find(work: Timeline, agreement: Agreement) -> List<Breach> {
-  claim has_short_rests(result, work, agreement)
-  claim has_long_runs(result, :long_day, work, agreement)
-  claim has_long_runs(result, :long_week, work, agreement)
-  claim has_overfull_periods(result, work, agreement)
+  claim misses_none(result, work, agreement)
   claim every breach in result { is_real(breach, work, agreement) }
 
   found = short_rests(work, agreement)
@@ -190,6 +189,13 @@ spec fn has_overfull_periods(found: [Breach], work: Timeline, agreement: Agreeme
   }
 }
 
+pub spec fn misses_none(found: [Breach], work: Timeline, agreement: Agreement) -> Bool {
+  has_short_rests(found, work, agreement)
+    and has_long_runs(found, :long_day, work, agreement)
+    and has_long_runs(found, :long_week, work, agreement)
+    and has_overfull_periods(found, work, agreement)
+}
+
 // Nobody is refused a shift for a breach that isn't one.
 spec fn is_real(breach: Breach, work: Timeline, agreement: Agreement) -> Bool {
   (start, end) = (breach.span.start, breach.span.end)
@@ -205,5 +211,52 @@ spec fn is_real(breach: Breach, work: Timeline, agreement: Agreement) -> Bool {
           end - start == rule.days * 24 * 60 and work.count_on_duty(start, end) > rule.most.minutes
         }
     }
+  }
+}
+
+// What a driver may count on around a shift, said without any list of breaches.
+pub spec fn keeps_limits(work: Timeline, agreement: Agreement, shift: Span) -> Bool {
+  (every at in 1..work.spans.size {
+    (start, end) = (work.spans[at - 1].end, work.spans[at].start)
+    end < shift.start or shift.end < start or not is_too_short(start, end, agreement)
+  })
+    and keeps_runs_short(:long_day, work, agreement, shift)
+    and keeps_runs_short(:long_week, work, agreement, shift)
+    and every spell in work.spans {
+      every rule in agreement.at(spell.start).rolling_hours {
+        if spell.start <= shift.start
+            and shift.end <= spell.end
+            and governs(rule, spell, work, agreement) {
+          keeps_hours(rule, work, shift)
+        }
+      }
+    }
+}
+
+spec fn keeps_runs_short(kind: Kind, work: Timeline, agreement: Agreement, shift: Span) -> Bool {
+  every first in 0..work.spans.size {
+    every last in first..work.spans.size {
+      (start, end) = (work.spans[first].start, work.spans[last].end)
+      if start <= shift.end
+          and shift.start <= end
+          and work.runs_on(first, last, gap => goes_on(kind, gap, agreement)) {
+        end - start <= longest_run(kind, start, agreement)
+      }
+    }
+  }
+}
+
+// The limit's period is as long as this spell on duty, and no revision lifts it within that period.
+spec fn governs(rule: RollingLimit, spell: Span, work: Timeline, agreement: Agreement) -> Bool {
+  end = spell.start + rule.days * 24 * 60
+  spell.end <= end and every duty in work.spans {
+    if spell.end <= duty.end <= end { agreement.at(duty.start).rolling_hours.has(rule) }
+  }
+}
+
+// This is about every period that overlaps the shift, and not only those that the code measures.
+spec fn keeps_hours(rule: RollingLimit, work: Timeline, shift: Span) -> Bool {
+  every start in shift.start - rule.days * 24 * 60 + 1..shift.end {
+    work.count_on_duty(start, start + rule.days * 24 * 60) <= rule.most.minutes
   }
 }

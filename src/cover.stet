@@ -27,14 +27,22 @@ pub fn assess(duties: [Span], shift: Span, agreement: Agreement, horizon: Horizo
     every duty in duties { not duty.overlaps(shift) }
   }
 
-  judge(
-    Account.of(duties, agreement, horizon),
-    with_shift(duties, shift, agreement, horizon),
-    shift,
-  )
+  claim if result is :suggested(..) {
+    breaches.keeps_limits(with_shift(duties, shift, agreement, horizon).work, agreement, shift)
+  }
+
+  after = with_shift(duties, shift, agreement, horizon)
+  verdict = judge(Account.of(duties, agreement, horizon), after, shift)
+  prove if verdict is :suggested(..) { breaches.keeps_limits(after.work, agreement, shift) } by {
+    breaches.clear_shift_keeps_limits(after.breaches, after.work, agreement, shift)
+  }
+
+  verdict
 }
 
 fn with_shift(duties: [Span], shift: Span, agreement: Agreement, horizon: Horizon) -> Account {
+  claim result == Account.of(duties + [shift], agreement, horizon)
+
   Account.of(duties + [shift], agreement, horizon)
 }
 
