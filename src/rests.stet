@@ -32,10 +32,109 @@ spec fn misses_no_rest(found: [Span], work: Timeline, agreement: Agreement) -> B
   }
 }
 
+// Each is such a gap, but for the last, which follows the last duty and stops where the roster
+// does.
+spec fn invents_no_rest(
+  found: [Span],
+  work: Timeline,
+  agreement: Agreement,
+  roster_end: Int,
+) -> Bool {
+  last_duty = work.spans.last() else return found.size == 0
+  found.last() is some(last)
+    and last.start == last_duty.end
+    and last.end == max(last_duty.end, roster_end)
+    and every at in 0..found.size - 1 { is_between_duties(found[at], work, agreement) }
+}
+
+spec fn is_between_duties(gap: Span, work: Timeline, agreement: Agreement) -> Bool {
+  gap.end - gap.start > agreement.at(gap.start).longest_split_break.minutes
+    and any i in 1..work.spans.size {
+      gap.start == work.spans[i - 1].end and gap.end == work.spans[i].start
+    }
+}
+
+// Each week runs from the end of one weekly or undecided rest to the next, and ends with the right
+// one.
+spec fn has_right_roles(
+  found: [Rest],
+  gaps: [Span],
+  first_sign_on: Int,
+  agreement: Agreement,
+) -> Bool {
+  found.size == gaps.size and every chosen in 0..found.size {
+    every first in 0..chosen + 1 {
+      if is_one_week(found, first, chosen) {
+        start = if first == 0 { first_sign_on } else { gaps[first - 1].end }
+        ends_week(start, gaps, first, chosen, found[chosen].role is :undecided, agreement)
+      }
+    }
+  }
+}
+
+spec fn is_one_week(found: [Rest], first: Int, last: Int) -> Bool {
+  0 <= first <= last < found.size
+    and (first == 0 or found[first - 1].role is not :daily)
+    and found[last].role is not :daily
+    and every at in first..last { found[at].role is :daily }
+}
+
+// This is README.md's rule for the week that begins at `start`, whose first rest is at `first`.
+spec fn ends_week(
+  start: Int,
+  gaps: [Span],
+  first: Int,
+  chosen: Int,
+  is_undecided: Bool,
+  agreement: Agreement,
+) -> Bool {
+  due = start + agreement.at(start).longest_working_week.minutes
+  last = gaps.size - 1
+  0 <= first <= chosen <= last
+    and is_eligible(gaps, chosen, agreement)
+    and is_undecided
+      == (missing(gaps[chosen], agreement) > 0 and (chosen == last or gaps[last].start <= due))
+    and every other in first..gaps.size {
+      if other != chosen and is_eligible(gaps, other, agreement) {
+        if gaps[other].start > due {
+          chosen < other
+        } else {
+          (own, others) = (missing(gaps[chosen], agreement), missing(gaps[other], agreement))
+          gaps[chosen].start <= due and (own < others or (own == others and other < chosen))
+        }
+      }
+    }
+}
+
+spec fn is_eligible(gaps: [Span], at: Int, agreement: Agreement) -> Bool {
+  gap = gaps.get(at) else return false
+  at == gaps.size - 1 or gap.end - gap.start >= agreement.at(gap.start).weekly_rest.shortest.minutes
+}
+
+spec fn missing(gap: Span, agreement: Agreement) -> Int {
+  max(agreement.at(gap.start).weekly_rest.ordinary.minutes - (gap.end - gap.start), 0)
+}
+
 // The last rest is cut off at `roster_end`, since nothing is known of the time after that.
 pub fn find(work: Timeline, agreement: Agreement, roster_end: Int) -> List<Rest> {
   claim are_in_order(result)
   claim misses_no_rest(result.map(rest => rest.span), work, agreement)
+  claim invents_no_rest(result.map(rest => rest.span), work, agreement, roster_end)
+  claim if work.spans.first() is some(duty) {
+    has_right_roles(result, result.map(rest => rest.span), duty.start, agreement)
+  }
+
+  // Nothing is owed for a rest that only the roster's end has cut short.
+  claim if result.last() is some(last) {
+    last.role is :undecided or (last.role is :weekly and missing(last.span, agreement) == 0)
+  }
+
+  // A rest that has ended is never left undecided if it's too short to be a weekly one.
+  claim every at in 0..result.size - 1 {
+    (start, end) = (result[at].span.start, result[at].span.end)
+    result[at].role is :daily or end - start >= agreement.at(start).weekly_rest.shortest.minutes
+  }
+
   claim every rest in result {
     every duty in work.spans { not rest.span.overlaps(duty) }
   }
@@ -56,6 +155,19 @@ pub fn find(work: Timeline, agreement: Agreement, roster_end: Int) -> List<Rest>
 
   var next = 0, week_start = first_duty.start
   while next < gaps.size {
+    invariant 0 <= next <= gaps.size and rests.size == gaps.size
+    invariant every at in 0..gaps.size { rests[at].span == gaps[at] }
+    invariant every at in next..gaps.size { rests[at].role is :daily }
+    invariant next == 0 or rests[next - 1].role is not :daily
+    invariant week_start == if next == 0 { first_duty.start } else { gaps[next - 1].end }
+    invariant has_right_roles(rests, gaps, first_duty.start, agreement)
+    invariant every at in 0..gaps.size {
+      rests[at].role is :daily or is_eligible(gaps, at, agreement)
+    }
+
+    invariant rests[gaps.size - 1].role is not :weekly
+      or missing(gaps[gaps.size - 1], agreement) == 0
+
     week = week_from(week_start, gaps, next, agreement)
     for candidate in week.candidates { rests[candidate].role_certain_at = week.certain_at }
     edit weekly = rests[week.chosen]
@@ -71,12 +183,19 @@ pub fn find(work: Timeline, agreement: Agreement, roster_end: Int) -> List<Rest>
 fn rest_gaps(work: Timeline, agreement: Agreement, roster_end: Int) -> List<Span> {
   claim spans.are_in_order(result)
   claim misses_no_rest(result, work, agreement)
+  claim invents_no_rest(result, work, agreement, roster_end)
   claim every gap in result {
     every duty in work.spans { not gap.overlaps(duty) }
   }
 
   var gaps = List<Span>()
   for at, duty in work.spans {
+    invariant if at == work.spans.size {
+      invents_no_rest(gaps, work, agreement, roster_end)
+    } else {
+      every gap in gaps { is_between_duties(gap, work, agreement) }
+    }
+
     if work.spans.get(at + 1) is some(next) {
       gap = Span { start: duty.end, end: next.start }
       if agreement.is_rest(gap) { gaps.push(gap) }
@@ -94,10 +213,32 @@ data Week { candidates: List<Int>, chosen: Int, is_decided: Bool, certain_at: In
 // The weekly rest is the least shortened of those that begin in time, or the latest in a tie, so a
 // day off in midweek makes no debt if a full weekend follows. If none is in time, it's the next.
 fn week_from(start: Int, gaps: [Span], first: Int, agreement: Agreement) -> Week {
+  proved require 0 <= first < gaps.size
+  proved require every j in 0..gaps.size {
+    every i in 0..j { gaps[i].start < gaps[j].start }
+  }
+
+  claim ends_week(start, gaps, first, result.chosen, not result.is_decided, agreement)
+
   last = gaps.size - 1
   var due = start + agreement.at(start).longest_working_week.minutes
   var candidates = List<Int>()
+  spec in_time = due
   for at in first..gaps.size {
+    invariant every other in candidates {
+      first <= other < at and is_eligible(gaps, other, agreement)
+    }
+
+    invariant every other in first..at {
+      if is_eligible(gaps, other, agreement) { candidates.has(other) }
+    }
+
+    invariant if due == in_time {
+      every other in candidates { gaps[other].start <= due }
+    } else {
+      due > in_time and candidates.size == 1 and gaps[candidates[0]].start == due
+    }
+
     if gaps[at].start > due and not candidates.is_empty() { break }
     if at == last or agreement.can_be_weekly_rest(gaps[at]) {
       candidates.push(at)
