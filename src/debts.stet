@@ -22,6 +22,7 @@ pub spec fn is_short(rest: Rest) -> Bool {
 
 pub spec fn is_owed_for(debt: Debt, rest: Rest) -> Bool {
   debt.rest == rest.span
+    and debt.role == rest.role
     and debt.minutes == rest.rule.ordinary.minutes - (rest.span.end - rest.span.start)
     and debt.deadline == rest.span.end + rest.rule.repay_within_days * 24 * 60
 }
@@ -50,6 +51,25 @@ pub spec fn share_no_minute(debts: [Debt]) -> Bool {
   }
 }
 
+spec fn is_unused(block: Span, rest: Rest, debts: [Debt]) -> Bool {
+  block.start < block.end
+    and is_spare(block, rest)
+    and every debt in debts { are_apart(debt.repayment, block) }
+}
+
+// If a later rest has room for the debt that no repayment uses, the debt is repaid by then.
+spec fn misses_no_room(debt: Debt, debts: [Debt], all_rests: [Rest]) -> Bool {
+  every rest in all_rests {
+    every room: Span {
+      if rest.span.start >= debt.rest.end
+          and room.end - room.start == debt.minutes
+          and is_unused(room, rest, debts) {
+        debt.repayment is some(block) and block.end <= room.end
+      }
+    }
+  }
+}
+
 // Returns the debts in order of deadline.
 pub fn find(all_rests: [Rest]) -> List<Debt> {
   proved require rests.are_in_order(all_rests)
@@ -63,7 +83,13 @@ pub fn find(all_rests: [Rest]) -> List<Debt> {
     any rest in all_rests { is_short(rest) and is_owed_for(debt, rest) }
   }
 
+  // No rest is owed for twice.
+  claim every j in 0..result.size {
+    every i in 0..j { result[i].rest != result[j].rest }
+  }
+
   claim every debt in result { is_properly_repaid(debt, all_rests) }
+  claim every debt in result { misses_no_room(debt, result, all_rests) }
 
   // No minute is counted twice: not for two debts, nor for a debt and any rest's ordinary part.
   claim share_no_minute(result)
@@ -96,14 +122,50 @@ fn repay(edit debts: List<Debt>, all_rests: [Rest]) {
   claim every i in 0..debts.size { Debt { ..debts[i], repayment: none } == (old debts)[i] }
   claim every debt in debts { is_properly_repaid(debt, all_rests) }
   claim share_no_minute(debts)
+  claim every debt in debts { misses_no_room(debt, debts, all_rests) }
 
   var free = spare_time(all_rests)
-  for may_be_late in [false, true] {
-    invariant is_consistent(debts, free, all_rests)
+  for pass, may_be_late in [false, true] {
+    invariant is_consistent(debts, free, all_rests) and holds_unused(free, debts, all_rests)
+    invariant every debt in debts {
+      if pass == 2 or debt.repayment is not none { misses_no_room(debt, debts, all_rests) }
+    }
 
     for at in 0..debts.size {
+      invariant holds_unused(free, debts, all_rests)
+      invariant every i, debt in debts {
+        if (may_be_late and i < at) or debt.repayment is not none {
+          misses_no_room(debt, debts, all_rests)
+        }
+      }
+
       if debts[at].repayment is not none { continue }
-      debts[at].repayment = take_block(edit free, debts[at], may_be_late)
+      spec before = debts
+      block = take_block(edit free, debts[at], may_be_late)
+      debts[at].repayment = block
+      prove if may_be_late or block is not none { misses_no_room(debts[at], before, all_rests) }
+      proof repaying_makes_no_room(before, debts, at, all_rests)
+    }
+  }
+}
+
+proof fn repaying_makes_no_room(before: [Debt], after: [Debt], at: Int, all_rests: [Rest]) {
+  require 0 <= at < before.size == after.size, before[at].repayment is none
+  require every i in 0..before.size { i == at or before[i] == after[i] }
+  claim every debt in after {
+    if misses_no_room(debt, before, all_rests) { misses_no_room(debt, after, all_rests) }
+  }
+}
+
+// No spare time has been lost from the free time, but for what the repayments use.
+spec fn holds_unused(free: [Span], debts: [Debt], all_rests: [Rest]) -> Bool {
+  every rest in all_rests {
+    every room: Span {
+      if is_unused(room, rest, debts) {
+        any span in free {
+          rest.span.start <= span.start <= room.start and room.end <= span.end
+        }
+      }
     }
   }
 }
@@ -128,6 +190,12 @@ fn spare_time(all_rests: [Rest]) -> List<Span> {
     any rest in all_rests { is_spare(span, rest) }
   }
 
+  claim every rest in all_rests {
+    start = rest.span.start + rest.rule.ordinary.minutes
+    start >= rest.span.end
+      or any span in result { span.start == start and span.end == rest.span.end }
+  }
+
   var spare = List<Span>()
   for rest in all_rests {
     if rest.ordinary_end() < rest.span.end {
@@ -140,6 +208,13 @@ fn spare_time(all_rests: [Rest]) -> List<Span> {
 
 // Takes the earliest block that repays the whole debt out of the free time.
 fn take_block(edit free: List<Span>, debt: Debt, may_be_late: Bool) -> Span? {
+  proved require spans.are_in_order(free)
+  claim every span in old free {
+    if span.start >= debt.rest.end and span.end - span.start >= debt.minutes {
+      if result is some(block) { block.end <= span.start + debt.minutes } else { not may_be_late }
+    }
+  }
+
   at = try free.find_where(span => span.start >= debt.rest.end and span.minutes() >= debt.minutes)
   block = Span { start: free[at].start, end: free[at].start + debt.minutes }
   if block.end > debt.deadline and not may_be_late { return none }

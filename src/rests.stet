@@ -18,7 +18,9 @@ pub fn Rest.ordinary_end(self) -> Int { @span.start + @rule.ordinary.minutes }
 
 pub spec fn are_in_order(rests: [Rest]) -> Bool {
   every j in 0..rests.size {
-    every i in 0..j { rests[i].span.end <= rests[j].span.start }
+    every i in 0..j {
+      rests[i].span.start < rests[i].span.end <= rests[j].span.start
+    }
   }
 }
 
