@@ -20,11 +20,47 @@ pub type Account {
 }
   claim @certain_until <= @horizon.actual_end
 
+pub spec fn is_rest_between(gap: Span, duties: [Span], agreement: Agreement) -> Bool {
+  spans.is_gap(gap, duties)
+    and gap.end - gap.start > agreement.at(gap.start).longest_split_break.minutes
+}
+
+// The gap is among the rests, and is a daily one unless it's long enough to be weekly.
+pub spec fn has_rest(all_rests: [Rest], gap: Span, agreement: Agreement) -> Bool {
+  any rest in all_rests {
+    rest.span == gap
+      and (rest.role is :daily
+        or gap.end - gap.start >= agreement.at(gap.start).weekly_rest.shortest.minutes)
+  }
+}
+
 pub fn Account.of(duties: [Span], agreement: Agreement, horizon: Horizon) -> Account {
   claim result.horizon == horizon and result.work == Timeline.of(duties)
   claim result.breaches == breaches.find(result.work, agreement)
   claim result.rests == rests.find(result.work, agreement, horizon.roster_end)
   claim result.debts == debts.find(result.rests)
+
+  // These go straight from the duties to the rests and the debts.
+  claim every gap: Span {
+    if is_rest_between(gap, duties, agreement) { has_rest(result.rests, gap, agreement) }
+  }
+
+  claim every debt in result.debts { is_rest_between(debt.rest, duties, agreement) }
+  claim every gap: Span {
+    missing = agreement.at(gap.start).daily_rest.ordinary.minutes - (gap.end - gap.start)
+    if missing > 0 and is_rest_between(gap, duties, agreement) {
+      any debt in result.debts { debt.rest == gap and debt.minutes == missing }
+    }
+  }
+
+  // Time that hasn't been loaded is no part of any rest, so it repays nothing.
+  claim every rest in result.rests {
+    any duty in duties { duty.end == rest.span.start }
+  }
+
+  claim if (every duty in duties { duty.start <= horizon.roster_end }) {
+    every rest in result.rests { rest.span.end <= max(rest.span.start, horizon.roster_end) }
+  }
 
   // Nobody is on duty during a repayment.
   claim every debt in result.debts {
@@ -36,6 +72,10 @@ pub fn Account.of(duties: [Span], agreement: Agreement, horizon: Horizon) -> Acc
   work = Timeline.of(duties)
   all_rests = rests.find(work, agreement, horizon.roster_end)
   all_debts = debts.find(all_rests)
+  prove every gap: Span { spans.is_gap(gap, duties) == work.has_gap(gap) } by {
+    spans.same_gaps(duties, work, gap)
+  }
+
   Account {
     horizon,
     certain_until: certain_until(all_rests, all_debts, horizon.actual_end),

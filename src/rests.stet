@@ -50,10 +50,7 @@ spec fn invents_no_rest(
 }
 
 spec fn is_between_duties(gap: Span, work: Timeline, agreement: Agreement) -> Bool {
-  gap.end - gap.start > agreement.at(gap.start).longest_split_break.minutes
-    and any i in 1..work.spans.size {
-      gap.start == work.spans[i - 1].end and gap.end == work.spans[i].start
-    }
+  gap.end - gap.start > agreement.at(gap.start).longest_split_break.minutes and work.has_gap(gap)
 }
 
 // Each week runs from the end of one weekly or undecided rest to the next, and ends with the right

@@ -36,12 +36,12 @@ pub spec fn are_separate(spans: [Span]) -> Bool {
   }
 }
 
-// The time from `start` to `end` is all that lies between one duty and the next.
-pub spec fn is_gap(start: Int, end: Int, duties: [Span]) -> Bool {
-  start < end
-    and (any duty in duties { duty.end == start })
-    and (any duty in duties { duty.start == end })
-    and (every duty in duties { duty.end <= start or end <= duty.start })
+// The span is all of the time between one duty and the next, whatever order they're listed in.
+pub spec fn is_gap(gap: Span, duties: [Span]) -> Bool {
+  gap.start < gap.end
+    and (any duty in duties { duty.end == gap.start })
+    and (any duty in duties { duty.start == gap.end })
+    and (every duty in duties { duty.end <= gap.start or gap.end <= duty.start })
 }
 
 // The times when one driver is at work.
@@ -74,6 +74,12 @@ pub fn Timeline.of(duties: [Span]) -> Timeline {
 
   joined.push(current)
   Timeline { spans: joined }
+}
+
+pub spec fn Timeline.has_gap(self, gap: Span) -> Bool {
+  any at in 1..@spans.size {
+    gap.start == @spans[at - 1].end and gap.end == @spans[at].start
+  }
 }
 
 // The whole starts with one of the parts, and ends with one.

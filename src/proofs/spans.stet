@@ -1,4 +1,4 @@
-// Lemmas about counting the minutes on duty.
+// Lemmas about a timeline's minutes on duty, its runs and its gaps.
 part of spans
 
 proof fn counts_split(work: Timeline, start: Int, middle: Int, end: Int) {
@@ -65,4 +65,21 @@ pub proof fn same_runs(work: Timeline, runs: [Span], f: fn(Span) -> Bool, g: fn(
       work.runs_on(first, last, f) == work.runs_on(first, last, g)
     }
   }
+}
+
+// Joining duties into a timeline neither makes a gap nor loses one.
+pub proof fn same_gaps(duties: [Span], work: Timeline, gap: Span) {
+  require work == Timeline.of(duties)
+  claim is_gap(gap, duties) == work.has_gap(gap)
+
+  if is_gap(gap, duties) {
+    prove every span in work.spans { not (span.start <= gap.start < span.end) }
+    prove every span in work.spans { not (span.start <= gap.end - 1 < span.end) }
+    prove is_gap(gap, work.spans)
+    if work.spans.find_where(span => span.start == gap.end) is some(at) {
+      prove at >= 1 and work.spans[at - 1].end == gap.start
+    }
+  }
+
+  if work.has_gap(gap) { prove is_gap(gap, work.spans) }
 }
