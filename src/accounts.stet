@@ -3,7 +3,7 @@
 import ./breaches { Breach }
 import ./debts { Debt }
 import ./limits { Agreement, Days }
-import ./rests { Rest }
+import ./rests { Rest, Role }
 import ./spans { Span, Timeline, minutes_per_day }
 
 // Duties that start before `actual_end` were worked, and the others are planned. Nothing is known
@@ -25,12 +25,14 @@ pub spec fn is_rest_between(gap: Span, duties: [Span], agreement: Agreement) -> 
     and gap.end - gap.start > agreement.at(gap.start).longest_split_break.minutes
 }
 
-// The gap is among the rests, and is a daily one unless it's long enough to be weekly.
+// A rest between duties is a daily one, unless it's long enough to be weekly.
+pub spec fn may_have_role(gap: Span, role: Role, agreement: Agreement) -> Bool {
+  role is :daily or gap.end - gap.start >= agreement.at(gap.start).weekly_rest.shortest.minutes
+}
+
 pub spec fn has_rest(all_rests: [Rest], gap: Span, agreement: Agreement) -> Bool {
   any rest in all_rests {
-    rest.span == gap
-      and (rest.role is :daily
-        or gap.end - gap.start >= agreement.at(gap.start).weekly_rest.shortest.minutes)
+    rest.span == gap and may_have_role(gap, rest.role, agreement)
   }
 }
 
@@ -45,7 +47,10 @@ pub fn Account.of(duties: [Span], agreement: Agreement, horizon: Horizon) -> Acc
     if is_rest_between(gap, duties, agreement) { has_rest(result.rests, gap, agreement) }
   }
 
-  claim every debt in result.debts { is_rest_between(debt.rest, duties, agreement) }
+  claim every debt in result.debts {
+    is_rest_between(debt.rest, duties, agreement) and may_have_role(debt.rest, debt.role, agreement)
+  }
+
   claim every gap: Span {
     missing = agreement.at(gap.start).daily_rest.ordinary.minutes - (gap.end - gap.start)
     if missing > 0 and is_rest_between(gap, duties, agreement) {

@@ -3,7 +3,10 @@ import ./accounts { Account, Horizon }
 import ./breaches { Breach }
 import ./debts { Debt }
 import ./limits { Agreement }
+import ./rests
 import ./spans { Span }
+
+part proofs/cover
 
 pub type Refusal =
   | on_duty(Span)
@@ -31,13 +34,41 @@ pub fn assess(duties: [Span], shift: Span, agreement: Agreement, horizon: Horizo
     breaches.keeps_limits(with_shift(duties, shift, agreement, horizon).work, agreement, shift)
   }
 
+  claim if result is :suggested(..) {
+    every was in Account.of(duties, agreement, horizon).debts {
+      was.rest.overlaps(shift) or is_kept(was, with_shift(duties, shift, agreement, horizon))
+    }
+  }
+
+  before = Account.of(duties, agreement, horizon)
   after = with_shift(duties, shift, agreement, horizon)
-  verdict = judge(Account.of(duties, agreement, horizon), after, shift)
+  verdict = judge(before, after, shift)
   prove if verdict is :suggested(..) { breaches.keeps_limits(after.work, agreement, shift) } by {
     breaches.clear_shift_keeps_limits(after.breaches, after.work, agreement, shift)
   }
 
+  prove every was in before.debts {
+    if verdict is :suggested(..) and not was.rest.overlaps(shift) { is_kept(was, after) }
+  } by {
+    prove accounts.is_rest_between(was.rest, duties + [shift], agreement)
+    keeps_debt(was, before, after, shift, agreement)
+  }
+
   verdict
+}
+
+// The debt is still there, and is repaid in time or no later than it was. The one way for it to go
+// is that its rest is no longer the weekly one, and is a full daily rest.
+spec fn is_kept(was: Debt, after: Account) -> Bool {
+  (any debt in after.debts {
+    waits_no_longer(debt, was)
+      or ((debt.rest, debt.minutes, debt.deadline) == (was.rest, was.minutes, was.deadline)
+        and debt.repayment is some(block)
+        and block.end <= was.deadline)
+  })
+    or (was.role is :weekly and any rest in after.rests {
+      rest.span == was.rest and rest.role is :daily and not debts.is_short(rest)
+    })
 }
 
 fn with_shift(duties: [Span], shift: Span, agreement: Agreement, horizon: Horizon) -> Account {

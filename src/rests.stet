@@ -53,6 +53,11 @@ spec fn is_between_duties(gap: Span, work: Timeline, agreement: Agreement) -> Bo
   gap.end - gap.start > agreement.at(gap.start).longest_split_break.minutes and work.has_gap(gap)
 }
 
+pub spec fn has_right_rule(rest: Rest, agreement: Agreement) -> Bool {
+  limits = agreement.at(rest.span.start)
+  rest.rule == if rest.role is :daily { limits.daily_rest } else { limits.weekly_rest }
+}
+
 // Each week runs from the end of one weekly or undecided rest to the next, and ends with the right
 // one.
 spec fn has_right_roles(
@@ -138,10 +143,7 @@ pub fn find(work: Timeline, agreement: Agreement, roster_end: Int) -> List<Rest>
     every duty in work.spans { not rest.span.overlaps(duty) }
   }
 
-  claim every rest in result {
-    limits = agreement.at(rest.span.start)
-    rest.rule == if rest.role is :daily { limits.daily_rest } else { limits.weekly_rest }
-  }
+  claim every rest in result { has_right_rule(rest, agreement) }
 
   first_duty = work.spans.first() else return []
   gaps = rest_gaps(work, agreement, roster_end)
