@@ -46,6 +46,13 @@ pub fn Ledger.drivers_by_name(self) -> List<Driver> {
 
 // Returns the minute from which the limits apply, or none if they replace the original ones.
 pub fn Ledger.revise_limits(edit self, revised: Limits, asked: Int?, may_replace: Bool) -> Int? {
+  // Unless that's asked for, days that have been worked keep the limits that they had.
+  claim if not may_replace and (old @loaded) is some(loaded) {
+    every minute in Int.min_value()..loaded.horizon.actual_end {
+      @agreement.at(minute) == (old @agreement).at(minute)
+    }
+  }
+
   actual_end = @loaded?.horizon.actual_end
   from = (asked else actual_end) else {
     @agreement = Agreement { original: revised }
@@ -78,7 +85,27 @@ pub fn Ledger.assess(self, driver: Driver, shift: Span) -> Verdict {
 
 // Adds the shift to the driver's roster, unless the verdict refuses it.
 pub fn Ledger.assign(edit self, name: Str, shift: Span) -> Verdict {
-  claim if succeeds and result is :refused(_) { identical(self, old self) }
+  claim if fails or result is :refused(_) { identical(self, old self) }
+
+  // The verdict is on all of the driver's duties, and the shift joins that driver's roster alone.
+  claim if succeeds {
+    (old @loaded) is some(loaded)
+      and (old @drivers).get(sheets.driver_key(name)) is some(was)
+      and loaded.horizon.actual_end <= shift.start < loaded.horizon.roster_end
+      and result == cover.assess(was.worked + was.planned, shift, old @agreement, loaded.horizon)
+      and (result is :refused(_)
+        or (@drivers.get(sheets.driver_key(name)) is some(now)
+          and now.name == was.name
+          and now.worked == was.worked
+          and now.planned == was.planned + [shift]))
+  }
+
+  claim every key: Text {
+    key == sheets.driver_key(name) or @drivers.get(key) == (old @drivers).get(key)
+  }
+
+  claim identical(self, Ledger { ..old self, drivers: @drivers })
+  claim if (old self).holds_only_loaded_days() { @holds_only_loaded_days() }
 
   @check_open_shift(shift)
   var driver = @driver(name)
@@ -95,6 +122,41 @@ spec fn Ledger.knows(self, minute: Int) -> Bool {
   @loaded is some(loaded) and loaded.start <= minute < loaded.horizon.roster_end
 }
 
+spec fn Ledger.has_actuals(self, minute: Int) -> Bool {
+  @loaded is some(loaded) and loaded.start <= minute < loaded.horizon.actual_end
+}
+
+// A duty on any other day would turn the unknown time beside it into a rest.
+spec fn Ledger.holds_only_loaded_days(self) -> Bool {
+  (@loaded is not some(loaded) or loaded.start <= loaded.horizon.actual_end) and every key: Text {
+    (every duty in worked_by(@drivers, key) { @has_actuals(duty.start) })
+      and every duty in planned_for(@drivers, key) {
+        @knows(duty.start) and not @has_actuals(duty.start)
+      }
+  }
+}
+
+spec fn worked_by(drivers: Map<Text, Driver>, key: Str) -> [Span] {
+  if drivers.get(key) is some(driver) { driver.worked } else { [] }
+}
+
+spec fn planned_for(drivers: Map<Text, Driver>, key: Str) -> [Span] {
+  if drivers.get(key) is some(driver) { driver.planned } else { [] }
+}
+
+spec fn have_same_duties(a: Map<Text, Driver>, b: Map<Text, Driver>) -> Bool {
+  every key: Text {
+    worked_by(a, key) == worked_by(b, key) and planned_for(a, key) == planned_for(b, key)
+  }
+}
+
+// On these days the duties are those listed, and on all others they're as they were.
+spec fn is_replaced(was: [Span], now: [Span], start: Int, end: Int, listed: [Span]) -> Bool {
+  every duty: Span {
+    now.has(duty) == if start <= duty.start < end { listed.has(duty) } else { was.has(duty) }
+  }
+}
+
 // What a load did. A new or absent driver may be a slip in the file, so they're named.
 pub data Receipt {
   days: Span,
@@ -103,12 +165,39 @@ pub data Receipt {
   absent: List<Text> = [],
 }
 
+spec fn takes_actuals(
+  was: Map<Text, Driver>,
+  now: Map<Text, Driver>,
+  sheet: Sheet,
+  key: Str,
+) -> Bool {
+  (start, end) = (sheet.days.start, sheet.days.end)
+  is_replaced(worked_by(was, key), worked_by(now, key), start, end, sheet.listed_for(key))
+    and is_replaced(planned_for(was, key), planned_for(now, key), start, end, [])
+}
+
 pub fn Ledger.load_actuals(edit self, sheet: Sheet, now: Int, may_replace: Bool) -> Receipt {
   // The only time that becomes known is the time that the sheet covers.
   claim every minute: Int {
     if succeeds {
       @knows(minute) == ((old self).knows(minute) or sheet.days.start <= minute < sheet.days.end)
     }
+  }
+
+  claim every minute: Int {
+    if succeeds {
+      @has_actuals(minute)
+        == ((old self).has_actuals(minute) or sheet.days.start <= minute < sheet.days.end)
+    }
+  }
+
+  // None of the sheet's duties is lost, and nor is any of another day, with the debts that it made.
+  claim every key: Text {
+    if succeeds and sheet.keeps_to_its_days() { takes_actuals(old @drivers, @drivers, sheet, key) }
+  }
+
+  claim if (old self).holds_only_loaded_days() and sheet.keeps_to_its_days() {
+    @holds_only_loaded_days()
   }
 
   days = sheet.days
@@ -124,7 +213,16 @@ pub fn Ledger.load_actuals(edit self, sheet: Sheet, now: Int, may_replace: Bool)
   if not may_replace { @refuse_changes(sheet, days, driver => driver.worked) }
 
   var receipt = Receipt { days, new_drivers: add_drivers(edit @drivers, sheet, days) }
+  spec before = @drivers
   for key, edit driver in @drivers {
+    invariant every other: Text {
+      if _rest.has(other) or not before.has(other) {
+        @drivers.get(other) == before.get(other)
+      } else {
+        not sheet.keeps_to_its_days() or takes_actuals(before, @drivers, sheet, other)
+      }
+    }
+
     duties = sheet.duties_of(key)
     if duties.is_empty() and driver.planned.any(duty => starts_in(duty, days)) {
       receipt.absent.push(driver.name)
@@ -147,6 +245,23 @@ pub fn Ledger.load_actuals(edit self, sheet: Sheet, now: Int, may_replace: Bool)
   receipt
 }
 
+spec fn takes_roster(
+  was: Map<Text, Driver>,
+  now: Map<Text, Driver>,
+  sheet: Sheet,
+  start: Int,
+  key: Str,
+) -> Bool {
+  worked_by(now, key) == worked_by(was, key)
+    and is_replaced(
+      planned_for(was, key),
+      planned_for(now, key),
+      start,
+      sheet.days.end,
+      sheet.listed_for(key),
+    )
+}
+
 // Rows for days that already have actual times are left out.
 pub fn Ledger.load_roster(edit self, sheet: Sheet, may_replace: Bool) -> Receipt {
   claim every minute: Int {
@@ -154,6 +269,23 @@ pub fn Ledger.load_roster(edit self, sheet: Sheet, may_replace: Bool) -> Receipt
       (old self).knows(minute) or sheet.days.start <= minute < sheet.days.end
     }
   }
+
+  // A plan never becomes, or changes, what was worked.
+  claim every minute: Int { @has_actuals(minute) == (old self).has_actuals(minute) }
+  claim every key: Text {
+    if succeeds {
+      (old @loaded) is some(loaded)
+        and takes_roster(
+          old @drivers,
+          @drivers,
+          sheet,
+          max(sheet.days.start, loaded.horizon.actual_end),
+          key,
+        )
+    }
+  }
+
+  claim if (old self).holds_only_loaded_days() { @holds_only_loaded_days() }
 
   was = @horizon()
   if sheet.days.end <= was.actual_end {
@@ -165,7 +297,16 @@ pub fn Ledger.load_roster(edit self, sheet: Sheet, may_replace: Bool) -> Receipt
   if not may_replace { @refuse_changes(sheet, days, driver => driver.planned) }
 
   var receipt = Receipt { days, new_drivers: add_drivers(edit @drivers, sheet, days) }
+  spec before = @drivers
   for key, edit driver in @drivers {
+    invariant every other: Text {
+      if _rest.has(other) or not before.has(other) {
+        @drivers.get(other) == before.get(other)
+      } else {
+        takes_roster(before, @drivers, sheet, days.start, other)
+      }
+    }
+
     duties = sheet.duties_of(key).filter(duty => starts_in(duty, days))
     receipt.duty_count += duties.size
     replace_days(edit driver.planned, days, duties)
@@ -179,12 +320,24 @@ pub fn Ledger.load_roster(edit self, sheet: Sheet, may_replace: Bool) -> Receipt
 fn starts_in(duty: Span, days: Span) -> Bool { days.start <= duty.start < days.end }
 
 fn replace_days(edit duties: List<Span>, days: Span, replacements: [Span]) {
+  claim every duty: Span {
+    duties.has(duty)
+      == (replacements.has(duty)
+        or ((old duties).has(duty) and not (days.start <= duty.start < days.end)))
+  }
+
   duties.retain(duty => not starts_in(duty, days))
   duties.extend(replacements)
 }
 
 // Returns the names that are new.
 fn add_drivers(edit drivers: Map<Text, Driver>, sheet: Sheet, days: Span) -> List<Text> {
+  claim have_same_duties(drivers, old drivers)
+  claim every key: Text {
+    drivers.has(key)
+      or every duty in sheet.listed_for(key) { not (days.start <= duty.start < days.end) }
+  }
+
   var names = List<Text>()
   for key, listed in sheet.drivers {
     if drivers.has(key) or not listed.duties.any(duty => starts_in(duty, days)) { continue }
@@ -197,6 +350,8 @@ fn add_drivers(edit drivers: Map<Text, Driver>, sheet: Sheet, days: Span) -> Lis
 
 // This is how a misspelled name goes away once its rows have been corrected.
 fn drop_idle_drivers(edit drivers: Map<Text, Driver>) {
+  claim have_same_duties(drivers, old drivers)
+
   drivers.retain((_, driver) => not driver.worked.is_empty() or not driver.planned.is_empty())
 }
 

@@ -82,3 +82,11 @@ test "a night that overran into the next rostered duty is accepted" {
   _ = ledger.load_actuals(sheet([("Ann", 3, 22, 6)]), later, false)
   expect ledger.account(ledger.driver("Ann")).work.spans == [shift(2, 14, 22), shift(3, 22, 33)]
 }
+
+test "an assigned shift joins one driver's roster, and a refused one changes nothing" {
+  var ledger = started()
+  expect ledger.assign("bo", shift(3, 13, 15)) is :refused(_) and ledger == started()
+  expect ledger.assign(" BO", shift(4, 6, 14)) is :suggested(_)
+  expect ledger.driver("Bo").planned == [shift(3, 6, 14), shift(4, 6, 14)]
+  expect ledger.driver("Ann") == started().driver("Ann")
+}

@@ -18,11 +18,23 @@ pub data DriverDuties { name: Text, duties: List<Span> }
 // Every duty that signs on within `days`, by `driver_key`. All other time in those days is rest.
 pub data Sheet { days: Span, drivers: Map<Text, DriverDuties> }
 
+pub spec fn Sheet.listed_for(self, key: Str) -> [Span] {
+  if @drivers.get(key) is some(driver) { driver.duties } else { [] }
+}
+
+pub spec fn Sheet.keeps_to_its_days(self) -> Bool {
+  every _, driver in @drivers {
+    every duty in driver.duties { @days.start <= duty.start < @days.end }
+  }
+}
+
 // If "ann" weren't "Ann", each would seem to rest while the other worked.
 pub fn driver_key(name: Str) -> Text { unicode.name_key(name) }
 
 // The sheet covers the `stated` days, or else the days that it has duties on.
 pub fn Sheet.parse(text: Str, calendar: Calendar, stated: DateRange?) -> Sheet {
+  tested claim if succeeds { result.keeps_to_its_days() }
+
   duties = read_duties(text, calendar)
   range = stated else range_of(duties)
   if duties.first_where(duty => duty.date < range.first or duty.date > range.last) is some(duty) {
@@ -49,6 +61,8 @@ pub fn Sheet.parse(text: Str, calendar: Calendar, stated: DateRange?) -> Sheet {
 }
 
 pub fn Sheet.duties_of(self, key: Str) -> List<Span> {
+  claim result == @listed_for(key)
+
   driver = @drivers.get(key) else return []
   driver.duties
 }

@@ -67,3 +67,16 @@ test "a damaged file doesn't panic" (position: u16, new_byte: u8?) {
   if new_byte is some(byte) { input[index] = byte } else { input.truncate(index) }
   _ = Sheet.parse(input.utf8_lossy(), Calendar("Europe/London"), none) catch _ { return }
 }
+
+test "a duty signs on within its sheet's days, even as the clocks change at midnight" {
+  (zone_name, date, first, last) = each(
+    ("Europe/London", "2026-03-29", "00:00", "23:59"),
+    ("Europe/London", "2026-10-25", "00:00", "23:59"),
+    ("America/Santiago", "2026-04-04", "00:00", "23:59-04:00"),
+    ("America/Santiago", "2026-09-06", "01:00", "23:59"),
+    ("America/Havana", "2026-11-01", "00:00-04:00", "23:59"),
+  )
+  rows = "Ann,{date},{first},06:00\nAnn,{date},{last},06:00"
+  sheet = Sheet.parse(header + rows, Calendar(zone_name), none)
+  expect sheet.duties_of("ann").map(duty => duty.start) == [sheet.days.start, sheet.days.end - 1]
+}
