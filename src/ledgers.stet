@@ -32,6 +32,11 @@ pub fn Ledger.horizon(self) -> Horizon {
 }
 
 pub fn Ledger.account(self, driver: Driver) -> Account {
+  claim if succeeds {
+    @loaded is some(loaded)
+      and result == Account.of(driver.worked + driver.planned, @agreement, loaded.horizon)
+  }
+
   Account.of(driver.duties(), @agreement, @horizon())
 }
 
@@ -41,6 +46,8 @@ pub fn Ledger.driver(self, name: Str) -> Driver {
 }
 
 pub fn Ledger.drivers_by_name(self) -> List<Driver> {
+  claim is_permutation(result, @drivers.values())
+
   @drivers.values().sorted_by(driver => sheets.driver_key(driver.name))
 }
 

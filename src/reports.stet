@@ -5,8 +5,8 @@ import ./breaches { Breach }
 import ./calendars { Calendar }
 import ./cover { Effects, Refusal }
 import ./debts { Debt }
-import ./ledgers { Ledger, Receipt }
-import ./limits { hours_text }
+import ./ledgers { Driver, Ledger, Receipt }
+import ./limits { Agreement, Limits, hours_text }
 import ./rests { Rest }
 import ./spans { Span, Timeline, minutes_per_day }
 
@@ -47,6 +47,8 @@ fn heading(ledger: Ledger) -> Text {
 }
 
 fn table_text(titles: List<Text>, rows: List<List<Text>>, if_empty: Str) -> Text {
+  claim rows.is_empty() or result == unicode.format_table([titles] + rows, [])
+
   if rows.is_empty() { "{if_empty}\n" } else { unicode.format_table([titles] + rows, []) }
 }
 
@@ -68,17 +70,69 @@ fn repayment_text(debt: Debt, calendar: Calendar) -> Text {
 }
 
 pub fn debt_list(ledger: Ledger, includes_settled: Bool) -> Text {
-  calendar = ledger.calendar()
-  var rows = List<List<Text>>()
-  for driver in ledger.drivers_by_name() {
-    account = ledger.account(driver)
-    listed = if includes_settled { copy account.debts } else { account.open_debts() }
-    for debt in listed {
-      rows.push([driver.name] + debt_cells(debt, account.status(debt), calendar))
+  claim if succeeds {
+    result
+      == heading(ledger)
+        + table_text(["Driver"] + debt_titles, debt_rows(ledger, includes_settled), nothing_owed)
+  }
+
+  rows = debt_rows(ledger, includes_settled)
+  heading(ledger) + table_text(["Driver"] + debt_titles, rows, nothing_owed)
+}
+
+const nothing_owed = "No rest is owed."
+
+fn debt_rows(ledger: Ledger, includes_settled: Bool) -> List<List<Text>> {
+  claim if succeeds {
+    every _, driver in ledger.drivers {
+      shows_debts(result, driver, ledger.account(driver), ledger.calendar())
     }
   }
 
-  heading(ledger) + table_text(["Driver"] + debt_titles, rows, "No rest is owed.")
+  calendar = ledger.calendar()
+  drivers = ledger.drivers_by_name()
+  var rows = List<List<Text>>()
+  for at, driver in drivers {
+    invariant every done in drivers[..at] {
+      shows_debts(rows, done, ledger.account(done), calendar)
+    }
+
+    rows += own_debt_rows(driver, ledger.account(driver), includes_settled, calendar)
+  }
+
+  rows
+}
+
+fn own_debt_rows(
+  driver: Driver,
+  account: Account,
+  includes_settled: Bool,
+  calendar: Calendar,
+) -> List<List<Text>> {
+  claim shows_debts(result, driver, account, calendar)
+
+  listed = if includes_settled { copy account.debts } else { account.open_debts() }
+  listed.map(debt => debt_row(driver, debt, account, calendar))
+}
+
+fn debt_row(driver: Driver, debt: Debt, account: Account, calendar: Calendar) -> List<Text> {
+  [driver.name] + debt_cells(debt, account.status(debt), calendar)
+}
+
+// However old a debt is, it has a row until the driver has really had the time off.
+spec fn shows_debts(
+  rows: [List<Text>],
+  driver: Driver,
+  account: Account,
+  calendar: Calendar,
+) -> Bool {
+  every debt in account.debts {
+    is_given_back(debt, account) or rows.has(debt_row(driver, debt, account, calendar))
+  }
+}
+
+spec fn is_given_back(debt: Debt, account: Account) -> Bool {
+  debt.repayment is some(block) and block.end <= account.horizon.actual_end
 }
 
 // Time off that the roster doesn't yet give in time.
@@ -87,43 +141,80 @@ data Need { driver: Text, deadline: Int, description: Text }
 pub fn time_off(ledger: Ledger, days: u16) -> Text {
   calendar = ledger.calendar()
   now = ledger.horizon().actual_end
-  until = now + Int(days) * minutes_per_day
-  rules = ledger.agreement.at(now)
-  var needs = List<Need>()
-  for driver in ledger.drivers_by_name() {
-    account = ledger.account(driver)
-    for debt in account.pressing_debts(until) {
-      daily = hours_text(rules.daily_rest.ordinary.minutes + debt.minutes)
-      weekly = hours_text(rules.weekly_rest.ordinary.minutes + debt.minutes)
-      var description =
-        "{hours_text(debt.minutes)} back, in a daily rest of {daily} or a weekly one of {weekly}"
-      if debt.repayment is some(block) {
-        description += " (planned late, for {calendar.date(block.start)})"
-      }
-
-      needs.push(Need { driver: driver.name, deadline: debt.deadline, description })
-    }
-
-    for weekly in account.weekly_needs(ledger.agreement) {
-      (deadline, description) = match weekly {
-        :begin_by(minute) => (minute, "to begin a weekly rest")
-        :stay_off_until(minute) => (minute, "to stay off until then, to complete a weekly rest")
-      }
-
-      if deadline <= until {
-        needs.push(Need { driver: driver.name, deadline, description })
-      }
-    }
-  }
-
-  var rows = List<List<Text>>()
-  for need in needs.sorted_by(need => need.deadline) {
+  rows = needs_by_deadline(ledger, now + Int(days) * minutes_per_day).map(need => {
     warning = if need.deadline <= now { " OVERDUE" } else { "" }
-    rows.push([need.driver, calendar.time_text(need.deadline) + warning, need.description])
-  }
+    cells: List<Text> = [need.driver, calendar.time_text(need.deadline) + warning, need.description]
+    cells
+  })
 
   nobody = "Nobody needs more time off in the next {days_text(days)}."
   heading(ledger) + table_text(["Driver", "By", "Needs"], rows, nobody)
+}
+
+fn needs_by_deadline(ledger: Ledger, until: Int) -> List<Need> {
+  claim if succeeds {
+    every _, driver in ledger.drivers { shows_overdue(result, driver, ledger.account(driver)) }
+  }
+
+  calendar = ledger.calendar()
+  drivers = ledger.drivers_by_name()
+  var needs = List<Need>()
+  for at, driver in drivers {
+    invariant every done in drivers[..at] { shows_overdue(needs, done, ledger.account(done)) }
+
+    account = ledger.account(driver)
+    needs += debt_needs(driver, account, ledger.agreement, until, calendar)
+      + weekly_needs(driver, account, ledger.agreement, until)
+  }
+
+  needs.sorted_by(need => need.deadline)
+}
+
+// An overdue debt is among the needs, however long ago it fell due.
+spec fn shows_overdue(needs: [Need], driver: Driver, account: Account) -> Bool {
+  every debt in account.debts {
+    debt.deadline > account.horizon.actual_end
+      or is_given_back(debt, account)
+      or any need in needs {
+        need.driver == driver.name and need.deadline == debt.deadline
+      }
+  }
+}
+
+fn debt_needs(
+  driver: Driver,
+  account: Account,
+  agreement: Agreement,
+  until: Int,
+  calendar: Calendar,
+) -> List<Need> {
+  claim shows_overdue(result, driver, account)
+
+  rules = agreement.at(account.horizon.actual_end)
+  account.pressing_debts(until).map(debt => Need {
+    driver: driver.name,
+    deadline: debt.deadline,
+    description: repayment_advice(debt, rules, calendar),
+  })
+}
+
+fn weekly_needs(driver: Driver, account: Account, agreement: Agreement, until: Int) -> List<Need> {
+  account.weekly_needs(agreement).filter_map(weekly => {
+    (deadline, description) = match weekly {
+      :begin_by(minute) => (minute, "to begin a weekly rest")
+      :stay_off_until(minute) => (minute, "to stay off until then, to complete a weekly rest")
+    }
+
+    if deadline <= until { Need { driver: driver.name, deadline, description } } else { none }
+  })
+}
+
+fn repayment_advice(debt: Debt, rules: Limits, calendar: Calendar) -> Text {
+  daily = hours_text(rules.daily_rest.ordinary.minutes + debt.minutes)
+  weekly = hours_text(rules.weekly_rest.ordinary.minutes + debt.minutes)
+  advice = "{hours_text(debt.minutes)} back, in a daily rest of {daily} or a weekly one of {weekly}"
+  block = debt.repayment else return advice
+  "{advice} (planned late, for {calendar.date(block.start)})"
 }
 
 fn breach_text(breach: Breach, calendar: Calendar) -> Text {
