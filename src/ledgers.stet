@@ -87,6 +87,11 @@ pub fn Ledger.check_open_shift(self, shift: Span) {
 }
 
 pub fn Ledger.assess(self, driver: Driver, shift: Span) -> Verdict {
+  claim if succeeds {
+    @loaded is some(loaded)
+      and result == cover.assess(driver.worked + driver.planned, shift, @agreement, loaded.horizon)
+  }
+
   cover.assess(driver.duties(), shift, @agreement, @horizon())
 }
 

@@ -267,33 +267,72 @@ pub fn assignment(name: Str, shift: Span, effects: Effects, calendar: Calendar) 
 
 data Candidate { name: Text, is_unrostered: Bool, minutes: Int, new_debt: Int, notes: List<Text> }
 
+// The drivers who can take a shift, best first, and a row for each of the others.
+data Choices { able: List<Candidate>, unable: List<List<Text>> }
+
 pub fn candidates(ledger: Ledger, shift: Span) -> Text {
   ledger.check_open_shift(shift)
+  found = choices(ledger, shift)
+  able_table = table_text(
+    ["Can take it", "7-day hours", "Notes"],
+    found.able.map(candidate_cells),
+    "Nobody can take it.",
+  )
+  unable_table = table_text(["Can't take it", "Why"], found.unable, "Nobody is ruled out.")
+  "{heading(ledger)}{shift_heading(ledger, shift)}\n{able_table}\n{unable_table}"
+}
+
+fn choices(ledger: Ledger, shift: Span) -> Choices {
+  // The drivers who are listed as able are exactly those whose verdict suggests them.
+  claim if succeeds {
+    every each in result.able {
+      any _, driver in ledger.drivers {
+        driver.name == each.name and ledger.assess(driver, shift) is :suggested(..)
+      }
+    }
+  }
+
+  claim if succeeds {
+    every _, driver in ledger.drivers {
+      ledger.assess(driver, shift) is :refused(..)
+        or any each in result.able { each.name == driver.name }
+    }
+  }
+
   calendar = ledger.calendar()
-  week = Span { start: shift.end - 7 * minutes_per_day, end: shift.end }
+  drivers = ledger.drivers_by_name()
   var able = List<Candidate>(), unable = List<List<Text>>()
-  for driver in ledger.drivers_by_name() {
+  for at, driver in drivers {
+    invariant every each in able {
+      any done in drivers[..at] {
+        done.name == each.name and ledger.assess(done, shift) is :suggested(..)
+      }
+    }
+
+    invariant every done in drivers[..at] {
+      ledger.assess(done, shift) is :refused(..) or any each in able { each.name == done.name }
+    }
+
     match ledger.assess(driver, shift) {
       :refused(refusal) => unable.push([driver.name, refusal_text(refusal, calendar)])
-      :suggested(effects) => able.push(Candidate {
-        name: driver.name,
-        is_unrostered: driver.planned.is_empty(),
-        minutes: Timeline.of(driver.duties() + [shift]).minutes_within(week),
-        new_debt: effects.new_debts.sum(debt => debt.minutes),
-        notes: effect_notes(effects, calendar),
-      })
+      :suggested(effects) => able.push(candidate_for(driver, shift, effects, calendar))
     }
   }
 
   // Someone who has left, or is away, would otherwise come first as the best rested.
   able.sort_by(each => (each.is_unrostered, each.new_debt, each.notes.size, each.minutes))
-  able_table = table_text(
-    ["Can take it", "7-day hours", "Notes"],
-    able.map(candidate_cells),
-    "Nobody can take it.",
-  )
-  unable_table = table_text(["Can't take it", "Why"], unable, "Nobody is ruled out.")
-  "{heading(ledger)}{shift_heading(ledger, shift)}\n{able_table}\n{unable_table}"
+  Choices { able, unable }
+}
+
+fn candidate_for(driver: Driver, shift: Span, effects: Effects, calendar: Calendar) -> Candidate {
+  week = Span { start: shift.end - 7 * minutes_per_day, end: shift.end }
+  Candidate {
+    name: driver.name,
+    is_unrostered: driver.planned.is_empty(),
+    minutes: Timeline.of(driver.duties() + [shift]).minutes_within(week),
+    new_debt: effects.new_debts.sum(debt => debt.minutes),
+    notes: effect_notes(effects, calendar),
+  }
 }
 
 fn shift_heading(ledger: Ledger, shift: Span) -> Text {

@@ -2,8 +2,9 @@
 import random
 import ./accounts { Horizon }
 import ./ledgers { Loaded }
+import ./limits { RestRule, RollingLimit }
 import ./rosters { random_agreement, random_duties }
-import ./samples { at, shift, shifts, usual_agreement }
+import ./samples { at, hours, shift, shifts, usual_agreement, usual_limits }
 
 fn ledger_of(agreement: Agreement, horizon: Horizon, duties: [(Text, List<Span>)]) -> Ledger {
   var ledger = Ledger { zone_name: "UTC", agreement, loaded: Loaded { start: 0, horizon } }
@@ -92,4 +93,84 @@ test "debts prints each debt once, and due each that's overdue or unplanned and 
   }
 
   expect seen.size == Status.all.size
+}
+
+test "cover prints each driver once, on the side that their verdict gives, and the best first" {
+  var rng = random.new(2), able_count = 0
+  for _ in 0..1000 {
+    ledger = random_ledger(edit rng)
+    horizon = ledger.horizon()
+    start = rng.between(horizon.actual_end, horizon.roster_end - 1)
+    open = Span { start, end: start + rng.between(1, 30) }
+    var able = List<((Bool, Int, Int, Int), Text)>(), unable = List<Text>()
+    for name in ["Ann", "Bo", "Cy", "Dee"] {
+      driver = ledger.driver(name)
+      duties = driver.worked + driver.planned
+      :suggested(effects) = cover.assess(duties, open, ledger.agreement, horizon) else {
+        unable.push(name)
+        continue
+      }
+
+      week = open.end - 7 * 24 * 60
+      rank = (
+        driver.planned.is_empty(),
+        effects.new_debts.sum(debt => debt.minutes),
+        effects.new_debts.size + effects.moved_repayments.size,
+        duties.sum(duty => max(min(duty.end, open.end) - max(duty.start, week), 0)),
+      )
+      able.push((rank, name))
+    }
+
+    report = candidates(ledger, open)
+    expect rows_under(report, "Can take it").map(row => row[0]) == able.sorted().map(each => each.1)
+    expect rows_under(report, "Can't take it").map(row => row[0]) == unable
+    able_count += able.size
+  }
+
+  expect 500 <= able_count <= 3500
+}
+
+test "a shift that would hide a debt is refused with that debt" {
+  debt = Debt { rest: shift(0, 0, 44), role: :weekly, minutes: 60, deadline: at(21, 44) }
+  expect refusal_text(:hides_debt(debt), Calendar("UTC"))
+    == "the roster would end too soon to check the debt of 1:00 due by 1970-01-23 20:00"
+}
+
+test "due, hours and cover go by revised limits" {
+  var agreement = usual_agreement()
+  agreement.revise(at(0, 0), Limits {
+    ..usual_limits(),
+    daily_rest: RestRule { ordinary: hours(12), shortest: hours(9), repay_within_days: 2 },
+    weekly_rest: RestRule { ordinary: hours(50), shortest: hours(30), repay_within_days: 21 },
+    longest_working_week: hours(48),
+    rolling_hours: [RollingLimit { days: 2, most: hours(30) }],
+  })
+
+  horizon = Horizon { actual_end: at(2, 0), roster_end: at(3, 0) }
+  ledger = ledger_of(agreement, horizon, [
+    ("Ann", [shift(0, 14, 22), shift(1, 7, 20)]),
+    ("Bo", shifts([1, 2], 8, 16)),
+  ])
+  expect rows_under(time_off(ledger, 7), "Driver").map(row => row.join("|")) == [
+    "Ann|1970-01-04 02:00|to stay off until then, to complete a weekly rest",
+    "Ann|1970-01-04 07:00|3:00 back, in a daily rest of 15:00 or a weekly one of 53:00",
+    "Bo|1970-01-04 08:00|to begin a weekly rest",
+  ]
+  expect rolling_hours(ledger).lines()[2..4]
+    == ["Driver  Last 2 days (limit 30:00)", "Ann     21:00"]
+  expect candidates(ledger, shift(2, 8, 13)).contains("The roster ends too soon")
+}
+
+test "breaches prints the worst period for each rolling limit, and says which were worked" {
+  rolling_hours: List<RollingLimit> = [
+    RollingLimit { days: 2, most: hours(20) },
+    RollingLimit { days: 3, most: hours(30) },
+  ]
+  agreement = Agreement { original: Limits { ..usual_limits(), rolling_hours } }
+  horizon = Horizon { actual_end: at(2, 0), roster_end: at(3, 0) }
+  ledger = ledger_of(agreement, horizon, [("Ann", shifts([0, 1], 6, 18) + [shift(2, 6, 13)])])
+  expect rows_under(breach_list(ledger), "Driver")
+      .map(row => "{row[1]}: {row[2].cut(',').0}")
+      .sorted()
+    == ["rostered: 31:00 on duty in 3 days", "worked: 24:00 on duty in 2 days"]
 }
