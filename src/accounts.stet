@@ -119,6 +119,9 @@ pub fn Account.status(self, debt: Debt) -> Status {
     == (debt.deadline <= @horizon.actual_end
       and not (debt.repayment is some(block) and block.end <= @horizon.actual_end))
 
+  claim (result is :planned)
+    == (debt.repayment is some(block) and @horizon.actual_end < block.end <= debt.deadline)
+
   if debt.is_repaid_by(@certain_until) { return :settled }
   if debt.is_repaid_by(@horizon.actual_end) { return :taken }
   if debt.deadline <= @horizon.actual_end { return :overdue }
@@ -137,7 +140,8 @@ pub fn Account.open_debts(self) -> List<Debt> {
 // Returns the debts that are overdue, or that are unplanned and fall due by `until`.
 pub fn Account.pressing_debts(self, until: Int) -> List<Debt> {
   claim every debt in @debts {
-    if @status(debt) is :overdue { result.has(debt) }
+    result.has(debt)
+      == (@status(debt) is :overdue or (@status(debt) is :unplanned and debt.deadline <= until))
   }
 
   @debts.filter(debt => match @status(debt) {

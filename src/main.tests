@@ -184,7 +184,6 @@ test "an assigned shift counts against the next one" with scenarios {
   })
 }
 
-// Dee can take either of the two shifts, but not both.
 test "rolling hours are carried forward as days are loaded" with scenarios {
   with_example(() => {
     expect output("hours") == """
@@ -266,6 +265,7 @@ test "a new ledger takes new limits, but no roster until it has actual times" wi
   })
 }
 
+// Dee can take either of the two shifts, but not both.
 const changes: [Str] = [
   "actuals thursday.csv",
   "roster later.csv",
