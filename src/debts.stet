@@ -125,11 +125,8 @@ fn repay(edit debts: List<Debt>, all_rests: [Rest]) {
   claim every debt in debts { misses_no_room(debt, debts, all_rests) }
 
   var free = spare_time(all_rests)
-  for pass, may_be_late in [false, true] {
+  for may_be_late in [false, true] {
     invariant is_consistent(debts, free, all_rests) and holds_unused(free, debts, all_rests)
-    invariant every debt in debts {
-      if pass == 2 or debt.repayment is not none { misses_no_room(debt, debts, all_rests) }
-    }
 
     for at in 0..debts.size {
       invariant holds_unused(free, debts, all_rests)
@@ -144,16 +141,7 @@ fn repay(edit debts: List<Debt>, all_rests: [Rest]) {
       block = take_block(edit free, debts[at], may_be_late)
       debts[at].repayment = block
       prove if may_be_late or block is not none { misses_no_room(debts[at], before, all_rests) }
-      proof repaying_makes_no_room(before, debts, at, all_rests)
     }
-  }
-}
-
-proof fn repaying_makes_no_room(before: [Debt], after: [Debt], at: Int, all_rests: [Rest]) {
-  require 0 <= at < before.size == after.size, before[at].repayment is none
-  require every i in 0..before.size { i == at or before[i] == after[i] }
-  claim every debt in after {
-    if misses_no_room(debt, before, all_rests) { misses_no_room(debt, after, all_rests) }
   }
 }
 

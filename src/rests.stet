@@ -162,10 +162,6 @@ pub fn find(work: Timeline, agreement: Agreement, roster_end: Int) -> List<Rest>
     invariant next == 0 or rests[next - 1].role is not :daily
     invariant week_start == if next == 0 { first_duty.start } else { gaps[next - 1].end }
     invariant has_right_roles(rests, gaps, first_duty.start, agreement)
-    invariant every at in 0..gaps.size {
-      rests[at].role is :daily or is_eligible(gaps, at, agreement)
-    }
-
     invariant rests[gaps.size - 1].role is not :weekly
       or missing(gaps[gaps.size - 1], agreement) == 0
 

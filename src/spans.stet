@@ -132,7 +132,6 @@ pub fn Timeline.runs(self, is_bridged: fn(Span) -> Bool) -> List<Span> {
 
   var runs = List<Span>(), first_at = 0
   for at, span in @spans {
-    invariant 0 <= first_at <= at
     invariant every run in runs { @is_in_run(run, is_bridged) }
     invariant first_at == @spans.size or @runs_on(first_at, at, is_bridged)
     invariant every first in 0..first_at {

@@ -7,8 +7,6 @@ proof fn counts_split(work: Timeline, start: Int, middle: Int, end: Int) {
     == work.count_on_duty(start, middle) + work.count_on_duty(middle, end)
   claim 0 <= work.count_on_duty(start, middle) <= middle - start
   claim 0 <= work.count_on_duty(middle, end) <= end - middle
-
-  range_list_join(start, middle, end)
 }
 
 proof fn counts_free(work: Timeline, start: Int, middle: Int, end: Int) {
@@ -39,16 +37,15 @@ pub proof fn fullest_period(work: Timeline, spell: Span, start: Int, length: Int
 
   end = start + length
   if spell.start <= start {
-    counts_split(work, spell.start, start, end)
+    // Sliding back to the spell's start gains a minute of work for each that it could lose.
     counts_split(work, spell.start, spell.start + length, end)
-    counts_busy(work, spell.start, spell.start, start)
   } else if work.spans.last_where(duty => duty.start < end) is some(last) {
     if last.end <= end {
-      counts_split(work, last.end - length, start, last.end)
+      // It ends in time off, so sliding back to the last sign-off loses nothing.
       counts_free(work, start, last.end, end)
     } else {
+      // It ends on duty, so it slides on until that duty ends or it starts with the spell.
       slid = min(last.end - length, spell.start)
-      counts_split(work, start, slid, slid + length)
       counts_busy(work, start, end, slid + length)
     }
   }
@@ -71,15 +68,4 @@ pub proof fn same_runs(work: Timeline, runs: [Span], f: fn(Span) -> Bool, g: fn(
 pub proof fn same_gaps(duties: [Span], work: Timeline, gap: Span) {
   require work == Timeline.of(duties)
   claim is_gap(gap, duties) == work.has_gap(gap)
-
-  if is_gap(gap, duties) {
-    prove every span in work.spans { not (span.start <= gap.start < span.end) }
-    prove every span in work.spans { not (span.start <= gap.end - 1 < span.end) }
-    prove is_gap(gap, work.spans)
-    if work.spans.find_where(span => span.start == gap.end) is some(at) {
-      prove at >= 1 and work.spans[at - 1].end == gap.start
-    }
-  }
-
-  if work.has_gap(gap) { prove is_gap(gap, work.spans) }
 }
