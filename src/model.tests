@@ -210,6 +210,15 @@ fn model_verdict(roster: Roster, shift: Span) -> Text {
   if is_hidden { "debt" } else { "suggested" }
 }
 
+fn model_effects(roster: Roster, shift: Span) -> cover.Effects {
+  before = diary_of(roster).debts()
+  changed = diary_of(roster.with_shift(shift)).debts().filter(debt => not before.has(debt))
+  cover.Effects {
+    new_debts: changed.filter(debt => before.all(was => was.rest != debt.rest)),
+    moved_repayments: changed.filter(debt => before.any(was => was.rest == debt.rest)),
+  }
+}
+
 fn account_of(roster: Roster, now: Int) -> Account {
   Account.of(roster.duties, roster.agreement, Horizon { actual_end: now, roster_end: roster.end })
 }
@@ -218,7 +227,10 @@ fn account_of(roster: Roster, now: Int) -> Account {
 fn checked_verdict(roster: Roster, shift: Span) -> Text {
   horizon = Horizon { actual_end: 0, roster_end: roster.end }
   verdict: Text = match cover.assess(roster.duties, shift, roster.agreement, horizon) {
-    :suggested(_) => "suggested"
+    :suggested(effects) => {
+      expect effects == model_effects(roster, shift)
+      "suggested"
+    }
     :refused(:on_duty(_)) => "on duty"
     :refused(:breaks_limit(_)) => "limit"
     :refused(:loses_repayment(_) | :makes_unrepaid_debt(_) | :hides_debt(_)) => "debt"

@@ -57,6 +57,18 @@ test "debts and due print an overdue debt, however old it is" {
     == ["Ann|1970-01-09 07:00 OVERDUE"]
 }
 
+test "due counts a deadline that falls just as the actual times end, or as its own days do" {
+  duties = shifts([1, 2, 3, 4, 5, 6, 7], 7, 20) + [shift(0, 14, 22)]
+  horizon = Horizon { actual_end: at(8, 7), roster_end: at(8, 7) }
+  expect time_off(ledger_of(usual_agreement(), horizon, [("Ann", duties)]), 0)
+    .contains("1970-01-09 07:00 OVERDUE")
+
+  first_day = Horizon { actual_end: at(1, 0), roster_end: at(1, 0) }
+  ledger = ledger_of(usual_agreement(), first_day, [("Bo", [shift(0, 0, 8)])])
+  expect time_off(ledger, 5).contains("1970-01-07 00:00  to begin a weekly rest")
+  expect time_off(ledger, 4).contains("Nobody needs")
+}
+
 test "debts prints each debt once, and due each that's overdue or unplanned and near" {
   var rng = random.new(1), seen = Set<Status>()
   for _ in 0..300 {
