@@ -214,6 +214,15 @@ spec fn is_real(breach: Breach, work: Timeline, agreement: Agreement) -> Bool {
   }
 }
 
+// The breach neither touches the shift, nor lies within the spell on duty that the shift is part
+// of.
+pub spec fn is_clear_of(breach: Breach, shift: Span, work: Timeline) -> Bool {
+  (start, end) = (breach.span.start, breach.span.end)
+  (end < shift.start or shift.end < start) and every spell in work.spans {
+    min(start, shift.start) < spell.start or spell.end < max(end, shift.end)
+  }
+}
+
 // What a driver may count on around a shift, said without any list of breaches.
 pub spec fn keeps_limits(work: Timeline, agreement: Agreement, shift: Span) -> Bool {
   (every at in 1..work.spans.size {
@@ -246,10 +255,10 @@ spec fn keeps_runs_short(kind: Kind, work: Timeline, agreement: Agreement, shift
   }
 }
 
-// The limit's period is as long as this spell on duty, and no revision lifts it within that period.
+// No revision lifts the limit within the period that starts with this spell on duty.
 spec fn governs(rule: RollingLimit, spell: Span, work: Timeline, agreement: Agreement) -> Bool {
   end = spell.start + rule.days * 24 * 60
-  spell.end <= end and every duty in work.spans {
+  every duty in work.spans {
     if spell.end <= duty.end <= end { agreement.at(duty.start).rolling_hours.has(rule) }
   }
 }

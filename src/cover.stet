@@ -83,8 +83,7 @@ fn with_shift(duties: [Span], shift: Span, agreement: Agreement, horizon: Horizo
 spec fn is_safe(before: Account, after: Account, shift: Span) -> Bool {
   (every duty in before.work.spans { duty.end <= shift.start or shift.end <= duty.start })
     and (every breach in after.breaches {
-      before.breaches.has(breach)
-        and (breach.span.end < shift.start or shift.end < breach.span.start)
+      before.breaches.has(breach) and breaches.is_clear_of(breach, shift, after.work)
     })
     and (every debt in after.debts {
       (debt.repayment is some(block) and block.end <= debt.deadline)
@@ -128,7 +127,13 @@ fn judge(before: Account, after: Account, shift: Span) -> Verdict {
   }
 
   known = Set.of(before.breaches)
-  breach = after.breaches.first_where(each => each.span.touches(shift) or not known.has(each))
+  joined = after.work.spans.filter(spell => spell.contains(shift))
+  breach = after.breaches.first_where(each => {
+    each.span.touches(shift)
+      or not known.has(each)
+      or joined.any(spell => spell.contains(each.span))
+  })
+
   if breach is some(found) { return :refused(:breaks_limit(found)) }
 
   harmed = after.debts.first_where(debt => {

@@ -1,4 +1,5 @@
-import ./samples { at, shift, shifts, usual_agreement }
+import ./limits { Limits, RollingLimit }
+import ./samples { at, hours, shift, shifts, usual_agreement, usual_limits }
 
 fn verdict(duties: [Span], open: Span, actual_days: Int, roster_days: Int) -> Verdict {
   horizon = Horizon { actual_end: at(actual_days, 0), roster_end: at(roster_days, 0) }
@@ -75,4 +76,14 @@ test "a shift can't leave it undecided whether a debt is owed" {
   expect verdict(duties + later, shift(0, 16, 18), 0, 10) is :refused(:hides_debt(debt))
     and (debt.rest.start, debt.repayment) == (at(6, 9), shift(8, 22, 23))
   expect verdict(duties + later, shift(0, 16, 18), 0, 13) is :suggested(_)
+}
+
+// Only the first and last day of the joined spell are measured, and both were overfull already.
+test "a shift can't join two spells on duty that are each longer than a rolling period" {
+  rolling_hours: List<RollingLimit> = [RollingLimit { days: 1, most: hours(20) }]
+  original = Limits { ..usual_limits(), longest_working_day: hours(100), rolling_hours }
+  duties = [shift(0, 0, 25), shift(1, 2, 27)]
+  horizon = Horizon { actual_end: 0, roster_end: at(7, 0) }
+  expect assess(duties, shift(1, 1, 2), Agreement { original }, horizon)
+    is :refused(:breaks_limit(_))
 }

@@ -8,9 +8,7 @@ pub proof fn clear_shift_keeps_limits(
   shift: Span,
 ) {
   require misses_none(found, work, agreement)
-  require every breach in found {
-    breach.span.end < shift.start or shift.end < breach.span.start
-  }
+  require every breach in found { is_clear_of(breach, shift, work) }
 
   claim keeps_limits(work, agreement, shift)
 
@@ -36,18 +34,20 @@ proof fn clear_shift_keeps_hours(
   rule: RollingLimit,
 ) {
   require has_overfull_periods(found, work, agreement)
-  require every breach in found {
-    breach.span.end < shift.start or shift.end < breach.span.start
-  }
+  require every breach in found { is_clear_of(breach, shift, work) }
 
   require work.spans.has(spell), spell.start <= shift.start and shift.end <= spell.end
-  require governs(rule, spell, work, agreement)
+  require agreement.at(spell.start).rolling_hours.has(rule), governs(rule, spell, work, agreement)
   claim keeps_hours(rule, work, shift)
 
   length = rule.days * 24 * 60
   prove every start in shift.start - length + 1..shift.end {
     work.count_on_duty(start, start + length) <= rule.most.minutes
   } by {
-    spans.fullest_period(work, spell, start, length)
+    if spell.end - spell.start <= length {
+      spans.fullest_period(work, spell, start, length)
+    } else {
+      spans.full_period(work, spell, start, length)
+    }
   }
 }
