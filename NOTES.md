@@ -11,6 +11,9 @@ The spec doesn't give the agreement's terms, so these need checking against it.
   end of a calendar week.
 - **May an extra shift make a debt that the roster doesn't yet repay?** Today it may not, even if
   the deadline is beyond the roster's end. The driver is listed with that reason.
+- **May an extra shift cut a weekly rest that the roster is too short to judge?** Today it may, if
+  that rest had no debt. It becomes `undecided`, since a full one could still follow in time, and a
+  debt appears later if none does.
 - **Should a break be kept for a larger debt?** Today the earliest deadline chooses first, so that
   repayments don't move later on. Another matching could sometimes repay more.
 - **Do leave and sickness count as rest, and can a debt be paid out?** Today all time off duty is
@@ -44,8 +47,8 @@ The spec doesn't give the agreement's terms, so these need checking against it.
 - An open shift has to sign on within the rostered days. `cover` warns if the rest after it runs
   past them.
 - A driver is also refused a shift that would put off a repayment that's already late.
-- A driver is refused a shift that would turn a rest that has a debt into an `undecided` one. A
-  longer roster lets it be judged.
+- A driver is refused a shift that would turn a rest that has a debt, or what's left of it, into an
+  `undecided` one. A longer roster lets it be judged.
 - `cover` orders drivers by least new debt, then fewest debts affected, then fewest hours in the
   seven days that end with the shift. Those with no rostered duties are flagged, and come last.
 - `breaches` shows only the worst of the overlapping periods that break one rolling limit. A breach
