@@ -50,6 +50,7 @@ pub fn assess(duties: [Span], shift: Span, agreement: Agreement, horizon: Horizo
   prove every was in before.debts {
     if verdict is :suggested(..) and not was.rest.overlaps(shift) { is_kept(was, after) }
   } by {
+    // The shift is elsewhere, so the debt's rest is still a rest.
     prove accounts.is_rest_between(was.rest, duties + [shift], agreement)
     keeps_debt(was, before, after, shift, agreement)
   }

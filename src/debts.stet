@@ -129,6 +129,7 @@ fn repay(edit debts: List<Debt>, all_rests: [Rest]) {
     invariant is_consistent(debts, free, all_rests) and holds_unused(free, debts, all_rests)
 
     for at in 0..debts.size {
+      // So the earliest block in the free time is the earliest that there's room for anywhere.
       invariant holds_unused(free, debts, all_rests)
       invariant every i, debt in debts {
         if (may_be_late and i < at) or debt.repayment is not none {

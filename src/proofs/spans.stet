@@ -56,8 +56,6 @@ pub proof fn full_period(work: Timeline, spell: Span, start: Int, length: Int) {
   require work.spans.has(spell), 0 <= length <= spell.end - spell.start
   claim work.count_on_duty(start, start + length)
     <= work.count_on_duty(spell.start, spell.start + length)
-
-  counts_busy(work, spell.start, spell.start, spell.start + length)
 }
 
 // Two tests that agree on every gap make the same runs.
