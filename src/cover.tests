@@ -78,6 +78,17 @@ test "a shift can't leave it undecided whether a debt is owed" {
   expect verdict(duties + later, shift(0, 16, 18), 0, 13) is :suggested(_)
 }
 
+// The shift takes an hour from a full weekly rest. If no full one follows, that hour is owed, and
+// it takes the long night that was to repay Monday's two hours.
+test "a shift can't leave a repayment to be taken by a debt that's still undecided" {
+  duties = short_rest_then([2, 3, 4])
+    + [shift(6, 17, 23), shift(7, 10, 23), shift(8, 10, 14), shift(10, 11, 19), shift(11, 8, 16)]
+  open = shift(8, 14, 15)
+  expect verdict(duties + shifts([12, 13], 3, 16), open, 8, 14) is :refused(:loses_repayment(_))
+  expect verdict(duties, open, 8, 12) is :refused(_)
+  expect verdict(duties, open, 8, 14) is :suggested(_)
+}
+
 // Only the first and last day of the joined spell are measured, and both were overfull already.
 test "a shift can't join two spells on duty that are each longer than a rolling period" {
   rolling_hours: List<RollingLimit> = [RollingLimit { days: 1, most: hours(20) }]
