@@ -311,6 +311,45 @@ test "under any limits, and at the roster's end, verdicts match the model's" {
   expect seen.size == 8 and seen.values().all(count => count >= 20)
 }
 
+// Adds short duties with short rests between them, until every week that was open is over.
+fn worked_on(roster: Roster) -> Roster {
+  end = roster.end + 2000
+  more =
+    List.filled_by(20, at => Span { start: roster.end + at * 100, end: roster.end + at * 100 + 90 })
+
+  Roster { ..roster, duties: roster.duties + more, end }
+}
+
+// The shift trims the latest weekly rest that has ended.
+fn trimming_shift(edit rng: random.Rng, account: Account) -> Span? {
+  rest = try account.rests.last_where(rest => {
+    rest.role is :weekly and rest.span.end < account.horizon.roster_end
+  })
+
+  Span { start: rest.span.start, end: rest.span.start + rng.between(1, 60) }
+}
+
+test "a suggested shift costs no debt its planned repayment, even if no more rest is rostered" {
+  set_time_limit(120s)
+  var rng = random.new(6), debt_count = 0
+  for _ in 0..30000 {
+    roster = random_roster(edit rng)
+    account = account_of(roster, 0)
+    shift = trimming_shift(edit rng, account) else continue
+    verdict = cover.assess(roster.duties, shift, roster.agreement, account.horizon)
+    if verdict is :refused(_) { continue }
+    without = account_of(worked_on(roster), 0).debts
+    with_it = account_of(worked_on(roster).with_shift(shift), 0).debts
+    for was in account.debts.filter(debt => debt.repayment is not none and without.has(debt)) {
+      debt = with_it.first_where(each => each.rest == was.rest) else continue
+      expect repaid_at(debt) <= max(debt.deadline, repaid_at(was))
+      debt_count += 1
+    }
+  }
+
+  expect debt_count >= 10000
+}
+
 test "a settled debt stays settled by the same block, whatever is worked next" (seed: u64) {
   var rng = random.new(seed)
   planned = hourly_duties(edit rng, 0, 40 * 24)
