@@ -49,6 +49,8 @@ The spec doesn't give the agreement's terms, so these need checking against it.
 - A driver is also refused a shift that would put off a repayment that's already late.
 - A driver is refused a shift that would turn a rest that has a debt, or what's left of it, into an
   `undecided` one. A longer roster lets it be judged.
+- A driver is refused a shift that would cost a debt its planned repayment if no more time off
+  followed the roster's end, since an `undecided` rest would then make a debt of its own.
 - `cover` orders drivers by least new debt, then fewest debts affected, then fewest hours in the
   seven days that end with the shift. Those with no rostered duties are flagged, and come last.
 - `breaches` shows only the worst of the overlapping periods that break one rolling limit. A breach

@@ -13,7 +13,8 @@ pub type Refusal =
   | breaks_limit(Breach)
   | loses_repayment(Debt)  // It holds the debt as it stands without the shift.
   | makes_unrepaid_debt(Debt)
-  | hides_debt(Debt)  // The roster would be too short to tell whether it's still owed.
+  | hides_debt(Debt)       // The roster would be too short to tell whether it's still owed.
+  | risks_repayment(Debt)  // A rest that would be undecided may yet make a debt that takes it.
 
 // What taking the shift would do. Each debt is as it would then stand.
 pub data Effects { new_debts: List<Debt>, moved_repayments: List<Debt> }
@@ -21,11 +22,12 @@ pub data Effects { new_debts: List<Debt>, moved_repayments: List<Debt> }
 pub type Verdict = suggested(Effects) | refused(Refusal)
 
 pub fn assess(duties: [Span], shift: Span, agreement: Agreement, horizon: Horizon) -> Verdict {
-  claim (result is :suggested(..)) == is_safe(
-    Account.of(duties, agreement, horizon),
-    with_shift(duties, shift, agreement, horizon),
-    shift,
-  )
+  claim (result is :suggested(..))
+    == (is_safe(
+      Account.of(duties, agreement, horizon),
+      with_shift(duties, shift, agreement, horizon),
+      shift,
+    ) and risks_nothing(duties, shift, agreement, horizon))
   claim if result is :suggested(..) {
     every duty in duties { not duty.overlaps(shift) }
   }
@@ -55,7 +57,22 @@ pub fn assess(duties: [Span], shift: Span, agreement: Agreement, horizon: Horizo
     keeps_debt(was, before, after, shift, agreement)
   }
 
-  verdict
+  if verdict is :refused(_) { return verdict }
+
+  // An undecided rest makes no debt yet, so see what it would do if no better rest follows it.
+  busy = duties + [endless_duty(horizon)]
+  without = Account.of(busy, agreement, horizon)
+  with_it = with_shift(busy, shift, agreement, horizon)
+  was = displaced(before.debts, without.debts, with_it.debts) else return verdict
+  :refused(:risks_repayment(was))
+}
+
+// Returns a debt that has a repayment, and that's worse off with the shift than without.
+fn displaced(owed: [Debt], without: [Debt], with_it: [Debt]) -> Debt? {
+  claim (result is none) == displaces_none(owed, without, with_it)
+
+  harmed = with_it.filter(debt => is_harmed(debt, without))
+  owed.first_where(was => was.repayment is not none and harmed.any(debt => debt.rest == was.rest))
 }
 
 // The debt is still there, and is repaid in time or no later than it was. The one way for it to go
@@ -70,6 +87,33 @@ spec fn is_kept(was: Debt, after: Account) -> Bool {
     or (was.role is :weekly and any rest in after.rests {
       rest.span == was.rest and rest.role is :daily and not debts.is_short(rest)
     })
+}
+
+// Suppose that the driver has no more time off once the roster ends, so that every undecided rest
+// is judged as it stands. Even then, the shift costs no debt the repayment that it has now.
+spec fn risks_nothing(duties: [Span], shift: Span, agreement: Agreement, horizon: Horizon) -> Bool {
+  busy = duties + [endless_duty(horizon)]
+  displaces_none(
+    Account.of(duties, agreement, horizon).debts,
+    Account.of(busy, agreement, horizon).debts,
+    with_shift(busy, shift, agreement, horizon).debts,
+  )
+}
+
+spec fn displaces_none(owed: [Debt], without: [Debt], with_it: [Debt]) -> Bool {
+  every debt in with_it {
+    if (any was in owed { was.rest == debt.rest and was.repayment is not none }) {
+      (debt.repayment is some(block) and block.end <= debt.deadline)
+        or any other in without { waits_no_longer(debt, other) }
+    }
+  }
+}
+
+// It starts as the roster ends, and outlasts any working week that the limits could allow.
+fn endless_duty(horizon: Horizon) -> Span {
+  claim result.start == horizon.roster_end and result.end - result.start > u32.max_value()
+
+  Span { start: horizon.roster_end, end: horizon.roster_end + Int(u32.max_value()) + 1 }
 }
 
 fn with_shift(duties: [Span], shift: Span, agreement: Agreement, horizon: Horizon) -> Account {
@@ -137,11 +181,7 @@ fn judge(before: Account, after: Account, shift: Span) -> Verdict {
 
   if breach is some(found) { return :refused(:breaks_limit(found)) }
 
-  harmed = after.debts.first_where(debt => {
-    not debt.is_repaid_in_time() and not before.debts.any(was => is_no_worse(debt, was))
-  })
-
-  if harmed is some(debt) {
+  if after.debts.first_where(debt => is_harmed(debt, before.debts)) is some(debt) {
     was = earlier_form(debt, before) else return :refused(:makes_unrepaid_debt(debt))
     return :refused(:loses_repayment(was))
   }
@@ -160,6 +200,10 @@ spec fn is_in_order(account: Account) -> Bool {
 }
 
 fn is_same_debt(a: Debt, b: Debt) -> Bool { Debt { ..a, repayment: b.repayment } == b }
+
+fn is_harmed(debt: Debt, before: [Debt]) -> Bool {
+  not debt.is_repaid_in_time() and not before.any(was => is_no_worse(debt, was))
+}
 
 fn is_no_worse(debt: Debt, was: Debt) -> Bool {
   if not is_same_debt(debt, was) { return false }

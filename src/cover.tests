@@ -85,8 +85,8 @@ test "a shift can't leave a repayment to be taken by a debt that's still undecid
     + [shift(6, 17, 23), shift(7, 10, 23), shift(8, 10, 14), shift(10, 11, 19), shift(11, 8, 16)]
   open = shift(8, 14, 15)
   expect verdict(duties + shifts([12, 13], 3, 16), open, 8, 14) is :refused(:loses_repayment(_))
-  expect verdict(duties, open, 8, 12) is :refused(_)
-  expect verdict(duties, open, 8, 14) is :suggested(_)
+  expect verdict(duties, open, 8, 12) is :refused(:risks_repayment(debt)) and debt.minutes == 120
+  expect verdict(duties.filter(duty => duty != shift(0, 14, 22)), open, 8, 12) == no_effects()
 }
 
 // Only the first and last day of the joined spell are measured, and both were overfull already.

@@ -207,7 +207,18 @@ fn model_verdict(roster: Roster, shift: Span) -> Text {
     role is :undecided and owed_before.any(was => was.rest.start <= rest.start < was.rest.end)
   })
 
-  if is_hidden { "debt" } else { "suggested" }
+  if is_hidden or is_at_risk(roster, shift, owed_before) { "debt" } else { "suggested" }
+}
+
+// The driver stays on duty from the roster's end, for longer than these tests' longest week.
+fn is_at_risk(roster: Roster, shift: Span, owed: [Debt]) -> Bool {
+  end = roster.end + 1700 * roster.tick
+  busy = Roster { ..roster.with_shift(Span { start: roster.end, end }), end }
+  without = diary_of(busy).debts()
+  diary_of(busy.with_shift(shift)).debts().any(debt => {
+    is_harmed(debt, without)
+      and owed.any(was => was.rest == debt.rest and was.repayment is not none)
+  })
 }
 
 fn model_effects(roster: Roster, shift: Span) -> cover.Effects {
@@ -234,6 +245,7 @@ fn checked_verdict(roster: Roster, shift: Span) -> Text {
     :refused(:on_duty(_)) => "on duty"
     :refused(:breaks_limit(_)) => "limit"
     :refused(:loses_repayment(_) | :makes_unrepaid_debt(_) | :hides_debt(_)) => "debt"
+    :refused(:risks_repayment(_)) => "debt"
   }
 
   expect verdict == model_verdict(roster, shift)
@@ -331,12 +343,17 @@ fn trimming_shift(edit rng: random.Rng, account: Account) -> Span? {
 
 test "a suggested shift costs no debt its planned repayment, even if no more rest is rostered" {
   set_time_limit(120s)
-  var rng = random.new(6), debt_count = 0
-  for _ in 0..30000 {
+  var rng = random.new(6), debt_count = 0, risk_count = 0
+  for _ in 0..150000 {
     roster = random_roster(edit rng)
     account = account_of(roster, 0)
     shift = trimming_shift(edit rng, account) else continue
     verdict = cover.assess(roster.duties, shift, roster.agreement, account.horizon)
+    if verdict is :refused(:risks_repayment(_)) {
+      expect model_verdict(roster, shift) == "debt"
+      risk_count += 1
+    }
+
     if verdict is :refused(_) { continue }
     without = account_of(worked_on(roster), 0).debts
     with_it = account_of(worked_on(roster).with_shift(shift), 0).debts
@@ -347,7 +364,7 @@ test "a suggested shift costs no debt its planned repayment, even if no more res
     }
   }
 
-  expect debt_count >= 10000
+  expect debt_count >= 10000 and risk_count >= 10
 }
 
 test "a settled debt stays settled by the same block, whatever is worked next" (seed: u64) {

@@ -245,6 +245,8 @@ pub fn refusal_text(refusal: Refusal, calendar: Calendar) -> Text {
       "no rostered break would repay a new debt of {debt_text(debt, calendar)}"
     :hides_debt(debt) =>
       "the roster would end too soon to check the debt of {debt_text(debt, calendar)}"
+    :risks_repayment(debt) =>
+      "a short weekly rest could take the planned repayment of {debt_text(debt, calendar)}"
   }
 }
 

@@ -142,10 +142,12 @@ test "cover prints each driver once, on the side that their verdict gives, and t
   expect 500 <= able_count <= 3500
 }
 
-test "a shift that would hide a debt is refused with that debt" {
+test "a shift that would hide a debt, or risk its repayment, is refused with that debt" {
   debt = Debt { rest: shift(0, 0, 44), role: :weekly, minutes: 60, deadline: at(21, 44) }
   expect refusal_text(:hides_debt(debt), Calendar("UTC"))
     == "the roster would end too soon to check the debt of 1:00 due by 1970-01-23 20:00"
+  expect refusal_text(:risks_repayment(debt), Calendar("UTC"))
+    == "a short weekly rest could take the planned repayment of 1:00 due by 1970-01-23 20:00"
 }
 
 test "due, hours and cover go by revised limits" {
