@@ -45,6 +45,22 @@ test "a day off settles nothing while a weekend that began under longer limits c
   expect Account.of(week, agreement, horizon).first_status() == :taken
 }
 
+// The first week may last for twelve days, so a full rest on day 9 would make both days off daily.
+test "a week that follows an undecided one makes no debt that a plan could take away" {
+  var agreement = Agreement {
+    original: Limits { ..usual_limits(), longest_working_week: hours(288) },
+  }
+
+  agreement.revise(at(1, 0), Limits { ..usual_limits(), longest_working_week: hours(96) })
+  duties = shifts([0, 2], 8, 16) + [shift(3, 8, 20)] + shifts([5, 6, 7, 8], 6, 19)
+  horizon = Horizon { actual_end: at(9, 0), roster_end: at(each(9, 11), 0) }
+  expect Account.of(duties, agreement, horizon).debts == []
+
+  worked_on = duties + shifts([9, 10, 11, 12], 6, 19)
+  later = Account.of(worked_on, agreement, Horizon { ..horizon, roster_end: at(13, 0) })
+  expect later.debts.map(debt => debt.minutes / 60) == [5, 11]
+}
+
 test "long leave settles a debt before the driver is back" {
   expect account(short_rest_then([]), 20, 20).first_status() == :settled
 }
