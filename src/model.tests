@@ -418,15 +418,7 @@ test "a settled debt stays settled while days are loaded, the roster grows and l
   expect settled_count >= 1000
 }
 
-// Once it is, a week under the old limit can outlast the next, and choose a later weekly rest.
-fn is_week_shortened(agreement: Agreement) -> Bool {
-  agreement.revisions.any(revision => {
-    was = limits_at(agreement, revision.from - 1).longest_working_week
-    revision.limits.longest_working_week.minutes < was.minutes
-  })
-}
-
-test "a longer roster takes no debt away, unless a revision shortens the working week" {
+test "a longer roster takes no debt away" {
   set_time_limit(120s)
   var rng = random.new(5)
   for _ in 0..5000 {
@@ -434,9 +426,6 @@ test "a longer roster takes no debt away, unless a revision shortens the working
     end = rng.between(1, long.end)
     short = Roster { ..long, duties: long.duties.filter(duty => duty.start < end), end }
     owed = account_of(long, 0).debts.map(debt => Debt { ..debt, repayment: none })
-    for debt in account_of(short, 0).debts {
-      expect owed.has(Debt { ..debt, repayment: none })
-        or (debt.role is :weekly and is_week_shortened(long.agreement))
-    }
+    for debt in account_of(short, 0).debts { expect owed.has(Debt { ..debt, repayment: none }) }
   }
 }

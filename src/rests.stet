@@ -128,6 +128,13 @@ pub fn find(work: Timeline, agreement: Agreement, roster_end: Int) -> List<Rest>
     has_right_roles(result, result.map(rest => rest.span), duty.start, agreement)
   }
 
+  // While it isn't known where one week ends, it isn't known where any later one does.
+  claim every j in 0..result.size {
+    every i in 0..j {
+      result[i].role is not :undecided or result[j].role is not :weekly
+    }
+  }
+
   // Nothing is owed for a rest that only the roster's end has cut short.
   claim if result.last() is some(last) {
     last.role is :undecided or (last.role is :weekly and missing(last.span, agreement) == 0)
