@@ -40,10 +40,9 @@ The spec doesn't give the agreement's terms, so these need checking against it.
 - One driver's duties can't overlap within a file. Across files they're joined, as when a night
   overran into the next rostered duty.
 - A roster's rows for days that have actual times are left out. A roster's end never moves back.
-- A rest is `undecided` while the roster is too short to tell whether it's the weekly one. It makes
-  no debt yet, and repays only with time beyond a full weekly rest.
-- Adding days to the roster takes no debt away, but for one case: just after the longest working week
-  is shortened, a week that began under the old limit may yet find a later weekly rest.
+- A rest is `undecided` while the roster is too short to tell whether it's the weekly one, or where
+  its week begins. It makes no debt yet, and repays only with time beyond a full weekly rest.
+- Adding days to the roster takes no debt away.
 - An open shift has to sign on within the rostered days. `cover` warns if the rest after it runs
   past them.
 - A driver is also refused a shift that would put off a repayment that's already late.

@@ -61,6 +61,16 @@ test "a week that follows an undecided one makes no debt that a plan could take 
   expect later.debts.map(debt => debt.minutes / 60) == [5, 11]
 }
 
+// Of two full rests the later is the weekly one, so a full rest doesn't close its week either.
+test "a week makes no debt while a later rest could replace the full one before it" {
+  longest_working_week = hours(288)
+  var agreement = Agreement { original: Limits { ..usual_limits(), longest_working_week } }
+  agreement.revise(at(1, 0), Limits { ..usual_limits(), longest_working_week: hours(96) })
+  duties = shifts([0], 1, 8) + shifts([2, 3], 8, 20) + shifts([5, 6, 7, 8], 6, 19)
+  horizon = Horizon { actual_end: at(9, 0), roster_end: at(each(9, 11), 0) }
+  expect Account.of(duties, agreement, horizon).debts == []
+}
+
 test "long leave settles a debt before the driver is back" {
   expect account(short_rest_then([]), 20, 20).first_status() == :settled
 }

@@ -79,6 +79,7 @@ fn Diary.rests(self) -> List<(Span, Role)> {
   last = stretches.last() else return []
   var roles = Map<Span, Role>(), week_start = (@is_on.find(true) else 0) * @roster.tick
   for free in stretches.filter(free => free == last or @is_rest(free)) { roles[free] = :daily }
+  var earlier_due = -1
   while roles.get(last) == :daily {
     due = week_start + @limits(week_start).longest_working_week.minutes
     later = stretches.filter(free => {
@@ -91,7 +92,8 @@ fn Diary.rests(self) -> List<(Span, Role)> {
     }
 
     may_improve = @shortfall(best) > 0 and (best == last or last.start <= due)
-    roles[best] = if may_improve { :undecided } else { :weekly }
+    roles[best] = if may_improve or last.start <= earlier_due { :undecided } else { :weekly }
+    earlier_due = max(earlier_due, due)
     week_start = best.end
   }
 
@@ -421,8 +423,18 @@ test "a settled debt stays settled while days are loaded, the roster grows and l
 test "a longer roster takes no debt away" {
   set_time_limit(120s)
   var rng = random.new(5)
-  for _ in 0..5000 {
-    long = random_roster(edit rng)
+  for _ in 0..20000 {
+    var long = random_roster(edit rng)
+    if rng.below(2) == 0 {
+      // A week under the old limit can then outlast the next one.
+      from = rng.below(long.end)
+      longest_working_week = Hours { minutes: u32(rng.between(200, 800)) }
+      long.agreement.revise(from, Limits {
+        ..limits_at(long.agreement, from),
+        longest_working_week,
+      })
+    }
+
     end = rng.between(1, long.end)
     short = Roster { ..long, duties: long.duties.filter(duty => duty.start < end), end }
     owed = account_of(long, 0).debts.map(debt => Debt { ..debt, repayment: none })

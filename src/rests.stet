@@ -70,7 +70,10 @@ spec fn has_right_roles(
     every first in 0..chosen + 1 {
       if is_one_week(found, first, chosen) {
         start = if first == 0 { first_sign_on } else { gaps[first - 1].end }
-        ends_week(start, gaps, first, chosen, found[chosen].role is :undecided, agreement)
+        ends_week(start, gaps, first, chosen, agreement)
+          and (found[chosen].role is :undecided)
+            == (may_improve(start, gaps, chosen, agreement)
+              or follows_open_week(found, gaps, first, first_sign_on, agreement))
       }
     }
   }
@@ -84,20 +87,10 @@ spec fn is_one_week(found: [Rest], first: Int, last: Int) -> Bool {
 }
 
 // This is README.md's rule for the week that begins at `start`, whose first rest is at `first`.
-spec fn ends_week(
-  start: Int,
-  gaps: [Span],
-  first: Int,
-  chosen: Int,
-  is_undecided: Bool,
-  agreement: Agreement,
-) -> Bool {
+spec fn ends_week(start: Int, gaps: [Span], first: Int, chosen: Int, agreement: Agreement) -> Bool {
   due = start + agreement.at(start).longest_working_week.minutes
-  last = gaps.size - 1
-  0 <= first <= chosen <= last
+  0 <= first <= chosen < gaps.size
     and is_eligible(gaps, chosen, agreement)
-    and is_undecided
-      == (missing(gaps[chosen], agreement) > 0 and (chosen == last or gaps[last].start <= due))
     and every other in first..gaps.size {
       if other != chosen and is_eligible(gaps, other, agreement) {
         if gaps[other].start > due {
@@ -108,6 +101,33 @@ spec fn ends_week(
         }
       }
     }
+}
+
+// The rest at the roster's end may yet end the week that begins at `start`.
+spec fn is_open(start: Int, gaps: [Span], agreement: Agreement) -> Bool {
+  gaps.last() is some(last)
+    and last.start <= start + agreement.at(start).longest_working_week.minutes
+}
+
+// The chosen rest is short, and the one at the roster's end may yet take its place or grow longer.
+spec fn may_improve(start: Int, gaps: [Span], chosen: Int, agreement: Agreement) -> Bool {
+  0 <= chosen < gaps.size
+    and missing(gaps[chosen], agreement) > 0
+    and (chosen == gaps.size - 1 or is_open(start, gaps, agreement))
+}
+
+// Some week whose first rest comes before the one at `first` is still open.
+spec fn follows_open_week(
+  found: [Rest],
+  gaps: [Span],
+  first: Int,
+  first_sign_on: Int,
+  agreement: Agreement,
+) -> Bool {
+  0 < first <= found.size == gaps.size
+    and (is_open(first_sign_on, gaps, agreement) or any at in 0..first - 1 {
+      found[at].role is not :daily and is_open(gaps[at].end, gaps, agreement)
+    })
 }
 
 spec fn is_eligible(gaps: [Span], at: Int, agreement: Agreement) -> Bool {
@@ -161,13 +181,16 @@ pub fn find(work: Timeline, agreement: Agreement, roster_end: Int) -> List<Rest>
     role_certain_at: span.end + 1,
   })
 
-  var next = 0, week_start = first_duty.start
+  var next = 0, week_start = first_duty.start, is_start_certain = true
   while next < gaps.size {
     invariant 0 <= next <= gaps.size and rests.size == gaps.size
     invariant every at in 0..gaps.size { rests[at].span == gaps[at] }
     invariant every at in next..gaps.size { rests[at].role is :daily }
     invariant next == 0 or rests[next - 1].role is not :daily
     invariant week_start == if next == 0 { first_duty.start } else { gaps[next - 1].end }
+    invariant next == gaps.size
+      or is_start_certain == not follows_open_week(rests, gaps, next, first_duty.start, agreement)
+    invariant every at in 0..next { not is_start_certain or rests[at].role is not :undecided }
     invariant has_right_roles(rests, gaps, first_duty.start, agreement)
     invariant rests[gaps.size - 1].role is not :weekly
       or missing(gaps[gaps.size - 1], agreement) == 0
@@ -175,9 +198,10 @@ pub fn find(work: Timeline, agreement: Agreement, roster_end: Int) -> List<Rest>
     week = week_from(week_start, gaps, next, agreement)
     for candidate in week.candidates { rests[candidate].role_certain_at = week.certain_at }
     edit weekly = rests[week.chosen]
-    weekly.role = if week.is_decided { :weekly } else { :undecided }
+    weekly.role = if week.is_decided and is_start_certain { :weekly } else { :undecided }
     weekly.rule = agreement.at(weekly.span.start).weekly_rest
     week_start = weekly.span.end
+    if week.candidates.has(gaps.size - 1) { is_start_certain = false }
     next = week.chosen + 1
   }
 
@@ -222,7 +246,10 @@ fn week_from(start: Int, gaps: [Span], first: Int, agreement: Agreement) -> Week
     every i in 0..j { gaps[i].start < gaps[j].start }
   }
 
-  claim ends_week(start, gaps, first, result.chosen, not result.is_decided, agreement)
+  claim ends_week(start, gaps, first, result.chosen, agreement)
+  claim result.is_decided == not may_improve(start, gaps, result.chosen, agreement)
+  claim result.candidates.has(gaps.size - 1)
+    == (result.chosen == gaps.size - 1 or is_open(start, gaps, agreement))
 
   last = gaps.size - 1
   var due = start + agreement.at(start).longest_working_week.minutes
