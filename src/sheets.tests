@@ -80,3 +80,12 @@ test "a duty signs on within its sheet's days, even as the clocks change at midn
   sheet = Sheet.parse(header + rows, Calendar(zone_name), none)
   expect sheet.duties_of("ann").map(duty => duty.start) == [sheet.days.start, sheet.days.end - 1]
 }
+
+// These clocks went back at 00:01, so the last hour of the 6th came again after the 7th had begun.
+test "a duty that signs on after its sheet's last day has ended is refused" {
+  calendar = Calendar("America/St_Johns")
+  text = header + "Ann,2010-11-06,23:30-03:30,06:00\n"
+  expect Sheet.parse(text, calendar, none) fails Problem { .. }
+  both_days = Sheet.parse(text + "Bo,2010-11-07,06:00,14:00", calendar, none)
+  expect both_days.duties_of("ann").map(duty => duty.minutes()) == [390]
+}
