@@ -33,7 +33,7 @@ pub fn driver_key(name: Str) -> Text { unicode.name_key(name) }
 
 // The sheet covers the `stated` days, or else the days that it has duties on.
 pub fn Sheet.parse(text: Str, calendar: Calendar, stated: DateRange?) -> Sheet {
-  tested claim if succeeds { result.keeps_to_its_days() }
+  claim if succeeds { result.keeps_to_its_days() }
 
   duties = read_duties(text, calendar)
   range = stated else range_of(duties)
