@@ -59,4 +59,5 @@ The spec doesn't give the agreement's terms, so these need checking against it.
 - New limits replace any that were to start on or after their day. Backdating them needs `--replace`.
 - Names that differ only in case or surrounding spaces are one driver.
 - Lengths are real time across clock changes. A time that the clocks skip is refused, and one that
-  they show twice needs its offset, as in `01:30+01:00`.
+  they show twice needs its offset, as in `01:30+01:00`. If they go back over midnight, a duty in the
+  repeated time has to be loaded together with the next day.

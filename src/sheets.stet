@@ -41,6 +41,7 @@ pub fn Sheet.parse(text: Str, calendar: Calendar, stated: DateRange?) -> Sheet {
     fail on_line(duty.line, "{duty.date} is outside --from and --to")
   }
 
+  days = calendar.days(range.first, range.last)
   var drivers = Map<Text, DriverDuties>()
   for key, own in duties
       .sorted_by(duty => duty.span.start)
@@ -54,10 +55,15 @@ pub fn Sheet.parse(text: Str, calendar: Calendar, stated: DateRange?) -> Sheet {
       }
     }
 
+    // Clocks that go back over midnight show a date again once the next day has begun.
+    if own.first_where(duty => not (days.start <= duty.span.start < days.end)) is some(duty) {
+      fail on_line(duty.line, "the next day had already begun, so load the two days together")
+    }
+
     drivers[key] = DriverDuties { name: own[0].driver, duties: own.map(duty => duty.span) }
   }
 
-  Sheet { days: calendar.days(range.first, range.last), drivers }
+  Sheet { days, drivers }
 }
 
 pub fn Sheet.duties_of(self, key: Str) -> List<Span> {

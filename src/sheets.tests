@@ -85,7 +85,10 @@ test "a duty signs on within its sheet's days, even as the clocks change at midn
 test "a duty that signs on after its sheet's last day has ended is refused" {
   calendar = Calendar("America/St_Johns")
   text = header + "Ann,2010-11-06,23:30-03:30,06:00\n"
-  expect Sheet.parse(text, calendar, none) fails Problem { .. }
+  expect Sheet.parse(text, calendar, none) fails Problem {
+    message: "line 2: the next day had already begun, so load the two days together",
+  }
+
   both_days = Sheet.parse(text + "Bo,2010-11-07,06:00,14:00", calendar, none)
   expect both_days.duties_of("ann").map(duty => duty.minutes()) == [390]
 }
