@@ -184,6 +184,17 @@ test "an assigned shift counts against the next one" with scenarios {
   })
 }
 
+test "a character that can't be seen doesn't make a second driver" with scenarios {
+  with_example(() => {
+    write_file("pasted.csv", header + "Dee\u{200b},2026-06-19,06:00,14:00\n")
+    _ = output("roster pasted.csv")
+    expect_refused(
+      "assign Dee 2026-06-19 07:00 13:00",
+      "Dee can't take it: on duty 2026-06-19 06:00 to 14:00",
+    )
+  })
+}
+
 test "rolling hours are carried forward as days are loaded" with scenarios {
   with_example(() => {
     expect output("hours") == """
