@@ -1,3 +1,5 @@
+import random
+
 const header = "driver,date,sign_on,sign_off\n"
 
 fn june(day: Int) -> Date { Date.of(2026, 6, day) else panic("not a date") }
@@ -12,6 +14,22 @@ test "a driver's duties are gathered in order, however the name is typed" {
   expect sheet.days.minutes() == 48 * 60
   expect sheet.duties_of("ann").map(duty => duty.minutes()) == [360, 420]
   expect sheet.drivers.values().map(driver => driver.name).sorted() == ["Ann", "Bo"]
+}
+
+const invisibles: [Str] = ["\u{200b}", "\u{feff}", "\u{ad}", "\u{2060}", "\u{200d}", "\u{fe0f}"]
+const spaces: [Str] = [" ", "  ", "\u{a0}", "\u{202f}", "\u{3000}"]
+
+test "names that look alike are one driver, and those that don't are two" (seed: u64) {
+  var rng = random.new(seed), typed = ""
+  for char in " Zoë van Lee ".chars {
+    if char == ' ' { typed.add(spaces[rng.below(spaces.size)]) } else { typed.push_char(char) }
+    if rng.below(4) == 0 { typed.add(invisibles[rng.below(invisibles.size)]) }
+  }
+
+  expect driver_key(typed) == driver_key("Zoë van Lee")
+  for other in ["Zoe van Lee", "Zoë vanLee", "Zoë van Le"] {
+    expect driver_key(typed) != driver_key(other)
+  }
 }
 
 test "a spreadsheet's export is read, with its other columns" {
