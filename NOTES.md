@@ -57,7 +57,8 @@ The spec doesn't give the agreement's terms, so these need checking against it.
 - A rest, a working day or a working week is judged by the limits in force when it began. A rolling
   period is judged by those of the duty that starts or ends it.
 - New limits replace any that were to start on or after their day. Backdating them needs `--replace`.
-- Names that differ only in case or surrounding spaces are one driver.
+- Names that differ only in case, in invisible characters, or in the kind and number of spaces
+  between and around their words, are one driver.
 - Lengths are real time across clock changes. A time that the clocks skip is refused, and one that
   they show twice needs its offset, as in `01:30+01:00`. If they go back over midnight, a duty in the
   repeated time has to be loaded together with the next day.

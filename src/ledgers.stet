@@ -45,6 +45,15 @@ pub fn Ledger.driver(self, name: Str) -> Driver {
     else fail Problem { message: "there's no driver named {name}" }
 }
 
+// A saved ledger's keys may date from when more spellings of a name were told apart.
+pub fn Ledger.refresh_keys(edit self) {
+  for _, driver in replace(edit @drivers, Map()) {
+    edit same = @drivers.get_or_insert(sheets.driver_key(driver.name), Driver { name: driver.name })
+    same.worked.extend(driver.worked)
+    same.planned.extend(driver.planned)
+  }
+}
+
 pub fn Ledger.drivers_by_name(self) -> List<Driver> {
   claim is_permutation(result, @drivers.values())
 

@@ -1,4 +1,5 @@
 // These tests run the real main on a simulated machine, with the files in example/.
+import bytes
 import server/scenarios {
   CommandResult, check_all_or_nothing, check_concurrent, checkpoint, move_clock, read_file,
   read_file_bytes, run_command, write_file,
@@ -192,6 +193,20 @@ test "a character that can't be seen doesn't make a second driver" with scenario
       "assign Dee 2026-06-19 07:00 13:00",
       "Dee can't take it: on duty 2026-06-19 06:00 to 14:00",
     )
+  })
+}
+
+test "a driver who was saved under two such spellings is read as one" with scenarios {
+  with_example(() => {
+    expected = output("driver Bo")
+    saved = read_file_bytes("rest-owed.ledger") else panic("there's no ledger")
+    var ledger = bytes.try_decode<Ledger>(saved) else panic("it isn't a ledger")
+    edit bo = ledger.drivers.get("bo") else panic("Bo isn't in it")
+    (worked, planned) = (bo.worked.split_off(5), bo.planned.split_off(5))
+    ledger.drivers["b\u{ad}o"] = ledgers.Driver { name: "B\u{ad}o", worked, planned }
+    write_file("rest-owed.ledger", bytes.encode(ledger))
+    expect output("driver Bo") == expected
+    expect output("hours").lines().size == 7
   })
 }
 

@@ -9,7 +9,7 @@ import ./spans { Span }
 data Row { driver: Text, date: Date, sign_on: ClockTime, sign_off: ClockTime }
 Row is csv.Csv
 
-data Duty { line: Int, driver: Text, date: Date, span: Span }
+data Duty { line: Int, driver: Text, key: Text, date: Date, span: Span }
 
 pub data DateRange { first: Date, last: Date } where first <= last
 
@@ -28,8 +28,16 @@ pub spec fn Sheet.keeps_to_its_days(self) -> Bool {
   }
 }
 
-// If "ann" weren't "Ann", each would seem to rest while the other worked.
-pub fn driver_key(name: Str) -> Text { unicode.name_key(name) }
+// If "ann" weren't "Ann", each would seem to rest while the other worked. The same goes for
+// spaces and invisible characters, which a name picks up when it's pasted.
+pub fn driver_key(name: Str) -> Text {
+  var visible = ""
+  for char in name.chars {
+    if not unicode.is_default_ignorable(char) { visible.push_char(char) }
+  }
+
+  unicode.name_key(unicode.words(visible).join(" "))
+}
 
 // The sheet covers the `stated` days, or else the days that it has duties on.
 pub fn Sheet.parse(text: Str, calendar: Calendar, stated: DateRange?) -> Sheet {
@@ -43,9 +51,7 @@ pub fn Sheet.parse(text: Str, calendar: Calendar, stated: DateRange?) -> Sheet {
 
   days = calendar.days(range.first, range.last)
   var drivers = Map<Text, DriverDuties>()
-  for key, own in duties
-      .sorted_by(duty => duty.span.start)
-      .group_by(duty => driver_key(duty.driver)) {
+  for key, own in duties.sorted_by(duty => duty.span.start).group_by(duty => duty.key) {
     for at in 1..own.size {
       if own[at].span.overlaps(own[at - 1].span) {
         fail on_line(
@@ -87,7 +93,8 @@ fn read_duties(text: Str, calendar: Calendar) -> List<Duty> {
     line = reader.line
     row = reader.decode<Row>(csv.RecordOptions { trim_cells: true })
     driver = unicode.trim(row.driver)
-    if driver.is_empty() or driver.chars.any(char => char.is_unsafe_to_print()) {
+    key = driver_key(driver)
+    if key.is_empty() or driver.chars.any(char => char.is_unsafe_to_print()) {
       fail on_line(line, "the driver's name is blank or can't be printed")
     }
 
@@ -95,7 +102,7 @@ fn read_duties(text: Str, calendar: Calendar) -> List<Duty> {
       fail on_line(line, problem.message)
     }
 
-    duties.push(Duty { line, driver, date: row.date, span })
+    duties.push(Duty { line, driver, key, date: row.date, span })
   }
 
   duties

@@ -42,6 +42,7 @@ test "a bad row is refused, with its line" {
     ("ANN,2026-06-01,13:59,18:00", "line 3: ANN is already on duty, on line 2"),
     ("Ann,2026-06-01,06:00,14:00", "line 3: Ann is already on duty, on line 2"),
     (" ,2026-06-01,06:00,14:00", "line 3: the driver's name is blank or can't be printed"),
+    ("\u{200b},2026-06-01,06:00,14:00", "line 3: the driver's name is blank or can't be printed"),
     ("B\u{1b}o,2026-06-01,06:00,14:00", "line 3: the driver's name is blank or can't be printed"),
     ("Bo,2026-06-01,06:00,06:00", "line 3: the sign-off must come after the sign-on"),
   )

@@ -27,8 +27,10 @@ pub fn change<E>(path: Path, apply: readonly fn(edit Ledger) -> Text fails E) ->
 }
 
 fn decode(path: Path, saved: [u8]) -> Ledger {
-  bytes.try_decode<Ledger>(saved)
+  var ledger = bytes.try_decode<Ledger>(saved)
     else fail Problem { message: "{path} is damaged, or isn't a ledger" }
+  ledger.refresh_keys()
+  ledger
 }
 
 fn missing(path: Path) -> Problem {
