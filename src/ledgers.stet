@@ -69,6 +69,8 @@ pub fn Ledger.revise_limits(edit self, revised: Limits, asked: Int?, may_replace
     }
   }
 
+  claim identical(self, Ledger { ..old self, agreement: @agreement })
+
   actual_end = @loaded?.horizon.actual_end
   from = (asked else actual_end) else {
     @agreement = Agreement { original: revised }
@@ -221,6 +223,9 @@ pub fn Ledger.load_actuals(edit self, sheet: Sheet, now: Int, may_replace: Bool)
     @holds_only_loaded_days()
   }
 
+  // Other limits would change what's owed on every day.
+  claim identical(self, Ledger { ..old self, loaded: @loaded, drivers: @drivers })
+
   days = sheet.days
   calendar = @calendar()
   refuse_future(sheet, now, calendar)
@@ -307,6 +312,7 @@ pub fn Ledger.load_roster(edit self, sheet: Sheet, may_replace: Bool) -> Receipt
   }
 
   claim if (old self).holds_only_loaded_days() { @holds_only_loaded_days() }
+  claim identical(self, Ledger { ..old self, loaded: @loaded, drivers: @drivers })
 
   was = @horizon()
   if sheet.days.end <= was.actual_end {
