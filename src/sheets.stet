@@ -9,7 +9,7 @@ import ./spans { Span }
 data Row { driver: Text, date: Date, sign_on: ClockTime, sign_off: ClockTime }
 Row is csv.Csv
 
-data Duty { line: Int, driver: Text, key: Text, date: Date, span: Span }
+data Duty { line: Int, driver: Text, date: Date, span: Span }
 
 pub data DateRange { first: Date, last: Date } where first <= last
 
@@ -51,7 +51,9 @@ pub fn Sheet.parse(text: Str, calendar: Calendar, stated: DateRange?) -> Sheet {
 
   days = calendar.days(range.first, range.last)
   var drivers = Map<Text, DriverDuties>()
-  for key, own in duties.sorted_by(duty => duty.span.start).group_by(duty => duty.key) {
+  for key, own in duties
+      .sorted_by(duty => duty.span.start)
+      .group_by(duty => driver_key(duty.driver)) {
     for at in 1..own.size {
       if own[at].span.overlaps(own[at - 1].span) {
         fail on_line(
@@ -93,8 +95,8 @@ fn read_duties(text: Str, calendar: Calendar) -> List<Duty> {
     line = reader.line
     row = reader.decode<Row>(csv.RecordOptions { trim_cells: true })
     driver = unicode.trim(row.driver)
-    key = driver_key(driver)
-    if key.is_empty() or driver.chars.any(char => char.is_unsafe_to_print()) {
+    is_blank = driver.chars.all(char => char.is_space() or unicode.is_default_ignorable(char))
+    if is_blank or driver.chars.any(char => char.is_unsafe_to_print()) {
       fail on_line(line, "the driver's name is blank or can't be printed")
     }
 
@@ -102,7 +104,7 @@ fn read_duties(text: Str, calendar: Calendar) -> List<Duty> {
       fail on_line(line, problem.message)
     }
 
-    duties.push(Duty { line, driver, key, date: row.date, span })
+    duties.push(Duty { line, driver, date: row.date, span })
   }
 
   duties
