@@ -4,7 +4,8 @@
 The spec doesn't give the agreement's terms, so these need checking against it.
 - **Is anything owed for a weekly rest that's late or missed altogether?** Today it's a breach, with
   no debt, as no one rest was cut short. So a week whose longest rest is just under the shortest
-  weekly rest shows a breach, while one just over it shows a large debt.
+  weekly rest shows a breach, and that rest may even repay other debts, while one just over it shows
+  a large debt. Likewise a night that's no longer than a split break is a breach with no debt.
 - **Which breaks may repay?** Today any rest may, with the time after its full ordinary length, and
   the block has to end by the deadline. A weekly rest includes that night's daily rest.
 - **When is the deadline?** Today it's so many times 24 hours after the short rest ends, and not the
@@ -12,10 +13,24 @@ The spec doesn't give the agreement's terms, so these need checking against it.
 - **May an extra shift make a debt that the roster doesn't yet repay?** Today it may not, even if
   the deadline is beyond the roster's end. The driver is listed with that reason.
 - **May an extra shift cut a weekly rest that the roster is too short to judge?** Today it may, if
-  that rest had no debt. It becomes `undecided`, since a full one could still follow in time, and a
-  debt appears later if none does.
+  that rest had no debt, and no planned repayment is put at risk. It becomes `undecided`, since a
+  full one could still follow in time, and a debt appears later if none does. So on a roster that
+  ends on Sunday, a Saturday shift is suggested with no note, though it will usually make a debt.
+  Refusing it would rule out most shifts near the roster's end.
+- **May a shift be given when the rest after it isn't rostered?** Today it may, even if it runs past
+  the roster's last day. `cover` warns of that, but `assign` doesn't.
+- **May a change of plan take away a weekly debt?** Today it may, until that week is over: if a full
+  weekend is rostered after all, the short rest becomes a daily one. If weekly debts have to be
+  repaid in under about a week, the debt may be overdue by then, which goes against rule 6. The
+  other way is for the first rest that's long enough to count, so a day off in midweek makes a debt.
 - **Should a break be kept for a larger debt?** Today the earliest deadline chooses first, so that
-  repayments don't move later on. Another matching could sometimes repay more.
+  repayments don't move later on. Another matching could sometimes repay more: with 1:00 and then
+  2:00 owed, nights of 13:00 and 12:00 leave the 2:00 overdue. And a break at the roster's end that
+  turns out longer may go to a larger debt, in place of the one that was planned there.
+- **Should a roster's end be able to move back?** Today it can't, so after a mistyped `--to` every
+  day up to that date is planned rest until it's loaded. Only a copy of the ledger undoes that.
+- **Should `cover` and `hours` wait for a full rolling period of history?** Today days before the
+  first that was loaded add no hours, and nothing warns of it.
 - **Do leave and sickness count as rest, and can a debt be paid out?** Today all time off duty is
   rest, and only rest settles a debt. A driver who's away, or has left, can still be suggested.
 
@@ -53,7 +68,8 @@ The spec doesn't give the agreement's terms, so these need checking against it.
 - `cover` orders drivers by least new debt, then fewest debts affected, then fewest hours in the
   seven days that end with the shift. Those with no rostered duties are flagged, and come last.
 - `breaches` shows only the worst of the overlapping periods that break one rolling limit. A breach
-  is `rostered` if its figures depend on a planned duty, and otherwise `worked`.
+  is `rostered` if its figures depend on a planned duty, and otherwise `worked`. So a worked breach
+  that the roster makes worse is listed only as `rostered`.
 - A rest, a working day or a working week is judged by the limits in force when it began. A rolling
   period is judged by those of the duty that starts or ends it.
 - New limits replace any that were to start on or after their day. Backdating them needs `--replace`.
