@@ -5,13 +5,7 @@ The spec doesn't give the agreement's terms, so these need checking against it.
 - **Is anything owed for a weekly rest that's late or missed altogether?** Today it's a breach, with
   no debt, as no one rest was cut short. So a week whose longest rest is just under the shortest
   weekly rest shows a breach, and that rest may even repay other debts, while one just over it shows
-  a large debt. Likewise a night that's no longer than a split break is a breach with no debt.
-- **Which breaks may repay?** Today any rest may, with the time after its full ordinary length, and
-  the block has to end by the deadline. A weekly rest includes that night's daily rest.
-- **When is the deadline?** Today it's so many times 24 hours after the short rest ends, and not the
-  end of a calendar week.
-- **May an extra shift make a debt that the roster doesn't yet repay?** Today it may not, even if
-  the deadline is beyond the roster's end. The driver is listed with that reason.
+  a large debt.
 - **May an extra shift cut a weekly rest that the roster is too short to judge?** Today it may, if
   that rest had no debt, and no planned repayment is put at risk. It becomes `undecided`, since a
   full one could still follow in time, and a debt appears later if none does. So on a roster that
@@ -23,16 +17,6 @@ The spec doesn't give the agreement's terms, so these need checking against it.
   weekend is rostered after all, the short rest becomes a daily one. If weekly debts have to be
   repaid in under about a week, the debt may be overdue by then, which goes against rule 6. The
   other way is for the first rest that's long enough to count, so a day off in midweek makes a debt.
-- **Should a break be kept for a larger debt?** Today the earliest deadline chooses first, so that
-  repayments don't move later on. Another matching could sometimes repay more: with 1:00 and then
-  2:00 owed, nights of 13:00 and 12:00 leave the 2:00 overdue. And a break at the roster's end that
-  turns out longer may go to a larger debt, in place of the one that was planned there.
-- **Should a roster's end be able to move back?** Today it can't, so after a mistyped `--to` every
-  day up to that date is planned rest until it's loaded. Only a copy of the ledger undoes that.
-- **Should `cover` and `hours` wait for a full rolling period of history?** Today days before the
-  first that was loaded add no hours, and nothing warns of it.
-- **Do leave and sickness count as rest, and can a debt be paid out?** Today all time off duty is
-  rest, and only rest settles a debt. A driver who's away, or has left, can still be suggested.
 
 ## Rules that must always hold
 1. Every shortened rest is remembered as a debt of exactly the missing time.
@@ -41,7 +25,7 @@ The spec doesn't give the agreement's terms, so these need checking against it.
 4. A driver is never suggested for a shift that would break a limit.
 5. A driver is never suggested for a shift that would remove the only planned repayment of a debt.
 6. An overdue debt stays visible until it's settled, and a plan settles nothing.
-7. A day that nobody has loaded never counts as rest.
+7. A day that nobody has loaded, or that was dropped from the roster, never counts as rest.
 
 ## Other rules
 - A driver's first sign-on counts as the end of a weekly rest, with nothing owed. To bring in older
@@ -49,17 +33,29 @@ The spec doesn't give the agreement's terms, so these need checking against it.
 - At least one day of actual times has to be loaded before a roster or a report.
 - Reports take the end of the last day with actual times as the present. The clock is used only to
   refuse actual times that are in the future.
-- A duty belongs to the day on which it signs on. All of it counts toward rolling hours.
+- A duty belongs to the day on which it signs on. All of it counts toward rolling hours. Days before
+  the first that was loaded add no hours, and nothing warns of that.
+- All time off duty is rest, leave and sickness included, and only rest settles a debt. A driver
+  who's away, or has left, can still be suggested.
 - Duties that break a limit are loaded all the same. A daily rest below the shortest is a breach,
-  and is owed in full too.
+  and is owed in full too. A night that's no longer than a split break isn't a rest, so it makes no
+  debt, and shows only as a working day that's too long.
+- A deadline is so many times 24 hours after the short rest ends, and a repayment has to end by it.
+  Any rest may repay. A weekly rest includes that night's daily rest.
+- The earliest deadline chooses its break first, even if another matching would repay more: with
+  1:00 and then 2:00 owed, nights of 13:00 and 12:00 leave the 2:00 overdue. A break at the roster's
+  end that turns out longer may go to a larger debt, in place of the one that was planned there.
 - One driver's duties can't overlap within a file. Across files they're joined, as when a night
   overran into the next rostered duty.
-- A roster's rows for days that have actual times are left out. A roster's end never moves back.
+- A roster's rows for days that have actual times are left out.
+- A roster's end moves back only with `--last`, and never into the days that have actual times.
 - A rest is `undecided` while the roster is too short to tell whether it's the weekly one, or where
   its week begins. It makes no debt yet, and repays only with time beyond a full weekly rest.
 - Adding days to the roster takes no debt away.
 - An open shift has to sign on within the rostered days. `cover` warns if the rest after it runs
   past them.
+- A driver is refused a shift that would make a debt that the roster doesn't repay in time, even if
+  its deadline is beyond the roster's end.
 - A driver is also refused a shift that would put off a repayment that's already late.
 - A driver is refused a shift that would turn a rest that has a debt, or what's left of it, into an
   `undecided` one. A longer roster lets it be judged.
