@@ -104,3 +104,18 @@ test "a weekly rest that began in time isn't late while it's under way" {
 test "rolling hours count only the part of a duty that's in the period" {
   expect account([shift(0, 20, 28), shift(7, 22, 30)], 8, 8).minutes_on_duty(7, at(8, 0)) == 6 * 60
 }
+
+// Friday night is two hours short. The day off runs from `sign_off` on Saturday to Sunday at 17:00.
+fn day_off_from(sign_off: Int) -> List<Span> {
+  shifts([0, 1, 2, 3], 8, 17)
+    + [shift(4, 14, 23), Span { start: at(5, 8), end: sign_off }, shift(6, 17, 23)]
+    + shifts([7, 8, 9, 10, 11], 14, 22)
+}
+
+test "a minute's overrun adds a minute to a weekly debt, and its rest still repays nothing" {
+  overrun = each(0, 1)
+  owed = account(day_off_from(at(5, 17) + overrun), 14, 14).debts
+  expect owed.map(debt => (debt.role, debt.minutes))
+    == [(:daily, 120), (:weekly, 21 * 60 + overrun)]
+  expect owed[0].repayment == shift(7, 10, 12)
+}
