@@ -7,7 +7,7 @@ import ./cover
 import ./debts { Debt }
 import ./limits { Agreement, Hours, Limits }
 import ./rests { Role }
-import ./rosters { Roster, limits_at, pick, random_roster, random_shift }
+import ./rosters { Roster, Workload, limits_at, pick, random_roster, random_shift }
 import ./samples { usual_agreement }
 import ./spans { Span }
 
@@ -323,6 +323,31 @@ test "under any limits, and at the roster's end, verdicts match the model's" {
   }
 
   expect seen.size == 8 and seen.values().all(count => count >= 20)
+}
+
+// This doesn't ask which rest is the weekly one. New limits could move the week, so there are none.
+test "a week that's worked through, and a day more, is owed for if it had a full night's rest" {
+  var rng = random.new(7), missed_count = 0
+  for _ in 0..5000 {
+    var roster = random_roster(edit rng, :overworked)
+    roster.agreement.revisions.clear()
+    (rules, account) = (roster.agreement.original, account_of(roster, 0))
+    for run in diary_of(roster).runs(free => length(free) >= rules.weekly_rest.shortest.minutes) {
+      cutoff = run.start + rules.longest_working_week.minutes + 24 * 60
+      nights = account.rests.map(rest => rest.span).filter(rest => run.start < rest.start <= cutoff)
+      longest = nights.map(length).max() else 0
+      if run.end <= cutoff or longest < rules.daily_rest.ordinary.minutes { continue }
+      owed = account.debts.filter(debt => debt.role is :weekly and nights.has(debt.rest))
+      expect owed.first()?.minutes == rules.weekly_rest.ordinary.minutes - longest
+      expect not account.debts.any(debt => {
+        debt.repayment is some(block) and block.overlaps(owed[0].rest)
+      })
+
+      missed_count += 1
+    }
+  }
+
+  expect missed_count >= 500
 }
 
 // Adds short duties with short rests between them, until every week that was open is over.

@@ -77,24 +77,39 @@ fn random_gap(edit rng: Rng, rules: Limits) -> Int {
   }
 }
 
+// An overworked driver loses most days off, so that weekly rests are often late or missed.
+pub type Workload = usual | overworked
+
 // The duties sign on from `from` and before `until`.
-pub fn random_duties(edit rng: Rng, agreement: Agreement, from: Int, until: Int) -> List<Span> {
+pub fn random_duties(
+  edit rng: Rng,
+  agreement: Agreement,
+  from: Int,
+  until: Int,
+  workload: Workload = :usual,
+) -> List<Span> {
   var duties = List<Span>(), start = from
   while start < until {
     longest = Int(limits_at(agreement, start).longest_working_day.minutes)
     end = start + if rng.below(20) == 0 { longest + rng.below(2) } else { rng.between(1, 120) }
     duties.push(Span { start, end })
-    start = end + random_gap(edit rng, limits_at(agreement, end))
+    rules = limits_at(agreement, end)
+    var gap = random_gap(edit rng, rules)
+    if workload is :overworked and gap >= rules.weekly_rest.shortest.minutes and rng.below(5) > 0 {
+      gap = rules.daily_rest.ordinary.minutes + pick(edit rng, [0, 20, 20, 50])
+    }
+
+    start = end + gap
   }
 
   duties
 }
 
 // The roster ends during its last duty or the rest after that, or sometimes well after.
-pub fn random_roster(edit rng: Rng) -> Roster {
+pub fn random_roster(edit rng: Rng, workload: Workload = :usual) -> Roster {
   agreement = random_agreement(edit rng)
   until = rng.between(1, 6000)
-  duties = random_duties(edit rng, agreement, rng.below(300), until)
+  duties = random_duties(edit rng, agreement, rng.below(300), until, workload)
   Roster { agreement, duties, end: until + pick(edit rng, [0, 0, 0, 700]) }
 }
 
