@@ -2,10 +2,9 @@
 
 ## Open questions
 The spec doesn't give the agreement's terms, so these need checking against it.
-- **Is anything owed for a weekly rest that's late or missed altogether?** Today it's a breach, with
-  no debt, as no one rest was cut short. So a week whose longest rest is just under the shortest
-  weekly rest shows a breach, and that rest may even repay other debts, while one just over it shows
-  a large debt.
+- **Should a miss that's only possible refuse a shift?** Today it does, since a shift is judged as if
+  no more time off followed the roster. So one that fills the only day off so far is refused, if a
+  miss would then take the night that repays a debt. A longer roster lets it be judged.
 - **May an extra shift cut a weekly rest that the roster is too short to judge?** Today it may, if
   that rest had no debt, and no planned repayment is put at risk. It becomes `undecided`, since a
   full one could still follow in time, and a debt appears later if none does. So on a roster that
@@ -26,6 +25,7 @@ The spec doesn't give the agreement's terms, so these need checking against it.
 5. A driver is never suggested for a shift that would remove the only planned repayment of a debt.
 6. An overdue debt stays visible until it's settled, and a plan settles nothing.
 7. A day that nobody has loaded, or that was dropped from the roster, never counts as rest.
+8. A weekly rest that was missed is owed, and none of its minutes repays anything.
 
 ## Other rules
 - A driver's first sign-on counts as the end of a weekly rest, with nothing owed. To bring in older
@@ -51,6 +51,11 @@ The spec doesn't give the agreement's terms, so these need checking against it.
 - A roster's end moves back only with `--last`, and never into the days that have actual times.
 - A rest is `undecided` while the roster is too short to tell whether it's the weekly one, or where
   its week begins. It makes no debt yet, and repays only with time beyond a full weekly rest.
+- Rests stay daily until the roster shows a miss, and where that week begins. A duty that runs past
+  the roster's end can show one.
+- A repayment is only `taken` while its rest, or an earlier one, could still become a weekly rest. A
+  night can, until a later rest is as long or the week has had a long-enough one. The night that a
+  miss has chosen isn't final until 24:00 plus an ordinary weekly rest after the week's limit.
 - Adding days to the roster takes no debt away.
 - An open shift has to sign on within the rostered days. `cover` warns if the rest after it runs
   past them.
@@ -60,7 +65,8 @@ The spec doesn't give the agreement's terms, so these need checking against it.
 - A driver is refused a shift that would turn a rest that has a debt, or what's left of it, into an
   `undecided` one. A longer roster lets it be judged.
 - A driver is refused a shift that would cost a debt its planned repayment if no more time off
-  followed the roster's end, since an `undecided` rest would then make a debt of its own.
+  followed the roster's end, since an `undecided` rest would then make a debt of its own. That's
+  tried both with and without the weekly rest that would then be missed.
 - `cover` orders drivers by least new debt, then fewest debts affected, then fewest hours in the
   seven days that end with the shift. Those with no rostered duties are flagged, and come last.
 - `breaches` shows only the worst of the overlapping periods that break one rolling limit. A breach

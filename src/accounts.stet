@@ -3,7 +3,7 @@
 import ./breaches { Breach }
 import ./debts { Debt }
 import ./limits { Agreement, Days }
-import ./rests { Rest, Role }
+import ./rests { Rest, may_have_role }
 import ./spans { Span, Timeline, minutes_per_day }
 
 // Duties that start before `actual_end` were worked, and the others are planned. Nothing is known
@@ -23,11 +23,6 @@ pub type Account {
 pub spec fn is_rest_between(gap: Span, duties: [Span], agreement: Agreement) -> Bool {
   spans.is_gap(gap, duties)
     and gap.end - gap.start > agreement.at(gap.start).longest_split_break.minutes
-}
-
-// A rest between duties is a daily one, unless it's long enough to be weekly.
-pub spec fn may_have_role(gap: Span, role: Role, agreement: Agreement) -> Bool {
-  role is :daily or gap.end - gap.start >= agreement.at(gap.start).weekly_rest.shortest.minutes
 }
 
 pub spec fn has_rest(all_rests: [Rest], gap: Span, agreement: Agreement) -> Bool {
@@ -58,6 +53,16 @@ pub fn Account.of(duties: [Span], agreement: Agreement, horizon: Horizon) -> Acc
     }
   }
 
+  // A weekly rest that's cut short or missed is owed, and none of its minutes repays anything.
+  claim every rest in result.rests {
+    missing =
+      agreement.at(rest.span.start).weekly_rest.ordinary.minutes - (rest.span.end - rest.span.start)
+    if rest.role is :weekly and missing > 0 {
+      (any debt in result.debts { debt.rest == rest.span and debt.minutes == missing })
+        and every debt in result.debts { debts.are_apart(debt.repayment, rest.span) }
+    }
+  }
+
   // Time that hasn't been loaded is no part of any rest, so it repays nothing.
   claim every rest in result.rests {
     any duty in duties { duty.end == rest.span.start }
@@ -83,7 +88,7 @@ pub fn Account.of(duties: [Span], agreement: Agreement, horizon: Horizon) -> Acc
 
   Account {
     horizon,
-    certain_until: certain_until(all_rests, all_debts, horizon.actual_end),
+    certain_until: certain_until(all_rests, all_debts, agreement, horizon.actual_end),
     breaches: breaches.find(work, agreement),
     work,
     rests: all_rests,
@@ -92,14 +97,18 @@ pub fn Account.of(duties: [Span], agreement: Agreement, horizon: Horizon) -> Acc
 }
 
 // Returns the minute up to which repayments stand, whatever is worked from now on. A day off that
-// has been taken may yet have to serve as the weekly rest, if the planned weekend is worked.
-fn certain_until(all_rests: [Rest], all_debts: [Debt], now: Int) -> Int {
+// has been taken may yet have to serve as the weekly rest, if the planned weekend is worked, and so
+// may a long night.
+fn certain_until(all_rests: [Rest], all_debts: [Debt], agreement: Agreement, now: Int) -> Int {
+  proved require rests.are_in_order(all_rests)
+
+  until = rests.first_stand_in(all_rests, agreement, now)?.start else now
   rest = all_rests.first_where(rest => rest.role_certain_at > now or rest.span.end >= now)
-    else return now
+    else return until
 
   // As a break goes on it may come to fit a larger debt, which would push out a smaller one.
   is_all_repaid = all_debts.all(debt => debt.rest.start >= now or debt.is_repaid_by(now))
-  if rest.role_certain_at <= now and is_all_repaid { now } else { min(rest.span.start, now) }
+  if rest.role_certain_at <= now and is_all_repaid { until } else { min(rest.span.start, until) }
 }
 
 pub type Status =

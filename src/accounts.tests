@@ -23,10 +23,24 @@ test "a debt goes from unplanned to planned, taken and settled" {
   expect account(duties, 9, 9).open_debts().is_empty()
 }
 
-test "a long night settles a debt as soon as the next sign-on is known" {
-  duties = short_rest_then([]) + [shift(2, 14, 22)]
-  expect account(duties, 2, 3).first_status() == :planned
-  expect account(duties, 3, 3).first_status() == :settled
+// Tuesday night lasts for 18 hours.
+fn long_night_then(later: List<Span>) -> List<Span> {
+  short_rest_then([]) + [shift(2, 14, 22)] + later
+}
+
+test "a long night settles nothing while a miss could make it the weekly rest" {
+  expect account(long_night_then([]), 2, 3).first_status() == :planned
+  expect account(long_night_then([]), 3, 3).first_status() == :taken
+  worked_on = long_night_then(shifts([3, 4, 5, 6], 9, 22))
+  expect account(worked_on, 7, 7).first_status() == :taken
+  expect account(worked_on + shifts([7, 8], 9, 22), 9, 9).first_status() == :overdue
+}
+
+test "a long night settles a debt once a rest that's as long has been taken" {
+  expect account(long_night_then([shift(3, 15, 22)]), 4, 4).first_status() == :taken
+  expect account(long_night_then([shift(3, 16, 22)]), 3, 4).first_status() == :taken
+  expect account(long_night_then([shift(3, 16, 22)]), 4, 4).first_status() == :settled
+  expect account(long_night_then([]), 4, 4).first_status() == :settled
 }
 
 test "a day off stops repaying a debt if it turns out to be the weekly rest" {
@@ -58,7 +72,7 @@ test "a week that follows an undecided one makes no debt that a plan could take 
 
   worked_on = duties + shifts([9, 10, 11, 12], 6, 19)
   later = Account.of(worked_on, agreement, Horizon { ..horizon, roster_end: at(13, 0) })
-  expect later.debts.map(debt => debt.minutes / 60) == [5, 11]
+  expect later.debts.map(debt => debt.minutes / 60) == [5, 11, 34]
 }
 
 // Of two full rests the later is the weekly one, so a full rest doesn't close its week either.
@@ -78,7 +92,8 @@ test "long leave settles a debt before the driver is back" {
 test "an overdue debt is still listed a year on, even with its repayment planned" {
   year = account(short_rest_then(List.filled_by(365, day => day + 2)), 367, 374)
   expect year.first_status() == :overdue and year.debts[0].repayment is not none
-  expect year.open_debts() == year.debts and year.pressing_debts(0) == year.debts
+  expect year.open_debts() == year.debts
+  expect year.pressing_debts(0) == year.debts.filter(debt => debt.deadline <= at(367, 0))
 }
 
 test "an unplanned debt is pressing once its deadline is near" {

@@ -4,7 +4,7 @@ import ./breaches { Breach }
 import ./debts { Debt }
 import ./limits { Agreement }
 import ./rests
-import ./spans { Span }
+import ./spans { Span, Timeline }
 
 part proofs/cover
 
@@ -14,7 +14,7 @@ pub type Refusal =
   | loses_repayment(Debt)  // It holds the debt as it stands without the shift.
   | makes_unrepaid_debt(Debt)
   | hides_debt(Debt)       // The roster would be too short to tell whether it's still owed.
-  | risks_repayment(Debt)  // A rest that would be undecided may yet make a debt that takes it.
+  | risks_repayment(Debt)  // A weekly rest that's short or missed may yet take it.
 
 // What taking the shift would do. Each debt is as it would then stand.
 pub data Effects { new_debts: List<Debt>, moved_repayments: List<Debt> }
@@ -59,12 +59,35 @@ pub fn assess(duties: [Span], shift: Span, agreement: Agreement, horizon: Horizo
 
   if verdict is :refused(_) { return verdict }
 
-  // An undecided rest makes no debt yet, so see what it would do if no better rest follows it.
-  busy = duties + [endless_duty(horizon)]
-  without = Account.of(busy, agreement, horizon)
-  with_it = with_shift(busy, shift, agreement, horizon)
-  was = displaced(before.debts, without.debts, with_it.debts) else return verdict
-  :refused(:risks_repayment(was))
+  // An undecided rest makes no debt yet, so see what it would do if no better rest follows it. A
+  // later miss can cost a repayment too, but it can also hide that harm, by taking the same break
+  // with or without the shift. So it's tried both ways.
+  for counts_later_misses in [false, true] {
+    without = debts_if_busy(duties, agreement, horizon, counts_later_misses)
+    with_it = debts_if_busy(duties + [shift], agreement, horizon, counts_later_misses)
+    if displaced(before.debts, without, with_it) is some(was) {
+      return :refused(:risks_repayment(was))
+    }
+  }
+
+  verdict
+}
+
+// Returns the debts as they'd be if the driver had no more time off after the roster's end.
+fn debts_if_busy(
+  duties: [Span],
+  agreement: Agreement,
+  horizon: Horizon,
+  counts_later_misses: Bool,
+) -> List<Debt> {
+  claim if counts_later_misses {
+    result == Account.of(duties + [endless_duty(horizon)], agreement, horizon).debts
+  }
+
+  last_sign_off = duties.map(duty => duty.end).max() else horizon.roster_end
+  miss_before = if counts_later_misses { Int.max_value() } else { last_sign_off }
+  work = Timeline.of(duties + [endless_duty(horizon)])
+  debts.find(rests.find(work, agreement, horizon.roster_end, miss_before))
 }
 
 // Returns a debt that has a repayment, and that's worse off with the shift than without.
@@ -90,14 +113,16 @@ spec fn is_kept(was: Debt, after: Account) -> Bool {
 }
 
 // Suppose that the driver has no more time off once the roster ends, so that every undecided rest
-// is judged as it stands. Even then, the shift costs no debt the repayment that it has now.
+// is judged as it stands. Even then, the shift costs no debt the repayment that it has now, whether
+// or not a weekly rest is missed after that.
 spec fn risks_nothing(duties: [Span], shift: Span, agreement: Agreement, horizon: Horizon) -> Bool {
-  busy = duties + [endless_duty(horizon)]
-  displaces_none(
-    Account.of(duties, agreement, horizon).debts,
-    Account.of(busy, agreement, horizon).debts,
-    with_shift(busy, shift, agreement, horizon).debts,
-  )
+  every counts_later_misses in [false, true] {
+    displaces_none(
+      Account.of(duties, agreement, horizon).debts,
+      debts_if_busy(duties, agreement, horizon, counts_later_misses),
+      debts_if_busy(duties + [shift], agreement, horizon, counts_later_misses),
+    )
+  }
 }
 
 spec fn displaces_none(owed: [Debt], without: [Debt], with_it: [Debt]) -> Bool {
@@ -109,11 +134,13 @@ spec fn displaces_none(owed: [Debt], without: [Debt], with_it: [Debt]) -> Bool {
   }
 }
 
-// It starts as the roster ends, and outlasts any working week that the limits could allow.
+// It starts as the roster ends, and outlasts any working week that the limits could allow, and the
+// grace after it.
 fn endless_duty(horizon: Horizon) -> Span {
-  claim result.start == horizon.roster_end and result.end - result.start > u32.max_value()
+  claim result.start == horizon.roster_end and result.end - result.start > u32.max_value() + 24 * 60
 
-  Span { start: horizon.roster_end, end: horizon.roster_end + Int(u32.max_value()) + 1 }
+  length = Int(u32.max_value()) + rests.grace_minutes + 1
+  Span { start: horizon.roster_end, end: horizon.roster_end + length }
 }
 
 fn with_shift(duties: [Span], shift: Span, agreement: Agreement, horizon: Horizon) -> Account {

@@ -89,6 +89,15 @@ test "a shift can't leave a repayment to be taken by a debt that's still undecid
   expect verdict(duties.filter(duty => duty != shift(0, 14, 22)), open, 8, 12) == no_effects()
 }
 
+// Tuesday night repays Monday's. The shift fills the only day off, so if no other follows, Tuesday
+// night becomes the weekly rest.
+test "a shift can't leave a repayment to be taken by a weekly rest that may yet be missed" {
+  duties = short_rest_then([4]) + [shift(2, 9, 20)]
+  expect verdict(duties, shift(3, 7, 20), 2, 5) is :refused(:risks_repayment(debt))
+    and debt.minutes == 120
+  expect verdict(duties, shift(3, 7, 20), 2, 7) == no_effects()
+}
+
 // Only the first and last day of the joined spell are measured, and both were overfull already.
 test "a shift can't join two spells on duty that are each longer than a rolling period" {
   rolling_hours: List<RollingLimit> = [RollingLimit { days: 1, most: hours(20) }]

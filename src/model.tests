@@ -11,8 +11,9 @@ import ./rosters { Roster, Workload, limits_at, pick, random_roster, random_shif
 import ./samples { usual_agreement }
 import ./spans { Span }
 
-// `worked[n]` is how many minutes the driver is on duty in the first n ticks.
-data Diary { roster: Roster, is_on: List<Bool>, worked: List<Int> }
+// `worked[n]` is how many minutes the driver is on duty in the first n ticks. A weekly rest can
+// only be missed before `miss_before`.
+data Diary { roster: Roster, is_on: List<Bool>, worked: List<Int>, miss_before: Int }
 
 fn diary_of(roster: Roster) -> Diary {
   end = max(roster.end, roster.duties.map(duty => duty.end).max() else 0)
@@ -25,7 +26,7 @@ fn diary_of(roster: Roster) -> Diary {
     worked.push(worked[at] + if is_working { roster.tick } else { 0 })
   }
 
-  Diary { roster, is_on, worked }
+  Diary { roster, is_on, worked, miss_before: end }
 }
 
 fn Diary.limits(self, minute: Int) -> Limits { limits_at(@roster.agreement, minute) }
@@ -83,8 +84,25 @@ fn Diary.rests(self) -> List<(Span, Role)> {
   while roles.get(last) == :daily {
     due = week_start + @limits(week_start).longest_working_week.minutes
     later = stretches.filter(free => {
-      free.start > week_start and (free == last or @is_long_enough(free))
+      free.start >= week_start and (free == last or @is_long_enough(free))
     })
+
+    nights = stretches.filter(free => {
+      week_start <= free.start <= due + 24 * 60
+        and length(free) >= @limits(free.start).daily_rest.ordinary.minutes
+    })
+
+    is_missed = min(later[0].start, @miss_before) > due + 24 * 60
+    if is_missed and last.start > earlier_due and not nights.is_empty() {
+      var missed = nights[0]
+      for free in nights {
+        if @shortfall(free) <= @shortfall(missed) { missed = free }
+      }
+
+      roles[missed] = :weekly
+      week_start = max(missed.end, due)
+      continue
+    }
 
     var best = later[0]
     for free in later {
@@ -212,14 +230,22 @@ fn model_verdict(roster: Roster, shift: Span) -> Text {
   if is_hidden or is_at_risk(roster, shift, owed_before) { "debt" } else { "suggested" }
 }
 
-// The driver stays on duty from the roster's end, for longer than these tests' longest week.
+// The driver stays on duty from the roster's end, for longer than these tests' longest week and a
+// day.
+fn busy_debts(roster: Roster, counts_later_misses: Bool) -> List<Debt> {
+  end = roster.end + 1700 * roster.tick + 24 * 60
+  busy = diary_of(Roster { ..roster.with_shift(Span { start: roster.end, end }), end })
+  if counts_later_misses { return busy.debts() }
+  Diary { ..busy, miss_before: roster.duties.map(duty => duty.end).max() else 0 }.debts()
+}
+
 fn is_at_risk(roster: Roster, shift: Span, owed: [Debt]) -> Bool {
-  end = roster.end + 1700 * roster.tick
-  busy = Roster { ..roster.with_shift(Span { start: roster.end, end }), end }
-  without = diary_of(busy).debts()
-  diary_of(busy.with_shift(shift)).debts().any(debt => {
-    is_harmed(debt, without)
-      and owed.any(was => was.rest == debt.rest and was.repayment is not none)
+  [false, true].any(counts_later_misses => {
+    without = busy_debts(roster, counts_later_misses)
+    busy_debts(roster.with_shift(shift), counts_later_misses).any(debt => {
+      is_harmed(debt, without)
+        and owed.any(was => was.rest == debt.rest and was.repayment is not none)
+    })
   })
 }
 
@@ -297,8 +323,8 @@ test "verdicts on open shifts match the model's, and every kind comes up" {
 test "under any limits, rests, debts and breaches match the model's, and every kind comes up" {
   set_time_limit(120s)
   var rng = random.new(2), seen = Map<Text, Int>()
-  for _ in 0..1500 {
-    roster = random_roster(edit rng)
+  for count in 0..3000 {
+    roster = random_roster(edit rng, if count < 1500 { :usual } else { :overworked })
     (account, diary) = (account_of(roster, 0), diary_of(roster))
     expect account.rests.map(rest => (rest.span, rest.role)) == diary.rests()
     expect account.debts == diary.debts()
@@ -306,18 +332,21 @@ test "under any limits, rests, debts and breaches match the model's, and every k
     for breach in account.breaches { seen.increment(breach.kind.name) }
     for rest in account.rests {
       seen.increment("{rest.role.name} {rest == account.rests.last()}")
+      if rest.role is :weekly and not diary.is_long_enough(rest.span) { seen.increment("missed") }
     }
   }
 
-  // Those are four kinds of breach, three roles for a rest that has ended, and two for the last.
-  expect seen.size == 9 and seen.values().all(count => count >= 100)
+  // Those are four kinds of breach, three roles for a rest that has ended, two for the last, and a
+  // miss.
+  expect seen.size == 10 and seen.values().all(count => count >= 100)
 }
 
 test "under any limits, and at the roster's end, verdicts match the model's" {
   set_time_limit(120s)
   var rng = random.new(3), seen = Map<(Text, Bool), Int>()
+  workload = each(Workload.all)
   for _ in 0..4000 {
-    roster = random_roster(edit rng)
+    roster = random_roster(edit rng, workload)
     shift = random_shift(edit rng, roster)
     seen.increment((checked_verdict(roster, shift), shift.end + 100 > roster.end))
   }
@@ -352,9 +381,9 @@ test "a week that's worked through, and a day more, is owed for if it had a full
 
 // Adds short duties with short rests between them, until every week that was open is over.
 fn worked_on(roster: Roster) -> Roster {
-  end = roster.end + 2000
+  end = roster.end + 3500
   more =
-    List.filled_by(20, at => Span { start: roster.end + at * 100, end: roster.end + at * 100 + 90 })
+    List.filled_by(35, at => Span { start: roster.end + at * 100, end: roster.end + at * 100 + 90 })
 
   Roster { ..roster, duties: roster.duties + more, end }
 }
@@ -411,26 +440,38 @@ test "a settled debt stays settled by the same block, whatever is worked next" (
 
 // Loads actual times up to `now` that may differ from the plan, and a new roster that may be
 // longer. New limits sometimes start on the first day that had no actual times.
-fn carried_on(edit rng: random.Rng, roster: Roster, was: Int, now: Int) -> Roster {
+fn carried_on(
+  edit rng: random.Rng,
+  roster: Roster,
+  was: Int,
+  now: Int,
+  workload: Workload,
+) -> Roster {
   var agreement = roster.agreement
   if rng.below(8) == 0 { agreement.revise(was, rosters.random_limits(edit rng)) }
   end = max(roster.end, now + pick(edit rng, [0, 0, 200, 1500]))
   changed_from = pick(edit rng, [was, now, roster.end, roster.end])
   kept = roster.duties.filter(duty => duty.start < changed_from)
-  resumes = changed_from + pick(edit rng, [0, 0, 100, 300, 700])
-  Roster { agreement, duties: kept + rosters.random_duties(edit rng, agreement, resumes, end), end }
+  resumes = changed_from + match workload {
+    :usual => pick(edit rng, [0, 0, 100, 300, 700])
+    :overworked => 0
+  }
+
+  added = rosters.random_duties(edit rng, agreement, resumes, end, workload)
+  Roster { agreement, duties: kept + added, end }
 }
 
 test "a settled debt stays settled while days are loaded, the roster grows and limits change" {
   set_time_limit(120s)
   var rng = random.new(4), settled_count = 0
+  workload = each(Workload.all)
   for _ in 0..3000 {
     var roster = Roster { agreement: rosters.random_agreement(edit rng), duties: [], end: 0 }
     var now = 0, settled = List<Debt>()
     while now < 6000 {
       was = now
       now += rng.between(1, 300)
-      roster = carried_on(edit rng, roster, was, now)
+      roster = carried_on(edit rng, roster, was, now, workload)
       account = account_of(roster, now)
       for debt in settled {
         expect account.debts.has(debt) and account.status(debt) == :settled
@@ -448,8 +489,9 @@ test "a settled debt stays settled while days are loaded, the roster grows and l
 test "a longer roster takes no debt away" {
   set_time_limit(120s)
   var rng = random.new(5)
+  workload = each(Workload.all)
   for _ in 0..20000 {
-    var long = random_roster(edit rng)
+    var long = random_roster(edit rng, workload)
     if rng.below(2) == 0 {
       // A week under the old limit can then outlast the next one.
       from = rng.below(long.end)

@@ -51,9 +51,13 @@ test "debts and due print an overdue debt, however old it is" {
   duties = shifts(List.filled_by(days - 1, day => day + 1), 7, 20) + [shift(0, 14, 22)]
   horizon = Horizon { actual_end: at(days, 0), roster_end: at(days + 7, 0) }
   ledger = ledger_of(usual_agreement(), horizon, [("Ann", duties)])
-  expect rows_under(debt_list(ledger, each(false, true)), "Driver").map(row => row[..5].join("|"))
+
+  // Each weekly rest that she missed is owed too.
+  owed = rows_under(debt_list(ledger, each(false, true)), "Driver")
+  expect owed.filter(row => row[1] != "34:00").map(row => row[..5].join("|"))
     == ["Ann|2:00|1970-01-01 22:00 (daily)|1970-01-09 07:00|OVERDUE"]
-  expect rows_under(time_off(ledger, 0), "Driver").map(row => row[..2].join("|"))
+  needs = rows_under(time_off(ledger, 0), "Driver")
+  expect needs.filter(row => not row[2].starts_with("34:00")).map(row => row[..2].join("|"))
     == ["Ann|1970-01-09 07:00 OVERDUE"]
 }
 

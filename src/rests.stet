@@ -2,6 +2,9 @@
 import ./limits { Agreement, RestRule }
 import ./spans { Span, Timeline }
 
+// A weekly rest that hasn't begun this long after its week's limit was missed.
+pub const grace_minutes = 24 * 60
+
 // A rest is `undecided` if the roster ends too soon to tell whether it's the weekly one. Nothing is
 // owed for it yet, but a whole weekly rest is set aside before it can repay anything.
 pub type Role = daily | weekly | undecided
@@ -10,7 +13,8 @@ pub data Rest {
   span: Span,
   role: Role,
   rule: RestRule,
-  role_certain_at: Int,  // Once actual times reach this minute, no later duty can change the role.
+  role_certain_at: Int,     // Once actual times reach this minute, only a miss can change the role.
+  week_start: Int? = none,  // When the week that it ends began, unless it's a daily rest.
 }
 
 // The first minute after the ordinary requirement has been met. It's past the end of a short rest.
@@ -53,30 +57,52 @@ spec fn is_between_duties(gap: Span, work: Timeline, agreement: Agreement) -> Bo
   gap.end - gap.start > agreement.at(gap.start).longest_split_break.minutes and work.has_gap(gap)
 }
 
+// A rest between duties is never left undecided if it's too short to be a weekly one, and even a
+// miss leaves a short night as a daily rest.
+pub spec fn may_have_role(gap: Span, role: Role, agreement: Agreement) -> Bool {
+  match role {
+    :daily => true
+    :weekly => gap.end - gap.start >= agreement.at(gap.start).daily_rest.ordinary.minutes
+    :undecided => is_long_enough(gap, agreement)
+  }
+}
+
 pub spec fn has_right_rule(rest: Rest, agreement: Agreement) -> Bool {
   limits = agreement.at(rest.span.start)
   rest.rule == if rest.role is :daily { limits.daily_rest } else { limits.weekly_rest }
 }
 
-// Each week runs from the end of one weekly or undecided rest to the next, and ends with the right
-// one.
+// Each week starts when it should, and has the right weekly or undecided rest.
 spec fn has_right_roles(
   found: [Rest],
   gaps: [Span],
   first_sign_on: Int,
   agreement: Agreement,
+  miss_before: Int,
 ) -> Bool {
   found.size == gaps.size and every chosen in 0..found.size {
     every first in 0..chosen + 1 {
       if is_one_week(found, first, chosen) {
-        start = if first == 0 { first_sign_on } else { gaps[first - 1].end }
-        ends_week(start, gaps, first, chosen, agreement)
-          and (found[chosen].role is :undecided)
-            == (may_improve(start, gaps, chosen, agreement)
-              or follows_open_week(found, gaps, first, first_sign_on, agreement))
+        start = if first == 0 { first_sign_on } else { start_after(found[first - 1], agreement) }
+        is_start_unknown = follows_open_week(found, gaps, first, agreement)
+        found[chosen].week_start == start
+          and if is_missed(start, gaps, first, agreement, miss_before) and not is_start_unknown {
+            stands_in(start, gaps, first, chosen, agreement) and found[chosen].role is :weekly
+          } else {
+            ends_week(start, gaps, first, chosen, agreement)
+              and (found[chosen].role is :undecided)
+                == (may_improve(start, gaps, chosen, agreement) or is_start_unknown)
+          }
       }
     }
   }
+}
+
+// The next week starts when this rest ends, but after a miss, no sooner than the week's limit.
+spec fn start_after(rest: Rest, agreement: Agreement) -> Int {
+  start = rest.week_start else return rest.span.end
+  if is_long_enough(rest.span, agreement) { return rest.span.end }
+  max(rest.span.end, start + agreement.at(start).longest_working_week.minutes)
 }
 
 spec fn is_one_week(found: [Rest], first: Int, last: Int) -> Bool {
@@ -103,6 +129,43 @@ spec fn ends_week(start: Int, gaps: [Span], first: Int, chosen: Int, agreement: 
     }
 }
 
+spec fn cutoff(start: Int, agreement: Agreement) -> Int {
+  start + agreement.at(start).longest_working_week.minutes + 24 * 60
+}
+
+// The roster shows that no long-enough rest begins by the cutoff, and some rest can take its place.
+spec fn is_missed(
+  start: Int,
+  gaps: [Span],
+  first: Int,
+  agreement: Agreement,
+  miss_before: Int,
+) -> Bool {
+  0 <= first
+    and cutoff(start, agreement) < miss_before
+    and (every at in first..gaps.size {
+      not is_eligible(gaps, at, agreement) or gaps[at].start > cutoff(start, agreement)
+    })
+    and any at in first..gaps.size { can_stand_in(start, gaps[at], agreement) }
+}
+
+spec fn can_stand_in(start: Int, gap: Span, agreement: Agreement) -> Bool {
+  start <= gap.start <= cutoff(start, agreement)
+    and gap.end - gap.start >= agreement.at(gap.start).daily_rest.ordinary.minutes
+}
+
+// This is README.md's rule for a week whose weekly rest was missed.
+spec fn stands_in(start: Int, gaps: [Span], first: Int, chosen: Int, agreement: Agreement) -> Bool {
+  0 <= first <= chosen < gaps.size
+    and can_stand_in(start, gaps[chosen], agreement)
+    and every other in first..gaps.size {
+      if other != chosen and can_stand_in(start, gaps[other], agreement) {
+        (own, others) = (missing(gaps[chosen], agreement), missing(gaps[other], agreement))
+        own < others or (own == others and other < chosen)
+      }
+    }
+}
+
 // The rest at the roster's end may yet end the week that begins at `start`.
 spec fn is_open(start: Int, gaps: [Span], agreement: Agreement) -> Bool {
   gaps.last() is some(last)
@@ -117,22 +180,19 @@ spec fn may_improve(start: Int, gaps: [Span], chosen: Int, agreement: Agreement)
 }
 
 // Some week whose first rest comes before the one at `first` is still open.
-spec fn follows_open_week(
-  found: [Rest],
-  gaps: [Span],
-  first: Int,
-  first_sign_on: Int,
-  agreement: Agreement,
-) -> Bool {
-  0 < first <= found.size == gaps.size
-    and (is_open(first_sign_on, gaps, agreement) or any at in 0..first - 1 {
-      found[at].role is not :daily and is_open(gaps[at].end, gaps, agreement)
-    })
+spec fn follows_open_week(found: [Rest], gaps: [Span], first: Int, agreement: Agreement) -> Bool {
+  first <= found.size and any at in 0..first {
+    found[at].week_start is some(start) and is_open(start, gaps, agreement)
+  }
 }
 
 spec fn is_eligible(gaps: [Span], at: Int, agreement: Agreement) -> Bool {
   gap = gaps.get(at) else return false
-  at == gaps.size - 1 or gap.end - gap.start >= agreement.at(gap.start).weekly_rest.shortest.minutes
+  at == gaps.size - 1 or is_long_enough(gap, agreement)
+}
+
+spec fn is_long_enough(gap: Span, agreement: Agreement) -> Bool {
+  gap.end - gap.start >= agreement.at(gap.start).weekly_rest.shortest.minutes
 }
 
 spec fn missing(gap: Span, agreement: Agreement) -> Int {
@@ -140,12 +200,18 @@ spec fn missing(gap: Span, agreement: Agreement) -> Int {
 }
 
 // The last rest is cut off at `roster_end`, since nothing is known of the time after that.
-pub fn find(work: Timeline, agreement: Agreement, roster_end: Int) -> List<Rest> {
+// A week whose grace lasts until `miss_before` is never taken to have missed its rest.
+pub fn find(
+  work: Timeline,
+  agreement: Agreement,
+  roster_end: Int,
+  miss_before: Int = Int.max_value(),
+) -> List<Rest> {
   claim are_in_order(result)
   claim misses_no_rest(result.map(rest => rest.span), work, agreement)
   claim invents_no_rest(result.map(rest => rest.span), work, agreement, roster_end)
   claim if work.spans.first() is some(duty) {
-    has_right_roles(result, result.map(rest => rest.span), duty.start, agreement)
+    has_right_roles(result, result.map(rest => rest.span), duty.start, agreement, miss_before)
   }
 
   // While it isn't known where one week ends, it isn't known where any later one does.
@@ -160,11 +226,11 @@ pub fn find(work: Timeline, agreement: Agreement, roster_end: Int) -> List<Rest>
     last.role is :undecided or (last.role is :weekly and missing(last.span, agreement) == 0)
   }
 
-  // A rest that has ended is never left undecided if it's too short to be a weekly one.
   claim every at in 0..result.size - 1 {
-    (start, end) = (result[at].span.start, result[at].span.end)
-    result[at].role is :daily or end - start >= agreement.at(start).weekly_rest.shortest.minutes
+    may_have_role(result[at].span, result[at].role, agreement)
   }
+
+  claim every rest in result { (rest.week_start is none) == (rest.role is :daily) }
 
   claim every rest in result {
     every duty in work.spans { not rest.span.overlaps(duty) }
@@ -187,20 +253,30 @@ pub fn find(work: Timeline, agreement: Agreement, roster_end: Int) -> List<Rest>
     invariant every at in 0..gaps.size { rests[at].span == gaps[at] }
     invariant every at in next..gaps.size { rests[at].role is :daily }
     invariant next == 0 or rests[next - 1].role is not :daily
-    invariant week_start == if next == 0 { first_duty.start } else { gaps[next - 1].end }
+    invariant every rest in rests { (rest.week_start is none) == (rest.role is :daily) }
     invariant next == gaps.size
-      or is_start_certain == not follows_open_week(rests, gaps, next, first_duty.start, agreement)
+      or week_start
+        == if next == 0 { first_duty.start } else { start_after(rests[next - 1], agreement) }
+    invariant next == gaps.size
+      or is_start_certain == not follows_open_week(rests, gaps, next, agreement)
     invariant every at in 0..next { not is_start_certain or rests[at].role is not :undecided }
-    invariant has_right_roles(rests, gaps, first_duty.start, agreement)
+    invariant has_right_roles(rests, gaps, first_duty.start, agreement, miss_before)
     invariant rests[gaps.size - 1].role is not :weekly
       or missing(gaps[gaps.size - 1], agreement) == 0
 
-    week = week_from(week_start, gaps, next, agreement)
+    missed = if is_start_certain {
+      missed_week(week_start, gaps, next, agreement, miss_before)
+    } else {
+      none
+    }
+
+    week = missed else week_from(week_start, gaps, next, agreement)
     for candidate in week.candidates { rests[candidate].role_certain_at = week.certain_at }
     edit weekly = rests[week.chosen]
     weekly.role = if week.is_decided and is_start_certain { :weekly } else { :undecided }
     weekly.rule = agreement.at(weekly.span.start).weekly_rest
-    week_start = weekly.span.end
+    weekly.week_start = week_start
+    week_start = week.next_start
     if week.candidates.has(gaps.size - 1) { is_start_certain = false }
     next = week.chosen + 1
   }
@@ -235,24 +311,36 @@ fn rest_gaps(work: Timeline, agreement: Agreement, roster_end: Int) -> List<Span
   gaps
 }
 
+spec fn begin_in_order(gaps: [Span]) -> Bool {
+  every j in 0..gaps.size {
+    every i in 0..j { gaps[i].start < gaps[j].start }
+  }
+}
+
 // The rests that could end one working week, and the one that does, as positions among the gaps.
-data Week { candidates: List<Int>, chosen: Int, is_decided: Bool, certain_at: Int }
+data Week { candidates: List<Int>, chosen: Int, is_decided: Bool, certain_at: Int, next_start: Int }
+
+fn week_limit(start: Int, agreement: Agreement) -> Int {
+  start + agreement.at(start).longest_working_week.minutes
+}
+
+// By then, every rest that began within the grace has ended or lasted for a whole weekly rest.
+fn week_close(start: Int, agreement: Agreement) -> Int {
+  latest = week_limit(start, agreement) + grace_minutes
+  latest + agreement.longest_weekly_rest(start, latest)
+}
 
 // The weekly rest is the least shortened of those that begin in time, or the latest in a tie, so a
 // day off in midweek makes no debt if a full weekend follows. If none is in time, it's the next.
 fn week_from(start: Int, gaps: [Span], first: Int, agreement: Agreement) -> Week {
-  proved require 0 <= first < gaps.size
-  proved require every j in 0..gaps.size {
-    every i in 0..j { gaps[i].start < gaps[j].start }
-  }
-
+  proved require 0 <= first < gaps.size and begin_in_order(gaps)
   claim ends_week(start, gaps, first, result.chosen, agreement)
   claim result.is_decided == not may_improve(start, gaps, result.chosen, agreement)
   claim result.candidates.has(gaps.size - 1)
     == (result.chosen == gaps.size - 1 or is_open(start, gaps, agreement))
 
   last = gaps.size - 1
-  var due = start + agreement.at(start).longest_working_week.minutes
+  var due = week_limit(start, agreement)
   var candidates = List<Int>()
   spec in_time = due
   for at in first..gaps.size {
@@ -277,15 +365,81 @@ fn week_from(start: Int, gaps: [Span], first: Int, agreement: Agreement) -> Week
     }
   }
 
-  chosen = candidates.min_by(at => (weekly_shortfall(gaps[at], agreement), -at))
-    else panic("the last rest is always a candidate")
+  chosen =
+    least_shortened(candidates, gaps, agreement) else panic("the last rest is always a candidate")
   Week {
     chosen,
     is_decided: weekly_shortfall(gaps[chosen], agreement) == 0 or not candidates.has(last),
     // By then, every rest that began in time has either ended or lasted for a whole weekly rest.
     certain_at: due + agreement.longest_weekly_rest(start, due),
+    next_start: gaps[chosen].end,
     candidates,
   }
+}
+
+// Returns none unless the roster goes far enough to show a miss, and there's a rest to stand in.
+fn missed_week(
+  start: Int,
+  gaps: [Span],
+  first: Int,
+  agreement: Agreement,
+  miss_before: Int,
+) -> Week? {
+  proved require 0 <= first < gaps.size and begin_in_order(gaps)
+  claim (result is not none) == is_missed(start, gaps, first, agreement, miss_before)
+  claim if result is some(week) { stands_in(start, gaps, first, week.chosen, agreement) }
+
+  limit = week_limit(start, agreement)
+  if min(gaps[gaps.size - 1].start, miss_before) <= limit + grace_minutes { return none }
+  chosen = try stand_in(start, gaps, first, agreement)
+  Week {
+    candidates: [chosen],
+    chosen,
+    is_decided: true,
+    certain_at: week_close(start, agreement),
+    next_start: max(gaps[chosen].end, limit),
+  }
+}
+
+// Returns the rest that becomes the weekly one if the week has no others than these. There's none
+// if a long-enough rest begins within the grace. A short night can't serve, or it would lose its
+// own debt.
+fn stand_in(start: Int, gaps: [Span], first: Int, agreement: Agreement) -> Int? {
+  proved require 0 <= first <= gaps.size and begin_in_order(gaps)
+
+  latest = week_limit(start, agreement) + grace_minutes
+  var nights = List<Int>()
+  for at in first..gaps.size {
+    gap = gaps[at]
+    if gap.start > latest { break }
+    if agreement.can_be_weekly_rest(gap) { return none }
+    if gap.start >= start and gap.minutes() >= agreement.at(gap.start).daily_rest.ordinary.minutes {
+      nights.push(at)
+    }
+  }
+
+  least_shortened(nights, gaps, agreement)
+}
+
+// Returns the first rest that a miss could make the weekly one, as far as actual times can tell.
+pub fn first_stand_in(all_rests: [Rest], agreement: Agreement, now: Int) -> Span? {
+  proved require are_in_order(all_rests)
+
+  for rest in all_rests {
+    start = rest.week_start else continue
+    if start >= now or week_close(start, agreement) <= now { continue }
+    so_far = all_rests
+      .filter(each => start <= each.span.start < now)
+      .map(each => Span { start: each.span.start, end: min(each.span.end, now) })
+    if stand_in(start, so_far, 0, agreement) is some(at) { return so_far[at] }
+  }
+
+  none
+}
+
+// The latest wins a tie.
+fn least_shortened(candidates: [Int], gaps: [Span], agreement: Agreement) -> Int? {
+  candidates.min_by(at => (weekly_shortfall(gaps[at], agreement), -at))
 }
 
 fn weekly_shortfall(gap: Span, agreement: Agreement) -> Int {

@@ -48,7 +48,39 @@ test "a weekly rest may begin at the very end of the working week, and no later"
   expect rests_of(week + [Span { start: at(6, 4), end: at(6, 8) + 1 }], 10)[0].role == :weekly
 }
 
-test "a late weekly rest still counts as one" {
-  rests = rests_of(shifts([0, 1, 2, 3, 4, 5, 6, 7, 9], 8, 16), 10)
-  expect rests.find_where(rest => rest.role is :weekly) == 7
+fn weekly_rests(duties: [Span], roster_days: Int) -> List<Span> {
+  rests_of(duties, roster_days).filter(rest => rest.role is :weekly).map(rest => rest.span)
+}
+
+// The week's limit is 08:00 on day 6.
+fn seven_days() -> List<Span> { shifts([0, 1, 2, 3, 4, 5, 6], 8, 16) }
+
+test "a weekly rest may begin a whole day late, and is missed a minute after that" {
+  back = shift(9, 8, 16)
+  expect weekly_rests(seven_days() + [shift(7, 4, 8), back], 10) == [shift(7, 8, 56)]
+  overrun = Span { start: at(7, 4), end: at(7, 8) + 1 }
+  expect weekly_rests(seven_days() + [overrun, back], 10)[0] == shift(5, 16, 32)
+}
+
+test "a miss takes the longest rest, even one after the limit, or the latest in a tie" {
+  expect weekly_rests(seven_days() + [shift(7, 7, 16)], 8) == [shift(5, 16, 32)]
+  expect weekly_rests(seven_days() + [shift(7, 8, 16)], 8) == [shift(6, 16, 32)]
+  expect weekly_rests([shift(0, 8, 15)] + seven_days()[1..] + [shift(7, 8, 16)], 8)
+    == [shift(0, 15, 32)]
+}
+
+test "rests stay daily until the roster shows a miss, which a duty past its end can do" {
+  expect weekly_rests(seven_days(), 7).is_empty()
+  expect weekly_rests(seven_days() + [shift(7, 4, 8)], 8).is_empty()
+  expect weekly_rests(seven_days() + [shift(6, 23, 33)], 7) == [shift(5, 16, 32)]
+}
+
+test "with no full night to stand in, a weekly rest counts however late it is" {
+  expect weekly_rests(shifts([0, 1, 2, 3, 4, 5, 6, 7, 8, 10], 8, 22), 11) == [shift(8, 22, 56)]
+}
+
+test "after a miss, the next week starts at the limit, without the longer nights before it" {
+  duties = [shift(0, 8, 12)] + seven_days()[1..] + shifts([7, 8, 9, 10, 11, 12], 6, 18)
+  expect weekly_rests(duties + [shift(13, 6, 8)], 14) == [shift(0, 12, 32)]
+  expect weekly_rests(duties + [shift(13, 6, 9)], 14) == [shift(0, 12, 32), shift(6, 16, 30)]
 }

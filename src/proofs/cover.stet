@@ -4,7 +4,7 @@ part of cover
 proof fn keeps_debt(was: Debt, before: Account, after: Account, shift: Span, agreement: Agreement) {
   require is_safe(before, after, shift), before.debts.has(was)
   require accounts.has_rest(after.rests, was.rest, agreement)
-  require accounts.may_have_role(was.rest, was.role, agreement)
+  require rests.may_have_role(was.rest, was.role, agreement)
   require any rest in before.rests { debts.is_short(rest) and debts.is_owed_for(was, rest) }
   require every rest in before.rests + after.rests { rests.has_right_rule(rest, agreement) }
   require every rest in after.rests {
