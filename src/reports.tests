@@ -192,3 +192,21 @@ test "breaches prints the worst period for each rolling limit, and says which we
       .sorted()
     == ["rostered: 31:00 on duty in 3 days", "worked: 24:00 on duty in 2 days"]
 }
+
+// Weekly debts have to be repaid within two days. Bo's day off is six hours short, and his week
+// closes at 05:00 on day 9.
+fn bo_ledger(actual_end: Int, later: List<Span>) -> Ledger {
+  weekly_rest = RestRule { ..usual_limits().weekly_rest, repay_within_days: 2 }
+  agreement = Agreement { original: Limits { ..usual_limits(), weekly_rest } }
+  horizon = Horizon { actual_end, roster_end: at(10, 0) }
+  ledger_of(agreement, horizon, [("Bo", shifts([0, 1, 3, 4, 5], 8, 17) + later)])
+}
+
+test "a weekly debt that an empty roster would take away is listed, but not as OVERDUE" {
+  expect debt_list(bo_ledger(at(6, 0), []), true).ends_with("No rest is owed.\n")
+  ledger = bo_ledger(at(6, 0), shifts([6, 7, 8, 9], 8, 20))
+  expect rows_under(debt_list(ledger, false), "Driver").map(row => row[..5].join("|"))
+    == ["Bo|6:00|1970-01-02 17:00 (weekly)|1970-01-06 08:00|unplanned"]
+  expect rows_under(time_off(ledger, 0), "Driver").map(row => row[1]) == ["1970-01-06 08:00"]
+  expect not statement(ledger, "Bo").contains("OVERDUE")
+}
