@@ -5,7 +5,7 @@ import ./accounts { Account, Horizon }
 import ./breaches { Breach, Kind }
 import ./cover
 import ./debts { Debt }
-import ./limits { Agreement, Hours, Limits }
+import ./limits { Agreement, Hours, Limits, RestRule }
 import ./rests { Role }
 import ./rosters { Roster, Workload, limits_at, pick, random_roster, random_shift }
 import ./samples { usual_agreement }
@@ -484,6 +484,52 @@ test "a settled debt stays settled while days are loaded, the roster grows and l
   }
 
   expect settled_count >= 1000
+}
+
+// Keeps what was worked, and draws the rest afresh. It may be empty, or end sooner than it did.
+fn replanned(edit rng: random.Rng, roster: Roster, now: Int, workload: Workload) -> Roster {
+  end = now + pick(edit rng, [0, 100, 700, 3500])
+  resumes = now + pick(edit rng, [0, 0, 100, 300, 3500])
+  planned = rosters.random_duties(edit rng, roster.agreement, resumes, end, workload)
+  Roster { ..roster, duties: roster.duties.filter(duty => duty.start < now) + planned, end }
+}
+
+// It's only `taken` if the new plan frees a break that the driver has already had.
+test "no change to the roster makes an overdue debt disappear" {
+  set_time_limit(120s)
+  var rng = random.new(8), weekly_count = 0
+  workload = each(Workload.all)
+  for _ in 0..30000 {
+    var roster = random_roster(edit rng, workload)
+    if rng.below(2) == 0 { cut_working_week(edit rng, edit roster) }
+    now = max(roster.end - rng.below(1500), 0)
+    before = account_of(roster, now)
+    after = account_of(replanned(edit rng, roster, now, workload), now)
+    for was in before.debts.filter(debt => before.status(debt) is :overdue) {
+      expect after.open_debts().any(debt => {
+        Debt { ..debt, repayment: was.repayment } == was and after.status(debt) is :overdue | :taken
+      })
+
+      if was.role is :weekly { weekly_count += 1 }
+    }
+  }
+
+  expect weekly_count >= 1000
+}
+
+// A long week then outlasts the next one. Weekly debts are soon due, to catch both still open.
+fn cut_working_week(edit rng: random.Rng, edit roster: Roster) {
+  original = roster.agreement.original
+  short = Limits {
+    ..original,
+    weekly_rest: RestRule { ..original.weekly_rest, repay_within_days: 1 },
+  }
+
+  roster.agreement = Agreement {
+    original: Limits { ..short, longest_working_week: Hours { minutes: 5000 } },
+  }
+
+  roster.agreement.revise(rng.below(600), short)
 }
 
 test "a longer roster takes no debt away" {
