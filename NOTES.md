@@ -12,10 +12,9 @@ The spec doesn't give the agreement's terms, so these need checking against it.
   Refusing it would rule out most shifts near the roster's end.
 - **May a shift be given when the rest after it isn't rostered?** Today it may, even if it runs past
   the roster's last day. `cover` warns of that, but `assign` doesn't.
-- **May a change of plan take away a weekly debt?** Today it may, until that week is over: if a full
-  weekend is rostered after all, the short rest becomes a daily one. If weekly debts have to be
-  repaid in under about a week, the debt may be overdue by then, which goes against rule 6. The
-  other way is for the first rest that's long enough to count, so a day off in midweek makes a debt.
+- **May a change of plan turn an OVERDUE debt into a `taken` one?** Today it may, by freeing a break
+  that the driver has already had, as when a rostered weekend means that a day off wasn't the weekly
+  rest. `debts` lists it until it's settled, but `due` doesn't while it's `taken`.
 
 ## Rules that must always hold
 1. Every shortened rest is remembered as a debt of exactly the missing time.
@@ -26,6 +25,7 @@ The spec doesn't give the agreement's terms, so these need checking against it.
 6. An overdue debt stays visible until it's settled, and a plan settles nothing.
 7. A day that nobody has loaded, or that was dropped from the roster, never counts as rest.
 8. A weekly rest that was missed is owed, and none of its minutes repays anything.
+9. No change to the roster makes an OVERDUE debt disappear.
 
 ## Other rules
 - A driver's first sign-on counts as the end of a weekly rest, with nothing owed. To bring in older
@@ -55,7 +55,9 @@ The spec doesn't give the agreement's terms, so these need checking against it.
   the roster's end can show one.
 - A repayment is only `taken` while its rest, or an earlier one, could still become a weekly rest. A
   night can, until a later rest is as long or the week has had a long-enough one. The night that a
-  miss has chosen isn't final until 24:00 plus an ordinary weekly rest after the week's limit.
+  miss has chosen isn't final until its week closes.
+- If the ordinary weekly rest is revised between a week's start and 24:00 after its limit, the longest
+  of those lengths sets its close.
 - Adding days to the roster takes no debt away.
 - An open shift has to sign on within the rostered days. `cover` warns if the rest after it runs
   past them.

@@ -16,6 +16,7 @@ pub type Account {
   pub readonly rests: List<Rest>,
   pub readonly debts: List<Debt>,
   pub readonly breaches: List<Breach>,
+  pub readonly closed_until: Int,  // The weekly rests that began before this are in closed weeks.
   certain_until: Int,
 }
   claim @certain_until <= @horizon.actual_end
@@ -36,6 +37,7 @@ pub fn Account.of(duties: [Span], agreement: Agreement, horizon: Horizon) -> Acc
   claim result.breaches == breaches.find(result.work, agreement)
   claim result.rests == rests.find(result.work, agreement, horizon.roster_end)
   claim result.debts == debts.find(result.rests)
+  claim rests.is_closed_until(result.closed_until, result.rests, agreement, horizon.actual_end)
 
   // These go straight from the duties to the rests and the debts.
   claim every gap: Span {
@@ -88,6 +90,7 @@ pub fn Account.of(duties: [Span], agreement: Agreement, horizon: Horizon) -> Acc
 
   Account {
     horizon,
+    closed_until: rests.closed_until(all_rests, agreement, horizon.actual_end),
     certain_until: certain_until(all_rests, all_debts, agreement, horizon.actual_end),
     breaches: breaches.find(work, agreement),
     work,
@@ -112,7 +115,8 @@ fn certain_until(all_rests: [Rest], all_debts: [Debt], agreement: Agreement, now
 }
 
 pub type Status =
-  | overdue    // The deadline has passed, and the time hasn't been given back.
+  // The deadline has passed, the time hasn't been given back, and no plan can undo the debt.
+  | overdue
   | unplanned  // The roster has no break that repays it by the deadline.
   | planned    // The roster repays it in time.
   | taken      // The break has been taken, but may yet be needed as a weekly rest.
@@ -126,6 +130,7 @@ pub fn Account.status(self, debt: Debt) -> Status {
 
   claim (result is :overdue)
     == (debt.deadline <= @horizon.actual_end
+      and (debt.role is :daily or debt.rest.start < @closed_until)
       and not (debt.repayment is some(block) and block.end <= @horizon.actual_end))
 
   claim (result is :planned)
@@ -133,7 +138,8 @@ pub fn Account.status(self, debt: Debt) -> Status {
 
   if debt.is_repaid_by(@certain_until) { return :settled }
   if debt.is_repaid_by(@horizon.actual_end) { return :taken }
-  if debt.deadline <= @horizon.actual_end { return :overdue }
+  is_final = debt.role is :daily or debt.rest.start < @closed_until
+  if is_final and debt.deadline <= @horizon.actual_end { return :overdue }
   if debt.is_repaid_in_time() { :planned } else { :unplanned }
 }
 

@@ -85,6 +85,31 @@ test "a week makes no debt while a later rest could replace the full one before 
   expect Account.of(duties, agreement, horizon).debts == []
 }
 
+// The first week closes at 05:00 on day 15, long after the second, whose debt is due on day 6.
+test "a weekly debt isn't overdue until every earlier week has closed too" {
+  weekly_rest = RestRule { ..usual_limits().weekly_rest, repay_within_days: 1 }
+  original = Limits { ..usual_limits(), weekly_rest, longest_working_week: hours(288) }
+  var agreement = Agreement { original }
+  agreement.revise(at(1, 0), Limits { ..original, longest_working_week: hours(96) })
+  duties =
+    shifts([0, 2], 8, 16) + [shift(3, 8, 20)] + shifts(List.filled_by(11, day => day + 5), 6, 19)
+  (now, expected) = each((at(15, 5) - 1, Status.unplanned), (at(15, 5), Status.overdue))
+  driver = Account.of(duties, agreement, Horizon { actual_end: now, roster_end: at(16, 0) })
+  expect driver.debts[1].deadline == at(6, 6) and driver.status(driver.debts[1]) == expected
+}
+
+// The rest from Saturday needs 96 hours to be a full one, and if it is, Wednesday off is daily.
+test "a week closes later if its ordinary weekly rest is lengthened" {
+  weekly_rest = RestRule { ..usual_limits().weekly_rest, repay_within_days: 1 }
+  var agreement = Agreement { original: Limits { ..usual_limits(), weekly_rest } }
+  longer = RestRule { ..weekly_rest, ordinary: hours(96) }
+  agreement.revise(at(4, 0), Limits { ..usual_limits(), weekly_rest: longer })
+  duties = shifts([0, 1, 3, 4, 5], 8, 17)
+  horizon = Horizon { actual_end: at(9, 6), roster_end: at(10, 0) }
+  expect Account.of(duties + [shift(9, 6, 14)], agreement, horizon).first_status() == :unplanned
+  expect Account.of(duties, agreement, horizon).debts == []
+}
+
 test "long leave settles a debt before the driver is back" {
   expect account(short_rest_then([]), 20, 20).first_status() == :settled
 }

@@ -88,6 +88,9 @@ pub fn Agreement.revise(edit self, from: Int, take limits: Limits) {
 // two.
 pub fn Agreement.longest_weekly_rest(self, first: Int, last: Int) -> Int {
   claim every minute in first..=last { @at(minute).weekly_rest.ordinary.minutes <= result }
+  claim result == @at(first).weekly_rest.ordinary.minutes or any revision in @revisions {
+    first < revision.from <= last and result == revision.limits.weekly_rest.ordinary.minutes
+  }
 
   var longest = Int(@at(first).weekly_rest.ordinary.minutes)
   for at, revision in @revisions {

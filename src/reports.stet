@@ -136,13 +136,12 @@ spec fn is_given_back(debt: Debt, account: Account) -> Bool {
 }
 
 // Time off that the roster doesn't yet give in time.
-data Need { driver: Text, deadline: Int, description: Text }
+data Need { driver: Text, deadline: Int, is_overdue: Bool, description: Text }
 
 pub fn time_off(ledger: Ledger, days: u16) -> Text {
   calendar = ledger.calendar()
-  now = ledger.horizon().actual_end
-  rows = needs_by_deadline(ledger, now + Int(days) * minutes_per_day).map(need => {
-    warning = if need.deadline <= now { " OVERDUE" } else { "" }
+  rows = needs_by_deadline(ledger, days).map(need => {
+    warning = if need.is_overdue { " OVERDUE" } else { "" }
     cells: List<Text> = [need.driver, calendar.time_text(need.deadline) + warning, need.description]
     cells
   })
@@ -151,12 +150,13 @@ pub fn time_off(ledger: Ledger, days: u16) -> Text {
   heading(ledger) + table_text(["Driver", "By", "Needs"], rows, nobody)
 }
 
-fn needs_by_deadline(ledger: Ledger, until: Int) -> List<Need> {
+fn needs_by_deadline(ledger: Ledger, days: u16) -> List<Need> {
   claim if succeeds {
     every _, driver in ledger.drivers { shows_overdue(result, driver, ledger.account(driver)) }
   }
 
   calendar = ledger.calendar()
+  until = ledger.horizon().actual_end + Int(days) * minutes_per_day
   drivers = ledger.drivers_by_name()
   var needs = List<Need>()
   for at, driver in drivers {
@@ -170,13 +170,16 @@ fn needs_by_deadline(ledger: Ledger, until: Int) -> List<Need> {
   needs.sorted_by(need => need.deadline)
 }
 
-// An overdue debt is among the needs, however long ago it fell due.
+// A debt that's past its deadline is among the needs, however long ago it fell due, and is marked
+// as overdue just when `debts` says so.
 spec fn shows_overdue(needs: [Need], driver: Driver, account: Account) -> Bool {
   every debt in account.debts {
     debt.deadline > account.horizon.actual_end
       or is_given_back(debt, account)
       or any need in needs {
-        need.driver == driver.name and need.deadline == debt.deadline
+        need.driver == driver.name
+          and need.deadline == debt.deadline
+          and need.is_overdue == (account.status(debt) is :overdue)
       }
   }
 }
@@ -188,12 +191,14 @@ fn debt_needs(
   until: Int,
   calendar: Calendar,
 ) -> List<Need> {
+  proved require until >= account.horizon.actual_end
   claim shows_overdue(result, driver, account)
 
   rules = agreement.at(account.horizon.actual_end)
   account.pressing_debts(until).map(debt => Need {
     driver: driver.name,
     deadline: debt.deadline,
+    is_overdue: account.status(debt) is :overdue,
     description: repayment_advice(debt, rules, calendar),
   })
 }
@@ -205,7 +210,9 @@ fn weekly_needs(driver: Driver, account: Account, agreement: Agreement, until: I
       :stay_off_until(minute) => (minute, "to stay off until then, to complete a weekly rest")
     }
 
-    if deadline <= until { Need { driver: driver.name, deadline, description } } else { none }
+    if deadline > until { return none }
+    is_overdue = deadline <= account.horizon.actual_end
+    Need { driver: driver.name, deadline, is_overdue, description }
   })
 }
 

@@ -210,3 +210,12 @@ test "a weekly debt that an empty roster would take away is listed, but not as O
   expect rows_under(time_off(ledger, 0), "Driver").map(row => row[1]) == ["1970-01-06 08:00"]
   expect not statement(ledger, "Bo").contains("OVERDUE")
 }
+
+test "a weekly debt is OVERDUE in every report from the minute that its week closes" {
+  (now, is_overdue) = each((at(9, 5) - 1, false), (at(9, 5), true))
+  ledger = bo_ledger(now, shifts([6, 7, 8, 9], 8, 21))
+  for report in [debt_list(ledger, false), time_off(ledger, 0), statement(ledger, "Bo")] {
+    expect report.lines().count(line => line.contains("6:00 ") and line.contains("OVERDUE"))
+      == if is_overdue { 1 } else { 0 }
+  }
+}

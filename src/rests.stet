@@ -437,6 +437,34 @@ pub fn first_stand_in(all_rests: [Rest], agreement: Agreement, now: Int) -> Span
   none
 }
 
+// Actual times have reached the close of this rest's week, if it's a weekly or undecided one.
+spec fn is_closed(rest: Rest, agreement: Agreement, now: Int) -> Bool {
+  start = rest.week_start else return true
+  latest = cutoff(start, agreement)
+  latest <= now and latest + agreement.longest_weekly_rest(start, latest) <= now
+}
+
+// The weekly rests that began before `until` are just those whose weeks have closed, along with
+// every earlier week.
+pub spec fn is_closed_until(until: Int, all_rests: [Rest], agreement: Agreement, now: Int) -> Bool {
+  every minute in Int.min_value()..now {
+    (minute < until)
+      == every rest in all_rests { minute < rest.span.start or is_closed(rest, agreement, now) }
+  }
+}
+
+// Returns the minute before which no roster can change which rests are weekly ones. An earlier week
+// decides where a later one starts, and may close after it if the limits have changed.
+pub fn closed_until(all_rests: [Rest], agreement: Agreement, now: Int) -> Int {
+  proved require are_in_order(all_rests)
+  claim is_closed_until(result, all_rests, agreement, now)
+
+  open = all_rests.first_where(
+    rest => rest.week_start is some(start) and week_close(start, agreement) > now
+  )
+  open?.span.start else now
+}
+
 // The latest wins a tie.
 fn least_shortened(candidates: [Int], gaps: [Span], agreement: Agreement) -> Int? {
   candidates.min_by(at => (weekly_shortfall(gaps[at], agreement), -at))
