@@ -185,6 +185,36 @@ test "an assigned shift counts against the next one" with scenarios {
   })
 }
 
+// Eve works from Monday to Friday, and the roster ends on Sunday.
+fn roster_eve() {
+  rows = [15, 16, 17, 18, 19].map(day => "Eve,2026-06-{day},08:00,17:00\n")
+  write_file("eve.csv", header + rows.join(""))
+  _ = output("roster eve.csv --from 2026-06-15 --to 2026-06-21 --replace")
+}
+
+test "cover and assign say when a shift cuts a weekend that can't yet be judged" with scenarios {
+  with_example(() => {
+    roster_eve()
+    expect output("cover 2026-06-20 08:00 17:00")
+      .contains("Eve          54:00        shortens a weekly rest, which may make a debt\n")
+    expect output("assign Eve 2026-06-20 08:00 17:00") == """
+      Added 2026-06-20 08:00 to 17:00 to Eve's roster.
+      Note: shortens a weekly rest, which may make a debt
+
+      """
+  })
+}
+
+test "assign warns, as cover does, if the roster ends before the next rest would" with scenarios {
+  (sign_off, is_warned) = each(("13:00", false), ("13:01", true))
+  with_example(() => {
+    roster_eve()
+    warning = "The roster ends too soon to check the rest that follows it.\n"
+    expect output("cover 2026-06-21 08:00 {sign_off}").contains(warning) == is_warned
+    expect output("assign Bo 2026-06-21 08:00 {sign_off}").ends_with(warning) == is_warned
+  })
+}
+
 test "a character that can't be seen doesn't make a second driver" with scenarios {
   with_example(() => {
     write_file("pasted.csv", header + "Dee\u{200b},2026-06-19,06:00,14:00\n")
