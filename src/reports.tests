@@ -146,6 +146,31 @@ test "cover prints each driver once, on the side that their verdict gives, and t
   expect 500 <= able_count <= 3500
 }
 
+const cut_note = "shortens a weekly rest, which may make a debt"
+
+// Weeks are counted here, and not matched up as `cover` does.
+test "a shift in a weekly rest is noted just when that week no longer has one" {
+  set_time_limit(120s)
+  var rng = random.new(3), seen = Map<Bool, Int>()
+  for _ in 0..3000 {
+    ledger = random_ledger(edit rng)
+    horizon = ledger.horizon()
+    start = max(horizon.roster_end - rng.between(1, 1000), horizon.actual_end)
+    open = Span { start, end: start + rng.between(1, 30) }
+    for row in rows_under(candidates(ledger, open), "Can take it") {
+      driver = ledger.driver(row[0])
+      had = ledger.account(driver).rests.filter(rest => rest.role is :weekly)
+      left = Account.of(driver.duties() + [open], ledger.agreement, horizon).rests
+      is_lost = had.find_where(rest => rest.span.overlaps(open)) is some(week)
+        and left.count(rest => rest.role is :weekly) <= week
+      expect row[row.size - 1].ends_with(cut_note) == is_lost
+      seen.increment(is_lost)
+    }
+  }
+
+  expect seen.size == 2 and seen.values().all(count => count >= 100)
+}
+
 test "a shift that would hide a debt, or risk its repayment, is refused with that debt" {
   debt = Debt { rest: shift(0, 0, 44), role: :weekly, minutes: 60, deadline: at(21, 44) }
   expect refusal_text(:hides_debt(debt), Calendar("UTC"))
