@@ -5,13 +5,6 @@ The spec doesn't give the agreement's terms, so these need checking against it.
 - **Should a miss that's only possible refuse a shift?** Today it does, since a shift is judged as if
   no more time off followed the roster. So one that fills the only day off so far is refused, if a
   miss would then take the night that repays a debt. A longer roster lets it be judged.
-- **May an extra shift cut a weekly rest that the roster is too short to judge?** Today it may, if
-  that rest had no debt, and no planned repayment is put at risk. It becomes `undecided`, since a
-  full one could still follow in time, and a debt appears later if none does. So on a roster that
-  ends on Sunday, a Saturday shift is suggested with no note, though it will usually make a debt.
-  Refusing it would rule out most shifts near the roster's end.
-- **May a shift be given when the rest after it isn't rostered?** Today it may, even if it runs past
-  the roster's last day. `cover` warns of that, but `assign` doesn't.
 - **May a change of plan turn an OVERDUE debt into a `taken` one?** Today it may, by freeing a break
   that the driver has already had, as when a rostered weekend means that a day off wasn't the weekly
   rest. `debts` lists it until it's settled, but `due` doesn't while it's `taken`.
@@ -59,8 +52,10 @@ The spec doesn't give the agreement's terms, so these need checking against it.
 - If the ordinary weekly rest is revised between a week's start and 24:00 after its limit, the longest
   of those lengths sets its close.
 - Adding days to the roster takes no debt away.
-- An open shift has to sign on within the rostered days. `cover` warns if the rest after it runs
-  past them.
+- An open shift has to sign on within the rostered days, but may run past them. `cover` and `assign`
+  warn if the rest after it does.
+- A shift may fall in a weekly rest and leave that week's rest `undecided`. `cover` and `assign` note
+  that last, and it counts as one debt affected.
 - A driver is refused a shift that would make a debt that the roster doesn't repay in time, even if
   its deadline is beyond the roster's end.
 - A driver is also refused a shift that would put off a repayment that's already late.

@@ -17,7 +17,11 @@ pub type Refusal =
   | risks_repayment(Debt)  // A weekly rest that's short or missed may yet take it.
 
 // What taking the shift would do. Each debt is as it would then stand.
-pub data Effects { new_debts: List<Debt>, moved_repayments: List<Debt> }
+pub data Effects {
+  new_debts: List<Debt>,
+  moved_repayments: List<Debt>,
+  shortens_weekly_rest: Bool = false,  // It falls in one, and leaves that week's rest undecided.
+}
 
 pub type Verdict = suggested(Effects) | refused(Refusal)
 
@@ -218,7 +222,7 @@ fn judge(before: Account, after: Account, shift: Span) -> Verdict {
   hidden = before.debts.first_where(was => undecided.any(rest => was.rest.contains(rest.span)))
   if hidden is some(was) { return :refused(:hides_debt(was)) }
 
-  :suggested(effects(before, after))
+  :suggested(effects(before, after, shift))
 }
 
 spec fn is_in_order(account: Account) -> Bool {
@@ -242,8 +246,14 @@ fn earlier_form(debt: Debt, before: Account) -> Debt? {
   before.debts.first_where(was => is_same_debt(debt, was))
 }
 
-fn effects(before: Account, after: Account) -> Effects {
-  var found = Effects { new_debts: [], moved_repayments: [] }
+fn effects(before: Account, after: Account, shift: Span) -> Effects {
+  shortens_weekly_rest = before.rests.any(was => {
+    was.role is :weekly
+      and was.span.overlaps(shift)
+      and after.rests.any(rest => rest.role is :undecided and rest.week_start == was.week_start)
+  })
+
+  var found = Effects { new_debts: [], moved_repayments: [], shortens_weekly_rest }
   for debt in after.debts {
     match earlier_form(debt, before) {
       none => found.new_debts.push(debt)

@@ -86,7 +86,8 @@ test "a shift can't leave a repayment to be taken by a debt that's still undecid
   open = shift(8, 14, 15)
   expect verdict(duties + shifts([12, 13], 3, 16), open, 8, 14) is :refused(:loses_repayment(_))
   expect verdict(duties, open, 8, 12) is :refused(:risks_repayment(debt)) and debt.minutes == 120
-  expect verdict(duties.filter(duty => duty != shift(0, 14, 22)), open, 8, 12) == no_effects()
+  expect verdict(duties.filter(duty => duty != shift(0, 14, 22)), open, 8, 12)
+    == :suggested(Effects { new_debts: [], moved_repayments: [], shortens_weekly_rest: true })
 }
 
 // Tuesday night repays Monday's. The shift fills the only day off, so if no other follows, Tuesday
@@ -96,6 +97,18 @@ test "a shift can't leave a repayment to be taken by a weekly rest that may yet 
   expect verdict(duties, shift(3, 7, 20), 2, 5) is :refused(:risks_repayment(debt))
     and debt.minutes == 120
   expect verdict(duties, shift(3, 7, 20), 2, 7) == no_effects()
+}
+
+test "a shift in a weekly rest is noted only if its own week is left undecided" {
+  (duties, open, roster_days, is_noted) = each(
+    (shifts([0, 1, 2, 3, 4], 8, 16), shift(5, 8, 16), 7, true),
+    (shifts([0, 1, 2, 3, 4], 8, 16), shift(6, 20, 26), 7, false),  // A full rest comes before it.
+    (shifts([0, 1, 2, 3, 4], 8, 16), shift(5, 8, 16), 8, false),   // A full one follows it.
+    (shifts([0, 3, 4], 8, 16), shift(5, 8, 16), 7, false),         // The week had another.
+    (shifts([0, 1, 2, 3, 4], 8, 16), shift(5, 8, 16), 6, false),   // It was undecided already.
+  )
+  expect verdict(duties, open, 1, roster_days) is :suggested(effects)
+    and effects.shortens_weekly_rest == is_noted
 }
 
 // Only the first and last day of the joined spell are measured, and both were overfull already.

@@ -123,7 +123,7 @@ fn assign(path: Path, driver: Str, date: Date, sign_on: ClockTime, sign_off: Clo
     shift = calendar.duty(date, sign_on, sign_off)
     name = ledger.driver(driver).name
     match ledger.assign(name, shift) {
-      :suggested(effects) => reports.assignment(name, shift, effects, calendar)
+      :suggested(effects) => reports.assignment(ledger, name, shift, effects)
       :refused(refusal) => fail Problem {
         message: "{name} can't take it: {reports.refusal_text(refusal, calendar)}",
       }

@@ -252,7 +252,11 @@ fn is_at_risk(roster: Roster, shift: Span, owed: [Debt]) -> Bool {
 fn model_effects(roster: Roster, shift: Span) -> cover.Effects {
   before = diary_of(roster).debts()
   changed = diary_of(roster.with_shift(shift)).debts().filter(debt => not before.has(debt))
+  had = diary_of(roster).rests().filter(((_, role)) => role is :weekly)
+  left = diary_of(roster.with_shift(shift)).rests().count(((_, role)) => role is :weekly)
+  cut = had.find_where(((rest, _)) => rest.start <= shift.start < rest.end)
   cover.Effects {
+    shortens_weekly_rest: cut is some(week) and left <= week,
     new_debts: changed.filter(debt => before.all(was => was.rest != debt.rest)),
     moved_repayments: changed.filter(debt => before.any(was => was.rest == debt.rest)),
   }

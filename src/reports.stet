@@ -266,12 +266,17 @@ fn effect_notes(effects: Effects, calendar: Calendar) -> List<Text> {
     "repayment of {hours_text(debt.minutes)} moves to {repayment_text(debt, calendar)}"
   })
 
-  added + moved
+  var notes = added + moved
+  if effects.shortens_weekly_rest { notes.push("shortens a weekly rest, which may make a debt") }
+  notes
 }
 
-pub fn assignment(name: Str, shift: Span, effects: Effects, calendar: Calendar) -> Text {
+pub fn assignment(ledger: Ledger, name: Str, shift: Span, effects: Effects) -> Text {
+  calendar = ledger.calendar()
   notes = effect_notes(effects, calendar).map(note => "Note: {note}\n")
-  "Added {calendar.span_text(shift)} to {name}'s roster.\n" + notes.join("")
+  "Added {calendar.span_text(shift)} to {name}'s roster.\n"
+    + notes.join("")
+    + roster_end_warning(ledger, shift)
 }
 
 data Candidate { name: Text, is_unrostered: Bool, minutes: Int, new_debt: Int, notes: List<Text> }
@@ -345,10 +350,13 @@ fn candidate_for(driver: Driver, shift: Span, effects: Effects, calendar: Calend
 }
 
 fn shift_heading(ledger: Ledger, shift: Span) -> Text {
-  title = "Open shift: {ledger.calendar().span_text(shift)}\n"
+  "Open shift: {ledger.calendar().span_text(shift)}\n" + roster_end_warning(ledger, shift)
+}
+
+fn roster_end_warning(ledger: Ledger, shift: Span) -> Text {
   rested = shift.end + ledger.agreement.at(shift.end).daily_rest.ordinary.minutes
-  if rested <= ledger.horizon().roster_end { return title }
-  title + "The roster ends too soon to check the rest that follows it.\n"
+  if rested <= ledger.horizon().roster_end { return "" }
+  "The roster ends too soon to check the rest that follows it.\n"
 }
 
 fn candidate_cells(candidate: Candidate) -> List<Text> {

@@ -131,7 +131,9 @@ test "cover prints each driver once, on the side that their verdict gives, and t
       rank = (
         driver.planned.is_empty(),
         effects.new_debts.sum(debt => debt.minutes),
-        effects.new_debts.size + effects.moved_repayments.size,
+        effects.new_debts.size
+          + effects.moved_repayments.size
+          + if effects.shortens_weekly_rest { 1 } else { 0 },
         duties.sum(duty => max(min(duty.end, open.end) - max(duty.start, week), 0)),
       )
       able.push((rank, name))
