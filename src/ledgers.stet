@@ -276,23 +276,33 @@ spec fn takes_roster(
   now: Map<Text, Driver>,
   sheet: Sheet,
   start: Int,
+  end: Int,
   key: Str,
 ) -> Bool {
+  listed = sheet.listed_for(key).filter(duty => duty.start < sheet.days.end)
   worked_by(now, key) == worked_by(was, key)
-    and is_replaced(
-      planned_for(was, key),
-      planned_for(now, key),
-      start,
-      sheet.days.end,
-      sheet.listed_for(key),
-    )
+    and is_replaced(planned_for(was, key), planned_for(now, key), start, end, listed)
 }
 
-// Rows for days that already have actual times are left out.
-pub fn Ledger.load_roster(edit self, sheet: Sheet, may_replace: Bool) -> Receipt {
+// Rows for days that already have actual times are left out. If the sheet `is_last`, the days after
+// it become unloaded again.
+pub fn Ledger.load_roster(
+  edit self,
+  sheet: Sheet,
+  may_replace: Bool,
+  is_last: Bool = false,
+) -> Receipt {
+  claim if fails { identical(self, old self) }
   claim every minute: Int {
     if @knows(minute) {
       (old self).knows(minute) or sheet.days.start <= minute < sheet.days.end
+    }
+  }
+
+  // A day that's dropped is unknown again, so it can't pass for rest. No other load drops one.
+  claim every minute: Int {
+    if succeeds and minute >= sheet.days.end {
+      @knows(minute) == (not is_last and (old self).knows(minute))
     }
   }
 
@@ -306,6 +316,7 @@ pub fn Ledger.load_roster(edit self, sheet: Sheet, may_replace: Bool) -> Receipt
           @drivers,
           sheet,
           max(sheet.days.start, loaded.horizon.actual_end),
+          if is_last { max(sheet.days.end, loaded.horizon.roster_end) } else { sheet.days.end },
           key,
         )
     }
@@ -321,7 +332,9 @@ pub fn Ledger.load_roster(edit self, sheet: Sheet, may_replace: Bool) -> Receipt
 
   days = Span { start: max(sheet.days.start, was.actual_end), end: sheet.days.end }
   refuse_gap(was.roster_end, days.start, @calendar())
-  if not may_replace { @refuse_changes(sheet, days, driver => driver.planned) }
+  furthest = max(was.roster_end, days.end)
+  replaced = if is_last { Span { start: days.start, end: furthest } } else { days }
+  if not may_replace { @refuse_changes(sheet, replaced, driver => driver.planned) }
 
   var receipt = Receipt { days, new_drivers: add_drivers(edit @drivers, sheet, days) }
   spec before = @drivers
@@ -330,17 +343,20 @@ pub fn Ledger.load_roster(edit self, sheet: Sheet, may_replace: Bool) -> Receipt
       if _rest.has(other) or not before.has(other) {
         @drivers.get(other) == before.get(other)
       } else {
-        takes_roster(before, @drivers, sheet, days.start, other)
+        takes_roster(before, @drivers, sheet, days.start, replaced.end, other)
       }
     }
 
     duties = sheet.duties_of(key).filter(duty => starts_in(duty, days))
     receipt.duty_count += duties.size
-    replace_days(edit driver.planned, days, duties)
+    replace_days(edit driver.planned, replaced, duties)
   }
 
   drop_idle_drivers(edit @drivers)
-  if edit @loaded is some(loaded) { loaded.horizon.roster_end = max(was.roster_end, days.end) }
+  if edit @loaded is some(loaded) {
+    loaded.horizon.roster_end = if is_last { days.end } else { furthest }
+  }
+
   receipt
 }
 

@@ -90,3 +90,27 @@ test "an assigned shift joins one driver's roster, and a refused one changes not
   expect ledger.driver("Bo").planned == [shift(3, 6, 14), shift(4, 6, 14)]
   expect ledger.driver("Ann") == started().driver("Ann")
 }
+
+test "a last roster drops the days after it, and their duties only on request" {
+  var ledger = started()
+  _ = ledger.load_roster(sheet([("Cy", 5, 6, 14)]), false)
+  short = sheet([("Ann", 3, 9, 17), ("Bo", 3, 6, 14)])
+  _ = ledger.load_roster(short, true)
+  expect ledger.horizon().roster_end == at(6, 0)
+  loaded = copy ledger
+  expect ledger.load_roster(short, false, true) fails Problem { .. }
+  expect ledger == loaded
+  expect ledger.load_roster(short, true, true) == Receipt { days: shift(3, 0, 24), duty_count: 2 }
+  expect ledger.horizon() == Horizon { actual_end: at(3, 0), roster_end: at(4, 0) }
+  expect ledger.drivers_by_name().map(driver => driver.planned)
+    == [[shift(3, 9, 17)], [shift(3, 6, 14)]]
+  expect ledger.load_roster(sheet([("Cy", 5, 6, 14)]), true) fails Problem { .. }
+}
+
+test "a last roster keeps its own last night, may add days, and can't drop worked ones" {
+  var ledger = started()
+  expect ledger.load_roster(sheet([("Ann", 2, 14, 22)]), true, true) fails Problem { .. }
+  _ = ledger.load_roster(sheet([("Ann", 5, 22, 6)]), false, true)
+  expect ledger.horizon().roster_end == at(6, 0)
+  expect ledger.driver("Ann").planned == [shift(3, 9, 17), shift(4, 5, 9), shift(5, 22, 30)]
+}

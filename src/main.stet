@@ -21,7 +21,7 @@ type Command =
   | init(limits_file: cli.File, Init)  // start a ledger with the limits in a JSON file
   | limits(limits_file: cli.File?, Revise)  // print the limits, or put new ones in force
   | actuals(file: cli.File, Load)  // load actual sign-on and sign-off times from a CSV file
-  | roster(file: cli.File, Load)  // load the coming roster from a CSV file
+  | roster(file: cli.File, RosterLoad)  // load the coming roster from a CSV file
   | debts(Debts)  // list the rest that's owed
   | due(Due)  // list who needs time off soon
   | hours  // list each driver's rolling hours
@@ -47,6 +47,13 @@ data Load {
   replace: Bool,  // let it remove or change duties that were loaded for those days
 }
 
+data RosterLoad {
+  from: Date?,    // the first day that the file covers, if it has days with no duties
+  to: Date?,      // the last day that it covers
+  replace: Bool,  // let it remove or change duties that were loaded for those days
+  last: Bool,     // make the file's last day the roster's last, and drop any later ones
+}
+
 data Debts {
   all: Bool,  // include settled debts
 }
@@ -59,11 +66,12 @@ Options is cli.Cli { command as "COMMAND" }
 Init is cli.Cli { zone as "--zone NAME" }
 Revise is cli.Cli { from as "--from DATE" }
 Load is cli.Cli { from as "--from DATE", to as "--to DATE" }
+RosterLoad is cli.Cli { from as "--from DATE", to as "--to DATE" }
 Debts is cli.Cli
 Due is cli.Cli
 
-fn Load.stated_days(self) -> DateRange? {
-  match (@from, @to) {
+fn stated_days(from: Date?, to: Date?) -> DateRange? {
+  match (from, to) {
     (none, none) => none
     (some(first), some(last)) if first <= last => DateRange { first, last }
     else => fail Problem { message: "give both --from and --to, with the earlier day as --from" }
@@ -75,8 +83,7 @@ fn read_limits(file: cli.File) -> Limits {
   Limits.parse(text) catch e { fail Problem { message: "{file.text()}: {e}" } }
 }
 
-fn parse_sheet(file: cli.File, text: Str, load: Load, calendar: Calendar) -> Sheet {
-  stated = load.stated_days()
+fn parse_sheet(file: cli.File, text: Str, stated: DateRange?, calendar: Calendar) -> Sheet {
   Sheet.parse(text, calendar, stated) catch e { fail Problem { message: "{file.text()}: {e}" } }
 }
 
@@ -101,16 +108,18 @@ fn load_actuals(path: Path, file: cli.File, load: Load) -> Text {
   now = calendars.minute_of(Clock.now())
   storage.change(path, (edit ledger) => {
     calendar = ledger.calendar()
-    receipt = ledger.load_actuals(parse_sheet(file, text, load, calendar), now, load.replace)
+    sheet = parse_sheet(file, text, stated_days(load.from, load.to), calendar)
+    receipt = ledger.load_actuals(sheet, now, load.replace)
     reports.receipt("actual times", receipt, calendar)
   })
 }
 
-fn load_roster(path: Path, file: cli.File, load: Load) -> Text {
+fn load_roster(path: Path, file: cli.File, load: RosterLoad) -> Text {
   text = io.read_text(file.path())
   storage.change(path, (edit ledger) => {
     calendar = ledger.calendar()
-    receipt = ledger.load_roster(parse_sheet(file, text, load, calendar), load.replace)
+    sheet = parse_sheet(file, text, stated_days(load.from, load.to), calendar)
+    receipt = ledger.load_roster(sheet, load.replace, load.last)
     reports.receipt("the roster", receipt, calendar)
   })
 }

@@ -134,6 +134,27 @@ test "an overdue debt stays listed when time off is only planned" with scenarios
   })
 }
 
+test "--last undoes a mistyped --to, and the dropped days repay nothing" with scenarios {
+  with_example(() => {
+    expected = output("debts --all")
+    _ = output("roster roster.csv --from 2026-06-11 --to 2026-07-18")
+    _ = output("roster roster.csv")
+    expect output("debts --all") != expected
+    expect output("roster roster.csv --last")
+      == "Loaded the roster for 2026-06-11 to 2026-06-18: 36 duties.\n"
+    expect output("debts --all") == expected
+
+    _ = output("roster later.csv")
+    expect_refused(
+      "roster roster.csv --last",
+      "this would remove or change Ann's duty of 2026-06-19 10:00 to 18:00. If that's right, add --replace",
+    )
+    _ = output("roster roster.csv --last --replace")
+    expect output("debts --all") == expected
+    expect run_command("actuals thursday.csv --last").exit_code == 2
+  })
+}
+
 test "cover lists who can take a shift, and why the others can't" with scenarios {
   with_example(() => {
     expect output("cover 2026-06-13 07:00 13:00") == """
@@ -325,6 +346,7 @@ test "a new ledger takes new limits, but no roster until it has actual times" wi
 const changes: [Str] = [
   "actuals thursday.csv",
   "roster later.csv",
+  "roster roster.csv --last",
   "assign Dee 2026-06-12 05:00 12:00",
   "assign Dee 2026-06-12 14:00 21:00",
 ]

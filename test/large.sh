@@ -30,7 +30,8 @@ duties 2026 2026 1 > roster.csv
 "$PROGRAM" init "$(dirname "$0")/../example/limits.json" --zone Europe/London > out
 "$PROGRAM" actuals actuals.csv > out
 tr -d , < out | grep -q ": $(($(wc -l < actuals.csv) - 1)) duties"
-"$PROGRAM" roster roster.csv > out
+"$PROGRAM" roster roster.csv --from 2026-01-01 --to 2026-12-31 > out
+"$PROGRAM" roster roster.csv --last > out
 
 # Every odd driver has an overdue debt, and no even one has.
 for command in debts due; do
