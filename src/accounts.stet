@@ -104,6 +104,7 @@ pub fn Account.of(duties: [Span], agreement: Agreement, horizon: Horizon) -> Acc
 // may a long night.
 fn certain_until(all_rests: [Rest], all_debts: [Debt], agreement: Agreement, now: Int) -> Int {
   proved require rests.are_in_order(all_rests)
+  claim result <= now
 
   until = rests.first_stand_in(all_rests, agreement, now)?.start else now
   rest = all_rests.first_where(rest => rest.role_certain_at > now or rest.span.end >= now)

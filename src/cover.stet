@@ -85,7 +85,8 @@ fn debts_if_busy(
   counts_later_misses: Bool,
 ) -> List<Debt> {
   claim if counts_later_misses {
-    result == Account.of(duties + [endless_duty(horizon)], agreement, horizon).debts
+    busy = Timeline.of(duties + [endless_duty(horizon)])
+    result == debts.find(rests.find(busy, agreement, horizon.roster_end))
   }
 
   last_sign_off = duties.map(duty => duty.end).max() else horizon.roster_end

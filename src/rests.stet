@@ -2,6 +2,8 @@
 import ./limits { Agreement, RestRule }
 import ./spans { Span, Timeline }
 
+part proofs/rests
+
 // A weekly rest that hasn't begun this long after its week's limit was missed.
 pub const grace_minutes = 24 * 60
 
@@ -84,17 +86,39 @@ spec fn has_right_roles(
     every first in 0..chosen + 1 {
       if is_one_week(found, first, chosen) {
         start = if first == 0 { first_sign_on } else { start_after(found[first - 1], agreement) }
-        is_start_unknown = follows_open_week(found, gaps, first, agreement)
+        is_start_known = not follows_open_week(found, gaps, first, agreement)
         found[chosen].week_start == start
-          and if is_missed(start, gaps, first, agreement, miss_before) and not is_start_unknown {
-            stands_in(start, gaps, first, chosen, agreement) and found[chosen].role is :weekly
-          } else {
-            ends_week(start, gaps, first, chosen, agreement)
-              and (found[chosen].role is :undecided)
-                == (may_improve(start, gaps, chosen, agreement) or is_start_unknown)
-          }
+          and is_right_choice(
+            start,
+            is_start_known,
+            gaps,
+            first,
+            chosen,
+            found[chosen].role,
+            agreement,
+            miss_before,
+          )
       }
     }
+  }
+}
+
+spec fn is_right_choice(
+  start: Int,
+  is_start_known: Bool,
+  gaps: [Span],
+  first: Int,
+  chosen: Int,
+  role: Role,
+  agreement: Agreement,
+  miss_before: Int,
+) -> Bool {
+  if is_start_known and is_missed(start, gaps, first, agreement, miss_before) {
+    stands_in(start, gaps, first, chosen, agreement) and role is :weekly
+  } else {
+    ends_week(start, gaps, first, chosen, agreement)
+      and (role is :undecided)
+        == (may_improve(start, gaps, chosen, agreement) or not is_start_known)
   }
 }
 
@@ -230,7 +254,11 @@ pub fn find(
     may_have_role(result[at].span, result[at].role, agreement)
   }
 
+  // Every rest but a daily one belongs to a week, and begins no sooner than that week does.
   claim every rest in result { (rest.week_start is none) == (rest.role is :daily) }
+  claim every rest in result {
+    rest.week_start is not some(start) or start <= rest.span.start
+  }
 
   claim every rest in result {
     every duty in work.spans { not rest.span.overlaps(duty) }
@@ -259,7 +287,22 @@ pub fn find(
         == if next == 0 { first_duty.start } else { start_after(rests[next - 1], agreement) }
     invariant next == gaps.size
       or is_start_certain == not follows_open_week(rests, gaps, next, agreement)
+    invariant every rest in rests {
+      rest.week_start is not some(start) or start <= rest.span.start
+    }
+
+    invariant every at in next..gaps.size {
+      not is_eligible(gaps, at, agreement) or week_start <= gaps[at].start
+    }
+
     invariant every at in 0..next { not is_start_certain or rests[at].role is not :undecided }
+    invariant every j in 0..next {
+      every i in 0..j {
+        rests[i].role is not :undecided or rests[j].role is not :weekly
+      }
+    }
+
+    invariant every at in 0..gaps.size - 1 { may_have_role(gaps[at], rests[at].role, agreement) }
     invariant has_right_roles(rests, gaps, first_duty.start, agreement, miss_before)
     invariant rests[gaps.size - 1].role is not :weekly
       or missing(gaps[gaps.size - 1], agreement) == 0
@@ -271,16 +314,31 @@ pub fn find(
     }
 
     week = missed else week_from(week_start, gaps, next, agreement)
+    spec before = rests
     for candidate in week.candidates { rests[candidate].role_certain_at = week.certain_at }
     edit weekly = rests[week.chosen]
     weekly.role = if week.is_decided and is_start_certain { :weekly } else { :undecided }
     weekly.rule = agreement.at(weekly.span.start).weekly_rest
     weekly.week_start = week_start
+    prove is_right_choice(
+      week_start,
+      is_start_certain,
+      gaps,
+      next,
+      week.chosen,
+      rests[week.chosen].role,
+      agreement,
+      miss_before,
+    )
+    proof adds_week(
+      before, rests, gaps, first_duty.start, next, week.chosen, agreement, miss_before,
+    )
     week_start = week.next_start
     if week.candidates.has(gaps.size - 1) { is_start_certain = false }
     next = week.chosen + 1
   }
 
+  prove rests.map(rest => rest.span) == gaps
   rests
 }
 
@@ -335,6 +393,7 @@ fn week_close(start: Int, agreement: Agreement) -> Int {
 fn week_from(start: Int, gaps: [Span], first: Int, agreement: Agreement) -> Week {
   proved require 0 <= first < gaps.size and begin_in_order(gaps)
   claim ends_week(start, gaps, first, result.chosen, agreement)
+  claim result.next_start == gaps[result.chosen].end
   claim result.is_decided == not may_improve(start, gaps, result.chosen, agreement)
   claim result.candidates.has(gaps.size - 1)
     == (result.chosen == gaps.size - 1 or is_open(start, gaps, agreement))
@@ -387,7 +446,14 @@ fn missed_week(
 ) -> Week? {
   proved require 0 <= first < gaps.size and begin_in_order(gaps)
   claim (result is not none) == is_missed(start, gaps, first, agreement, miss_before)
-  claim if result is some(week) { stands_in(start, gaps, first, week.chosen, agreement) }
+  claim if result is some(week) {
+    stands_in(start, gaps, first, week.chosen, agreement)
+      and week.is_decided
+      and not week.candidates.has(gaps.size - 1)
+      and not is_long_enough(gaps[week.chosen], agreement)
+      and week.next_start
+        == max(gaps[week.chosen].end, start + agreement.at(start).longest_working_week.minutes)
+  }
 
   limit = week_limit(start, agreement)
   if min(gaps[gaps.size - 1].start, miss_before) <= limit + grace_minutes { return none }
@@ -406,10 +472,25 @@ fn missed_week(
 // own debt.
 fn stand_in(start: Int, gaps: [Span], first: Int, agreement: Agreement) -> Int? {
   proved require 0 <= first <= gaps.size and begin_in_order(gaps)
+  claim (result is not none)
+    == ((every at in first..gaps.size {
+      not is_long_enough(gaps[at], agreement) or gaps[at].start > cutoff(start, agreement)
+    }) and any at in first..gaps.size { can_stand_in(start, gaps[at], agreement) })
+
+  claim if result is some(chosen) { stands_in(start, gaps, first, chosen, agreement) }
 
   latest = week_limit(start, agreement) + grace_minutes
   var nights = List<Int>()
   for at in first..gaps.size {
+    invariant every other in first..at { not is_long_enough(gaps[other], agreement) }
+    invariant every other in nights {
+      first <= other < at and can_stand_in(start, gaps[other], agreement)
+    }
+
+    invariant every other in first..at {
+      if can_stand_in(start, gaps[other], agreement) { nights.has(other) }
+    }
+
     gap = gaps[at]
     if gap.start > latest { break }
     if agreement.can_be_weekly_rest(gap) { return none }
@@ -424,6 +505,7 @@ fn stand_in(start: Int, gaps: [Span], first: Int, agreement: Agreement) -> Int? 
 // Returns the first rest that a miss could make the weekly one, as far as actual times can tell.
 pub fn first_stand_in(all_rests: [Rest], agreement: Agreement, now: Int) -> Span? {
   proved require are_in_order(all_rests)
+  claim result is not some(rest) or rest.start < now
 
   for rest in all_rests {
     start = rest.week_start else continue
