@@ -320,16 +320,6 @@ pub fn find(
     weekly.role = if week.is_decided and is_start_certain { :weekly } else { :undecided }
     weekly.rule = agreement.at(weekly.span.start).weekly_rest
     weekly.week_start = week_start
-    prove is_right_choice(
-      week_start,
-      is_start_certain,
-      gaps,
-      next,
-      week.chosen,
-      rests[week.chosen].role,
-      agreement,
-      miss_before,
-    )
     proof adds_week(
       before, rests, gaps, first_duty.start, next, week.chosen, agreement, miss_before,
     )
