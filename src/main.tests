@@ -24,11 +24,15 @@ fn expect_refused(command: Str, message: Str) {
   expect read_file_bytes("rest-owed.ledger") == saved
 }
 
+fn set_clock(text: Str) {
+  moment = time.parse(text) else panic("not a time")
+  move_clock(moment - Moment.from_ms(checkpoint().at))
+}
+
 // The example is loaded, and it's the morning of 12 June. Thursday's times are ready to load.
 fn with_example(scene: fn()) {
   scenarios.run(main, autostart: false, () => {
-    morning = time.parse("2026-06-12T08:00:00Z") else panic("not a time")
-    move_clock(morning - Moment.from_ms(checkpoint().at))
+    set_clock("2026-06-12T08:00:00Z")
     write_file("limits.json", limits_json)
     write_file("actuals.csv", actuals_csv)
     write_file("roster.csv", roster_csv)
@@ -208,8 +212,7 @@ test "an assigned shift counts against the next one" with scenarios {
 
 // Eve works from Monday to Friday, and the roster ends on Sunday.
 fn roster_eve() {
-  rows = [15, 16, 17, 18, 19].map(day => "Eve,2026-06-{day},08:00,17:00\n")
-  write_file("eve.csv", header + rows.join(""))
+  write_file("eve.csv", header + rows("Eve", 6, [15, 16, 17, 18, 19], "08:00,17:00"))
   _ = output("roster eve.csv --from 2026-06-15 --to 2026-06-21 --replace")
 }
 
@@ -339,6 +342,90 @@ test "a new ledger takes new limits, but no roster until it has actual times" wi
     ] {
       expect_refused("{command} --ledger new", "load at least one day of actual times first")
     }
+  })
+}
+
+// Returns a row for each of these days of the month, which is May or June.
+fn rows(name: Str, month: Int, days: [Int], times: Str) -> Text {
+  days.map(day => "{name},2026-0{month}-{day.zero_pad(2)},{times}\n").join("")
+}
+
+// Ann overruns by a minute. Cy's weekly rest begins a day late, and Di's a minute after that. Ed
+// works for eleven days, and Bo's week is still open.
+fn hard_weeks() -> Text {
+  week = [18, 19, 20, 21, 22, 23, 24]
+  [
+    header,
+    rows("Ann", 5, week[..4], "08:00,17:00"),
+    "Ann,2026-05-22,14:00,23:00\nAnn,2026-05-23,08:00,17:01\nAnn,2026-05-24,17:00,23:00\n",
+    rows("Ann", 5, [25, 26, 27, 28, 29], "14:00,22:00"),
+    rows("Ann", 6, [1, 2, 3, 4, 5, 8, 9, 10, 11, 12], "14:00,22:00"),
+    rows("Bo", 6, [8, 9, 11, 12, 13], "08:00,17:00"),
+    rows("Cy", 5, week, "08:00,17:00") + "Cy,2026-05-25,04:00,08:00\n",
+    rows("Di", 5, week, "08:00,17:00") + "Di,2026-05-25,04:00,08:01\n",
+    "Ed,2026-05-18,08:00,15:00\nEd,2026-05-19,08:00,16:00\n",
+    rows("Ed", 5, [20, 21, 22, 23, 24, 25, 26, 27, 28], "08:00,17:00"),
+  ].join("")
+}
+
+test "missed and open weeks are reported, on a roster whose end was moved back" with scenarios {
+  scenarios.run(main, autostart: false, () => {
+    set_clock("2026-06-14T08:00:00Z")
+    write_file("limits.json", limits_json.replace("days\": 14 }", "days\": 2 }"))
+    write_file("actuals.csv", hard_weeks())
+    write_file(
+      "roster.csv",
+      header
+        + rows("Ann", 6, [15, 16, 17, 18, 19], "14:00,22:00")
+        + rows("Bo", 6, [14, 15, 18, 19], "08:00,17:00"),
+    )
+    expect output("init limits.json --zone UTC") == "Started rest-owed.ledger.\n"
+    expect output("actuals actuals.csv --from 2026-05-18 --to 2026-06-13")
+      == "Loaded actual times for 2026-05-18 to 2026-06-13: 54 duties.\nNew drivers: Ann, Bo, Cy, Di, Ed\n"
+    expect output("roster roster.csv --from 2026-06-14 --to 2026-07-21")
+      == "Loaded the roster for 2026-06-14 to 2026-07-21: 9 duties.\n"
+    expect output("roster roster.csv --from 2026-06-14 --to 2026-06-21 --last")
+      == "Loaded the roster for 2026-06-14 to 2026-06-21: 9 duties.\n"
+    expect output("debts --all") == """
+      Actual times to 2026-06-13, roster to 2026-06-21.
+
+      Driver  Owed   For the rest from          Due by            Status     Repayment
+      Ann     21:01  2026-05-23 17:01 (weekly)  2026-05-26 17:00  OVERDUE    none
+      Ann     2:00   2026-05-22 23:00 (daily)   2026-05-30 08:00  settled    2026-05-25 10:00 to 12:00
+      Bo      6:00   2026-06-09 17:00 (weekly)  2026-06-13 08:00  unplanned  2026-06-17 14:00 to 20:00 (late)
+      Di      30:00  2026-05-23 17:00 (weekly)  2026-05-26 08:00  settled    2026-05-27 05:01 to 2026-05-28 11:01 (late)
+      Ed      28:00  2026-05-18 15:00 (weekly)  2026-05-21 08:00  settled    2026-05-30 14:00 to 2026-05-31 18:00 (late)
+
+      """
+    expect output("due") == """
+      Actual times to 2026-06-13, roster to 2026-06-21.
+
+      Driver  By                        Needs
+      Ann     2026-05-26 17:00 OVERDUE  21:01 back, in a daily rest of 32:01 or a weekly one of 66:01
+      Bo      2026-06-13 08:00          6:00 back, in a daily rest of 17:00 or a weekly one of 51:00 (planned late, for 2026-06-17)
+
+      """
+    expect output("cover 2026-06-20 14:00 23:00") == """
+      Actual times to 2026-06-13, roster to 2026-06-21.
+
+      Open shift: 2026-06-20 14:00 to 23:00
+
+      Can take it  7-day hours  Notes
+      Bo           45:00        shortens a weekly rest, which may make a debt
+      Ann          49:00        shortens a weekly rest, which may make a debt
+      Cy           9:00         has no rostered duties
+      Di           9:00         has no rostered duties
+      Ed           9:00         has no rostered duties
+
+      Nobody is ruled out.
+
+      """
+    expect output("assign Bo 2026-06-21 10:00 18:00") == """
+      Added 2026-06-21 10:00 to 18:00 to Bo's roster.
+      Note: shortens a weekly rest, which may make a debt
+      The roster ends too soon to check the rest that follows it.
+
+      """
   })
 }
 
