@@ -46,9 +46,9 @@ The spec doesn't give the agreement's terms, so these need checking against it.
   its week begins. It makes no debt yet, and repays only with time beyond a full weekly rest.
 - Rests stay daily until the roster shows a miss, and where that week begins. A duty that runs past
   the roster's end can show one.
-- A repayment is only `taken` while its rest, or an earlier one, could still become a weekly rest. A
-  night can, until a later rest is as long or the week has had a long-enough one. The night that a
-  miss has chosen isn't final until its week closes.
+- A repayment stays `taken` while its rest, or an earlier one, could still become a weekly rest. A
+  week's longest full night can, until a later rest is as long or the week has had a long-enough one.
+  The night that a miss has chosen isn't final until its week closes.
 - If the ordinary weekly rest is revised between a week's start and 24:00 after its limit, the longest
   of those lengths sets its close.
 - Adding days to the roster takes no debt away.
