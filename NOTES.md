@@ -1,13 +1,7 @@
 # Notes
 
 ## Open questions
-The spec doesn't give the agreement's terms, so these need checking against it.
-- **Should a miss that's only possible refuse a shift?** Today it does, since a shift is judged as if
-  no more time off followed the roster. So one that fills the only day off so far is refused, if a
-  miss would then take the night that repays a debt. A longer roster lets it be judged.
-- **May a change of plan turn an OVERDUE debt into a `taken` one?** Today it may, by freeing a break
-  that the driver has already had, as when a rostered weekend means that a day off wasn't the weekly
-  rest. `debts` lists it until it's settled, but `due` doesn't while it's `taken`.
+None.
 
 ## Rules that must always hold
 1. Every shortened rest is remembered as a debt of exactly the missing time.
@@ -19,6 +13,9 @@ The spec doesn't give the agreement's terms, so these need checking against it.
 7. A day that nobody has loaded, or that was dropped from the roster, never counts as rest.
 8. A weekly rest that was missed is owed, and none of its minutes repays anything.
 9. No change to the roster makes an OVERDUE debt disappear.
+10. A driver is never suggested for, or assigned, a shift that overlaps a day away.
+11. No minute of a day away repays a debt.
+12. An open duty stays listed until it's assigned, its driver is back, or a load removes it.
 
 ## Other rules
 - A driver's first sign-on counts as the end of a weekly rest, with nothing owed. To bring in older
@@ -28,8 +25,23 @@ The spec doesn't give the agreement's terms, so these need checking against it.
   refuse actual times that are in the future.
 - A duty belongs to the day on which it signs on. All of it counts toward rolling hours. Days before
   the first that was loaded add no hours, and nothing warns of that.
-- All time off duty is rest, leave and sickness included, and only rest settles a debt. A driver
-  who's away, or has left, can still be suggested.
+- All time off duty is rest, and only rest settles a debt. Leave or sickness that nobody has recorded
+  with `away` repays debts like any other rest, and that driver can still be suggested.
+- Time away counts toward an ordinary daily or weekly rest. A repayment has to fit whole into spare
+  time before or after the absence. No deadline moves.
+- An absence is recorded even if it costs a planned repayment. Only with `--replace` can it reopen a
+  settled debt.
+- A rostered duty is open if it signs on during its driver's absence, whichever was entered first.
+  It then counts for nothing, even where it runs past the absence. One that signs on the night before
+  stays the driver's, and a worked duty always counts.
+- Loads replace and drop open duties like any others. `actuals` doesn't name a driver as missing from
+  the file for open duties alone.
+- No load changes an absence, so a driver who has one stays in the ledger, even with no duties.
+- After `back`, the duties that are still open on those days are the driver's again, even if they
+  break a limit.
+- `assign` takes an open duty off its driver only if the times are exactly the same, and takes only
+  the first by name if several are.
+- Being away is given before any other reason to refuse a driver, with the whole absence.
 - Duties that break a limit are loaded all the same. A daily rest below the shortest is a breach,
   and is owed in full too. A night that's no longer than a split break isn't a rest, so it makes no
   debt, and shows only as a working day that's too long.
@@ -52,6 +64,9 @@ The spec doesn't give the agreement's terms, so these need checking against it.
 - If the ordinary weekly rest is revised between a week's start and 24:00 after its limit, the longest
   of those lengths sets its close.
 - Adding days to the roster takes no debt away.
+- A change of plan may turn an OVERDUE debt into a `taken` one, by freeing a break that the driver has
+  already had, as when a rostered weekend means that a day off wasn't the weekly rest. `debts` lists it
+  until it's settled, but `due` doesn't while it's `taken`.
 - An open shift has to sign on within the rostered days, but may run past them. `cover` and `assign`
   warn if the rest after it does.
 - A shift may fall in a weekly rest and leave that week's rest `undecided`. `cover` and `assign` note
@@ -64,8 +79,11 @@ The spec doesn't give the agreement's terms, so these need checking against it.
 - A driver is refused a shift that would cost a debt its planned repayment if no more time off
   followed the roster's end, since an `undecided` rest would then make a debt of its own. That's
   tried both with and without the weekly rest that would then be missed.
+- So a miss that's only possible can refuse a shift, such as one that fills the only day off so far,
+  if the miss would take the night that repays a debt. A longer roster lets it be judged.
 - `cover` orders drivers by least new debt, then fewest debts affected, then fewest hours in the
-  seven days that end with the shift. Those with no rostered duties are flagged, and come last.
+  seven days that end with the shift. Those with no rostered duties, or only open ones, are flagged,
+  and come last.
 - `breaches` shows only the worst of the overlapping periods that break one rolling limit. A breach
   is `rostered` if its figures depend on a planned duty, and otherwise `worked`. So a worked breach
   that the roster makes worse is listed only as `rostered`.
