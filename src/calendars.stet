@@ -3,7 +3,7 @@ import time { Date, TimeOfDay }
 import tzdata
 import zone { LocalTime, Zone }
 import ./problems { Problem }
-import ./spans { Span }
+import ./spans { Span, minutes_per_day }
 
 // A time such as 06:30. Where the clocks show it twice, its offset says which, as in 01:30+01:00.
 pub data ClockTime { time: TimeOfDay, offset: Text }
@@ -45,6 +45,13 @@ fn day_after(date: Date) -> Date {
 }
 
 pub fn Calendar.start_of(self, date: Date) -> Int { minute_of(@zone.start_of_day(date)) }
+
+// This works even for 9999-12-31, which has no next day, and may be given for a driver who has
+// left.
+pub fn Calendar.end_of(self, date: Date) -> Int {
+  next = date.plus_days(1) else return @start_of(date) + minutes_per_day
+  @start_of(next)
+}
 
 pub fn Calendar.days(self, first: Date, last: Date) -> Span {
   require first <= last

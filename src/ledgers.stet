@@ -1,4 +1,5 @@
-// All that's kept between runs: the limits, the duties, and which days have been loaded.
+// All that's kept between runs: the limits, the duties, the absences, and which days have been
+// loaded.
 import bytes { Bytes }
 import ./accounts { Account, Horizon }
 import ./calendars { Calendar }
@@ -6,9 +7,14 @@ import ./cover { Verdict }
 import ./limits { Agreement, Limits }
 import ./problems { Problem }
 import ./sheets { Sheet }
-import ./spans { Span }
+import ./spans { Span, Timeline }
 
-pub data Driver { name: Text, worked: List<Span> = [], planned: List<Span> = [] }
+pub data Driver {
+  name: Text,
+  worked: List<Span> = [],
+  planned: List<Span> = [],
+  away: Timeline = Timeline.of([]),  // Each absence is whole days.
+}
 
 pub fn Driver.duties(self) -> List<Span> { @worked + @planned }
 
@@ -51,6 +57,7 @@ pub fn Ledger.refresh_keys(edit self) {
     edit same = @drivers.get_or_insert(sheets.driver_key(driver.name), Driver { name: driver.name })
     same.worked.extend(driver.worked)
     same.planned.extend(driver.planned)
+    same.away = Timeline.of(same.away.spans + driver.away.spans)
   }
 }
 
@@ -77,14 +84,36 @@ pub fn Ledger.revise_limits(edit self, revised: Limits, asked: Int?, may_replace
     return none
   }
 
-  if actual_end is some(end) and from < end and not may_replace {
-    fail Problem {
-      message: "this may change what's owed for days already worked. If that's right, add --replace",
-    }
-  }
-
+  if actual_end is some(end) and not may_replace { refuse_backdating(from, end) }
   @agreement.revise(from, revised)
   from
+}
+
+pub fn Ledger.add_absence(edit self, name: Str, days: Span, may_replace: Bool) {
+  var driver = @driver(name)
+  if days.minutes() == 0 { fail Problem { message: "the depot's clocks skip that day" } }
+  if not may_replace { refuse_backdating(days.start, @horizon().actual_end) }
+  driver.away = Timeline.of(driver.away.spans + [days])
+  @drivers[sheets.driver_key(name)] = driver
+}
+
+// The driver is back on the day that starts at `from`.
+pub fn Ledger.end_absence(edit self, name: Str, from: Int, may_replace: Bool) {
+  var driver = @driver(name)
+  if not driver.away.has(from) {
+    fail Problem { message: "{driver.name} isn't away on {@calendar().date(from)}" }
+  }
+
+  if not may_replace { refuse_backdating(from, @horizon().actual_end) }
+  driver.away.end_at(from)
+  @drivers[sheets.driver_key(name)] = driver
+}
+
+fn refuse_backdating(from: Int, actual_end: Int) {
+  if from >= actual_end { return }
+  fail Problem {
+    message: "this may change what's owed for days already worked. If that's right, add --replace",
+  }
 }
 
 // A shift beyond the roster can't be judged, since the duties around it aren't known.
@@ -395,7 +424,9 @@ fn add_drivers(edit drivers: Map<Text, Driver>, sheet: Sheet, days: Span) -> Lis
 fn drop_idle_drivers(edit drivers: Map<Text, Driver>) {
   claim have_same_duties(drivers, old drivers)
 
-  drivers.retain((_, driver) => not driver.worked.is_empty() or not driver.planned.is_empty())
+  drivers.retain((_, driver) => {
+    not (driver.worked.is_empty() and driver.planned.is_empty() and driver.away.spans.is_empty())
+  })
 }
 
 // Hours that are still to come would pass for rest that has been taken.

@@ -1,3 +1,4 @@
+import time
 import ./samples { at, shift, usual_agreement }
 
 // Each duty is a driver, a day, and the hours of sign-on and sign-off.
@@ -113,4 +114,10 @@ test "a last roster keeps its own last night, may add days, and can't drop worke
   _ = ledger.load_roster(sheet([("Ann", 5, 22, 6)]), false, true)
   expect ledger.horizon().roster_end == at(6, 0)
   expect ledger.driver("Ann").planned == [shift(3, 9, 17), shift(4, 5, 9), shift(5, 22, 30)]
+}
+
+test "a day that the clocks skip is no absence" {
+  var ledger = Ledger { ..started(), zone_name: "Pacific/Apia" }
+  day = time.Date.of(2011, 12, 30) else panic("not a date")
+  expect ledger.add_absence("Ann", ledger.calendar().days(day, day), true) fails Problem { .. }
 }

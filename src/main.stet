@@ -9,6 +9,7 @@ import ./limits { Agreement, Limits }
 import ./problems { Problem }
 import ./reports
 import ./sheets { DateRange, Sheet }
+import ./spans { Span }
 import ./storage
 
 // Keeps track of the rest that bus drivers are owed.
@@ -31,6 +32,9 @@ type Command =
   | cover(date: Date, sign_on: ClockTime, sign_off: ClockTime)
   // add an open shift to a driver's roster, if they can take it
   | assign(driver: Text, date: Date, sign_on: ClockTime, sign_off: ClockTime)
+  | away(driver: Text, first: Date, last: Date, Backdate)  // record whole days away
+  | back(driver: Text, date: Date, Backdate)  // remove a day away, and the rest of its absence
+  | absences(Absences)  // list who is away
 
 data Init {
   zone: Text,  // the depot's time zone, such as Europe/London
@@ -62,6 +66,14 @@ data Due {
   days: u16 = 7,  // how far to look beyond the last day with actual times
 }
 
+data Backdate {
+  replace: Bool,  // let it change days that have actual times, which may change what's owed
+}
+
+data Absences {
+  all: Bool,  // include those that have ended
+}
+
 Options is cli.Cli { command as "COMMAND" }
 Init is cli.Cli { zone as "--zone NAME" }
 Revise is cli.Cli { from as "--from DATE" }
@@ -69,6 +81,8 @@ Load is cli.Cli { from as "--from DATE", to as "--to DATE" }
 RosterLoad is cli.Cli { from as "--from DATE", to as "--to DATE" }
 Debts is cli.Cli
 Due is cli.Cli
+Backdate is cli.Cli
+Absences is cli.Cli
 
 fn stated_days(from: Date?, to: Date?) -> DateRange? {
   match (from, to) {
@@ -140,6 +154,26 @@ fn assign(path: Path, driver: Str, date: Date, sign_on: ClockTime, sign_off: Clo
   })
 }
 
+fn add_absence(path: Path, driver: Str, first: Date, last: Date, may_replace: Bool) -> Text {
+  if last < first {
+    fail Problem { message: "the last day can't be before the first" }
+  }
+
+  storage.change(path, (edit ledger) => {
+    calendar = ledger.calendar()
+    days = Span { start: calendar.start_of(first), end: calendar.end_of(last) }
+    ledger.add_absence(driver, days, may_replace)
+    "{ledger.driver(driver).name} is away {first} to {last}.\n"
+  })
+}
+
+fn end_absence(path: Path, driver: Str, date: Date, may_replace: Bool) -> Text {
+  storage.change(path, (edit ledger) => {
+    ledger.end_absence(driver, ledger.calendar().start_of(date), may_replace)
+    "{ledger.driver(driver).name} is back on {date}.\n"
+  })
+}
+
 // Returns what to print.
 fn run(options: Options) -> Text {
   path: Path = if options.ledger is some(file) { file.path() } else { "rest-owed.ledger" }
@@ -159,6 +193,9 @@ fn run(options: Options) -> Text {
       reports.candidates(ledger, ledger.calendar().duty(date, sign_on, sign_off))
     }
     :assign(name, date, sign_on, sign_off) => assign(path, name, date, sign_on, sign_off)
+    :away(name, first, last, backdate) => add_absence(path, name, first, last, backdate.replace)
+    :back(name, date, backdate) => end_absence(path, name, date, backdate.replace)
+    :absences(absences) => reports.absence_list(storage.load(path), absences.all)
   }
 }
 

@@ -1,5 +1,6 @@
 // These tests run the real main on a simulated machine, with the files in example/.
 import bytes
+import codec
 import server/scenarios {
   CommandResult, check_all_or_nothing, check_concurrent, checkpoint, move_clock, read_file,
   read_file_bytes, run_command, write_file,
@@ -338,6 +339,7 @@ test "a new ledger takes new limits, but no roster until it has actual times" wi
       "due",
       "hours",
       "breaches",
+      "absences",
       "cover 2026-06-13 07:00 13:00",
     ] {
       expect_refused("{command} --ledger new", "load at least one day of actual times first")
@@ -426,6 +428,97 @@ test "missed and open weeks are reported, on a roster whose end was moved back" 
       The roster ends too soon to check the rest that follows it.
 
       """
+  })
+}
+
+const example_heading = "Actual times to 2026-06-10, roster to 2026-06-18.\n\n"
+
+fn absence_rows(options: Str = "") -> List<Text> {
+  output("absences {options}").lines()[3..].map(line => line.words().list().join(" "))
+}
+
+test "absences that overlap or adjoin become one, and don't extend the roster" with scenarios {
+  with_example(() => {
+    expect output("absences") == example_heading + "Nobody is away.\n"
+    expect output("away dee 2026-10-25 2026-10-25") == "Dee is away 2026-10-25 to 2026-10-25.\n"
+    _ = output("away Dee 2026-06-20 2026-06-22")
+    _ = output("away Dee 2026-06-22 2026-06-24")
+    expect output("away Dee 2026-06-25 2026-06-25") == "Dee is away 2026-06-25 to 2026-06-25.\n"
+    _ = output("away Dee 2026-06-27 2026-06-28")
+    _ = output("away Bo 2026-07-01 9999-12-31")
+    expect output("absences") == example_heading + """
+      Driver  First day   Last day
+      Bo      2026-07-01  9999-12-31
+      Dee     2026-06-20  2026-06-25
+      Dee     2026-06-27  2026-06-28
+      Dee     2026-10-25  2026-10-25
+
+      """
+  })
+}
+
+test "back removes a day and the rest of its absence, and no other" with scenarios {
+  with_example(() => {
+    _ = output("away Dee 2026-06-20 2026-06-24")
+    _ = output("away Dee 2026-06-26 2026-06-28")
+    expect output("back dee 2026-06-22") == "Dee is back on 2026-06-22.\n"
+    expect absence_rows() == ["Dee 2026-06-20 2026-06-21", "Dee 2026-06-26 2026-06-28"]
+    _ = output("back Dee 2026-06-20")
+    expect absence_rows() == ["Dee 2026-06-26 2026-06-28"]
+  })
+}
+
+test "a wrong absence is refused, and changes nothing" with scenarios {
+  with_example(() => {
+    _ = output("away Dee 2026-06-20 2026-06-24")
+    expect_refused("away Zed 2026-06-20 2026-06-24", "there's no driver named Zed")
+    expect_refused("back Zed 2026-06-20", "there's no driver named Zed")
+    expect_refused("away Dee 2026-06-24 2026-06-23", "the last day can't be before the first")
+    expect_refused("back Dee 2026-06-19", "Dee isn't away on 2026-06-19")
+    expect_refused("back Dee 2026-06-25", "Dee isn't away on 2026-06-25")
+  })
+}
+
+test "days with actual times need --replace, and absences that have ended --all" with scenarios {
+  with_example(() => {
+    advice = "this may change what's owed for days already worked. If that's right, add --replace"
+    expect_refused("away Dee 2026-06-10 2026-06-12", advice)
+    _ = output("away Dee 2026-06-11 2026-06-11")
+    _ = output("away Dee 2026-06-08 2026-06-10 --replace")
+    expect absence_rows() == ["Dee 2026-06-08 2026-06-11"]
+    expect_refused("back Dee 2026-06-10", advice)
+    _ = output("back Dee 2026-06-11")
+    expect output("absences") == example_heading + "Nobody is away.\n"
+    expect absence_rows("--all") == ["Dee 2026-06-08 2026-06-10"]
+    _ = output("back Dee 2026-06-10 --replace")
+    expect absence_rows("--all") == ["Dee 2026-06-08 2026-06-09"]
+  })
+}
+
+test "no load changes an absence, even one that removes all of a driver's duties" with scenarios {
+  with_example(() => {
+    roster_eve()
+    _ = output("away Eve 2026-06-11 2026-06-30")
+    _ = output("roster roster.csv --last --replace")
+    _ = output("actuals thursday.csv")
+    expect absence_rows() == ["Eve 2026-06-11 2026-06-30"]
+  })
+}
+
+// Ann worked on 10 June, and is rostered for the next day.
+const ledger_before_absences = """
+  hMcloMa11iv3gvRhkpobwPHEAYKzCbATGwD9xAEbYPfEAWJDYW5ug98weuiv7kNBbm6hAiQf9GEbXPvEARtA+cQB
+  oQIkH/RhG7z1xAEboPPEAUNVVEOCWSJJ3oZ+R1NPRp3urBP0IPWDGCdiMfNTRDk6MDBFMTE6MDAHRTEzOjAwRDQ6
+  MDCDGCdiMfNTRTI0OjAwRTQ1OjAwDkYxNDQ6MDCiAhskYdoHRTYwOjAwDkYxMjA6MDBg
+  """
+
+test "a ledger that was saved before there were absences opens, and takes one" with scenarios {
+  with_example(() => {
+    write_file("rest-owed.ledger", codec.from_base64(ledger_before_absences) else panic("a typo"))
+    expect output("driver Ann").contains("2026-06-10 17:00 to 2026-06-11 08:00  15:00   daily")
+    expect output("absences --all").ends_with("Nobody is away.\n")
+    _ = output("away Ann 2026-06-12 2026-06-13")
+    expect absence_rows() == ["Ann 2026-06-12 2026-06-13"]
   })
 }
 

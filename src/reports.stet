@@ -364,6 +364,19 @@ fn candidate_cells(candidate: Candidate) -> List<Text> {
   [candidate.name, hours_text(candidate.minutes), (warnings + candidate.notes).join("; ")]
 }
 
+pub fn absence_list(ledger: Ledger, includes_ended: Bool) -> Text {
+  calendar = ledger.calendar()
+  now = ledger.horizon().actual_end
+  var rows = List<List<Text>>()
+  for driver in ledger.drivers_by_name() {
+    for days in driver.away.spans.filter(days => includes_ended or days.end > now) {
+      rows.push([driver.name, "{calendar.date(days.start)}", "{calendar.date(days.end - 1)}"])
+    }
+  }
+
+  heading(ledger) + table_text(["Driver", "First day", "Last day"], rows, "Nobody is away.")
+}
+
 pub fn rolling_hours(ledger: Ledger) -> Text {
   now = ledger.horizon().actual_end
   rules = ledger.agreement.at(now).rolling_hours

@@ -1,5 +1,6 @@
 // Stretches of time. An instant is a count of minutes since 1970 in UTC, so a length is the time
 // that really passed, even on a night when the clocks change.
+import bytes { Bytes }
 
 part proofs/spans
 
@@ -44,9 +45,12 @@ pub spec fn is_gap(gap: Span, duties: [Span]) -> Bool {
     and (every duty in duties { duty.end <= gap.start or gap.end <= duty.start })
 }
 
-// The times when one driver is at work.
+// The times when one driver is at work, or is away.
 pub type Timeline { pub readonly spans: List<Span> }
+  // allow(slow-guard): only absences are saved this way, and a driver has some hundreds at most
   claim are_separate(@spans)
+
+pub Timeline is Bytes
 
 // Duties may come in any order. Those that touch become one, as when a late finish runs into the
 // next duty on the roster.
@@ -74,6 +78,20 @@ pub fn Timeline.of(duties: [Span]) -> Timeline {
 
   joined.push(current)
   Timeline { spans: joined }
+}
+
+pub fn Timeline.has(self, minute: Int) -> Bool {
+  @spans.any(span => span.start <= minute < span.end)
+}
+
+// Removes this minute and the rest of its span, if it's in one.
+pub fn Timeline.end_at(edit self, minute: Int) {
+  at = @spans.find_where(span => span.start <= minute < span.end) else return
+  if @spans[at].start == minute {
+    _ = @spans.remove(at)
+  } else {
+    @spans[at] = Span { start: @spans[at].start, end: minute }
+  }
 }
 
 pub spec fn Timeline.has_gap(self, gap: Span) -> Bool {
