@@ -16,7 +16,19 @@ pub data Driver {
   away: Timeline = Timeline.of([]),  // Each absence is whole days.
 }
 
-pub fn Driver.duties(self) -> List<Span> { @worked + @planned }
+// A planned duty is open while it signs on during an absence. It stays in `planned`, so that loads
+// treat it like any other, and so that it's the driver's again when she's back.
+pub fn Driver.open_duties(self) -> List<Span> { @planned.filter(duty => @away.has(duty.start)) }
+
+pub fn Driver.rostered(self) -> List<Span> { @planned.filter(duty => not @away.has(duty.start)) }
+
+// These are the duties that count. Worked ones always do, even on a day away.
+pub fn Driver.duties(self) -> List<Span> { @worked + @rostered() }
+
+// This restates `duties` on purpose, so that a slip there can't change the claims too.
+spec fn counted_duties(driver: Driver) -> [Span] {
+  driver.worked + driver.planned.filter(duty => not driver.away.has(duty.start))
+}
 
 // The loaded days run from `start` to the horizon without a gap, since a gap would pass for rest.
 pub data Loaded { start: Int, horizon: Horizon }
@@ -40,7 +52,7 @@ pub fn Ledger.horizon(self) -> Horizon {
 pub fn Ledger.account(self, driver: Driver) -> Account {
   claim if succeeds {
     @loaded is some(loaded)
-      and result == Account.of(driver.worked + driver.planned, @agreement, loaded.horizon)
+      and result == Account.of(counted_duties(driver), @agreement, loaded.horizon)
   }
 
   Account.of(driver.duties(), @agreement, @horizon())
@@ -65,6 +77,19 @@ pub fn Ledger.drivers_by_name(self) -> List<Driver> {
   claim is_permutation(result, @drivers.values())
 
   @drivers.values().sorted_by(driver => sheets.driver_key(driver.name))
+}
+
+// `driver` is the name of the one who's away.
+pub data OpenDuty { shift: Span, driver: Text }
+
+// Returns them by sign-on, and then by name.
+pub fn Ledger.open_duties(self) -> List<OpenDuty> {
+  var found = List<OpenDuty>()
+  for driver in @drivers_by_name() {
+    found += driver.open_duties().map(shift => OpenDuty { shift, driver: driver.name })
+  }
+
+  found.sorted_by(open => open.shift.start)
 }
 
 // Returns the minute from which the limits apply, or none if they replace the original ones.
@@ -129,7 +154,7 @@ pub fn Ledger.check_open_shift(self, shift: Span) {
 pub fn Ledger.assess(self, driver: Driver, shift: Span) -> Verdict {
   claim if succeeds {
     @loaded is some(loaded)
-      and result == cover.assess(driver.worked + driver.planned, shift, @agreement, loaded.horizon)
+      and result == cover.assess(counted_duties(driver), shift, @agreement, loaded.horizon)
   }
 
   cover.assess(driver.duties(), shift, @agreement, @horizon())
@@ -144,7 +169,7 @@ pub fn Ledger.assign(edit self, name: Str, shift: Span) -> Verdict {
     (old @loaded) is some(loaded)
       and (old @drivers).get(sheets.driver_key(name)) is some(was)
       and loaded.horizon.actual_end <= shift.start < loaded.horizon.roster_end
-      and result == cover.assess(was.worked + was.planned, shift, old @agreement, loaded.horizon)
+      and result == cover.assess(counted_duties(was), shift, old @agreement, loaded.horizon)
       and (result is :refused(_)
         or (@drivers.get(sheets.driver_key(name)) is some(now)
           and now.name == was.name
@@ -279,7 +304,7 @@ pub fn Ledger.load_actuals(edit self, sheet: Sheet, now: Int, may_replace: Bool)
     }
 
     duties = sheet.duties_of(key)
-    if duties.is_empty() and driver.planned.any(duty => starts_in(duty, days)) {
+    if duties.is_empty() and driver.rostered().any(duty => starts_in(duty, days)) {
       receipt.absent.push(driver.name)
     }
 

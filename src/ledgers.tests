@@ -121,3 +121,41 @@ test "a day that the clocks skip is no absence" {
   day = time.Date.of(2011, 12, 30) else panic("not a date")
   expect ledger.add_absence("Ann", ledger.calendar().days(day, day), true) fails Problem { .. }
 }
+
+fn Ledger.open_shifts(self) -> List<Span> { @open_duties().map(open => open.shift) }
+
+test "a planned duty is open if it signs on during an absence, and a worked one never is" {
+  var ledger = started()
+  _ = ledger.load_roster(sheet([("Ann", 5, 22, 6), ("Ann", 6, 22, 6), ("Ann", 7, 22, 6)]), false)
+  ledger.add_absence("Ann", shift(6, 0, 24), false)
+  ledger.add_absence("Ann", shift(2, 0, 24), true)
+  expect ledger.open_shifts() == [shift(6, 22, 30)]
+  expect ledger.account(ledger.driver("Ann")).work.spans
+    == [shift(2, 14, 22), shift(3, 9, 17), shift(4, 5, 9), shift(5, 22, 30), shift(7, 22, 30)]
+}
+
+test "an absence opens a duty at its first midnight, and not at its last" {
+  var ledger = started()
+  ledger.add_absence("Bo", shift(5, 0, 24), false)
+  _ = ledger.load_roster(sheet([("Bo", 5, 0, 6), ("Bo", 6, 0, 6)]), false)
+  expect ledger.open_shifts() == [shift(5, 0, 6)]
+}
+
+test "a roster replaces or drops an open duty only on request" {
+  var ledger = started()
+  ledger.add_absence("Ann", shift(4, 0, 24), false)
+  (file, is_last) =
+    each((sheet([("Bo", 4, 5, 9)]), false), (sheet([("Ann", 3, 9, 17), ("Bo", 3, 6, 14)]), true))
+  expect ledger.load_roster(file, false, is_last) fails Problem { .. }
+  expect ledger.open_shifts() == [shift(4, 5, 9)]
+  _ = ledger.load_roster(file, true, is_last)
+  expect ledger.open_shifts() == []
+}
+
+test "actual times drop open duties, and don't name a driver for those alone" {
+  var ledger = started()
+  for name in ["Ann", "Bo"] { ledger.add_absence(name, shift(3, 0, 24), false) }
+  expect ledger.load_actuals(sheet([("Cy", 3, 6, 14), ("Cy", 4, 6, 14)]), later, false).absent
+    == ["Ann"]
+  expect ledger.open_shifts() == []
+}

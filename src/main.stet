@@ -134,7 +134,7 @@ fn load_roster(path: Path, file: cli.File, load: RosterLoad) -> Text {
     calendar = ledger.calendar()
     sheet = parse_sheet(file, text, stated_days(load.from, load.to), calendar)
     receipt = ledger.load_roster(sheet, load.replace, load.last)
-    reports.receipt("the roster", receipt, calendar)
+    reports.receipt("the roster", receipt, calendar) + reports.open_count(ledger)
   })
 }
 
@@ -163,14 +163,14 @@ fn add_absence(path: Path, driver: Str, first: Date, last: Date, may_replace: Bo
     calendar = ledger.calendar()
     days = Span { start: calendar.start_of(first), end: calendar.end_of(last) }
     ledger.add_absence(driver, days, may_replace)
-    "{ledger.driver(driver).name} is away {first} to {last}.\n"
+    "{ledger.driver(driver).name} is away {first} to {last}.\n" + reports.open_count(ledger)
   })
 }
 
 fn end_absence(path: Path, driver: Str, date: Date, may_replace: Bool) -> Text {
   storage.change(path, (edit ledger) => {
     ledger.end_absence(driver, ledger.calendar().start_of(date), may_replace)
-    "{ledger.driver(driver).name} is back on {date}.\n"
+    "{ledger.driver(driver).name} is back on {date}.\n" + reports.open_count(ledger)
   })
 }
 

@@ -505,6 +505,42 @@ test "no load changes an absence, even one that removes all of a driver's duties
   })
 }
 
+test "away, back and roster count the whole roster's open duties, if there are any" with scenarios {
+  with_example(() => {
+    // Bo has a split shift on each day.
+    expect output("away Bo 2026-06-11 2026-06-12")
+      == "Bo is away 2026-06-11 to 2026-06-12.\nOpen duties: 4\n"
+    expect output("away Ann 2026-06-19 2026-06-19").ends_with("Open duties: 4\n")
+    expect output("roster later.csv")
+      == "Loaded the roster for 2026-06-19: 1 duty.\nOpen duties: 5\n"
+    expect output("back Bo 2026-06-11") == "Bo is back on 2026-06-11.\nOpen duties: 1\n"
+    expect output("back Ann 2026-06-19") == "Ann is back on 2026-06-19.\n"
+  })
+}
+
+test "breaches and rests leave out open duties, until the driver is back" with scenarios {
+  with_example(() => {
+    write_file("late.csv", header + "Bo,2026-06-11,14:00,22:00\n")
+    _ = output("actuals late.csv")
+    (rests, breach) = (output("driver Bo"), output("breaches"))
+    _ = output("away Bo 2026-06-12 2026-06-12")
+    expect output("breaches").ends_with("No limit is broken.\n")
+    expect output("driver Bo").contains("2026-06-11 22:00 to 2026-06-15 ")
+    _ = output("back Bo 2026-06-12")
+    expect (output("driver Bo"), output("breaches")) == (rests, breach)
+    expect breach.contains("a rest of 8:00")
+  })
+}
+
+test "a driver who has only open duties is flagged as having none" with scenarios {
+  with_example(() => {
+    roster_eve()
+    _ = output("away Eve 2026-06-15 2026-06-19")
+    expect output("cover 2026-06-20 08:00 17:00")
+      .contains("Eve          9:00         has no rostered duties\n")
+  })
+}
+
 // Ann worked on 10 June, and is rostered for the next day.
 const ledger_before_absences = """
   hMcloMa11iv3gvRhkpobwPHEAYKzCbATGwD9xAEbYPfEAWJDYW5ug98weuiv7kNBbm6hAiQf9GEbXPvEARtA+cQB

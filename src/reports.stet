@@ -23,6 +23,11 @@ fn names_line(label: Str, names: [Text]) -> Text {
   if names.is_empty() { "" } else { "{label}: {names.sorted().join(", ")}\n" }
 }
 
+pub fn open_count(ledger: Ledger) -> Text {
+  count = ledger.open_duties().size
+  if count == 0 { "" } else { "Open duties: {count}\n" }
+}
+
 pub fn limit_history(ledger: Ledger) -> Text {
   calendar = ledger.calendar()
   var text = "From the start:\n{ledger.agreement.original.json_text()}\n"
@@ -333,7 +338,8 @@ fn choices(ledger: Ledger, shift: Span) -> Choices {
     }
   }
 
-  // Someone who has left, or is away, would otherwise come first as the best rested.
+  // Someone who has left, or whose leave isn't recorded, would otherwise come first as the best
+  // rested.
   able.sort_by(each => (each.is_unrostered, each.new_debt, each.notes.size, each.minutes))
   Choices { able, unable }
 }
@@ -342,7 +348,7 @@ fn candidate_for(driver: Driver, shift: Span, effects: Effects, calendar: Calend
   week = Span { start: shift.end - 7 * minutes_per_day, end: shift.end }
   Candidate {
     name: driver.name,
-    is_unrostered: driver.planned.is_empty(),
+    is_unrostered: driver.rostered().is_empty(),
     minutes: Timeline.of(driver.duties() + [shift]).minutes_within(week),
     new_debt: effects.new_debts.sum(debt => debt.minutes),
     notes: effect_notes(effects, calendar),
