@@ -32,11 +32,16 @@ pub spec fn has_rest(all_rests: [Rest], gap: Span, agreement: Agreement) -> Bool
   }
 }
 
-pub fn Account.of(duties: [Span], agreement: Agreement, horizon: Horizon) -> Account {
+pub fn Account.of(
+  duties: [Span],
+  away: Timeline,
+  agreement: Agreement,
+  horizon: Horizon,
+) -> Account {
   claim result.horizon == horizon and result.work == Timeline.of(duties)
   claim result.breaches == breaches.find(result.work, agreement)
   claim result.rests == rests.find(result.work, agreement, horizon.roster_end)
-  claim result.debts == debts.find(result.rests)
+  claim result.debts == debts.find(result.rests, away)
   claim rests.is_closed_until(result.closed_until, result.rests, agreement, horizon.actual_end)
 
   // These go straight from the duties to the rests and the debts.
@@ -83,7 +88,7 @@ pub fn Account.of(duties: [Span], agreement: Agreement, horizon: Horizon) -> Acc
 
   work = Timeline.of(duties)
   all_rests = rests.find(work, agreement, horizon.roster_end)
-  all_debts = debts.find(all_rests)
+  all_debts = debts.find(all_rests, away)
   prove every gap: Span { spans.is_gap(gap, duties) == work.has_gap(gap) } by {
     spans.same_gaps(duties, work, gap)
   }

@@ -1,9 +1,9 @@
 import ./limits { Limits, RestRule }
-import ./samples { at, hours, shift, shifts, usual_agreement, usual_limits }
+import ./samples { at, away_on, hours, never_away, shift, shifts, usual_agreement, usual_limits }
 
 fn account(duties: [Span], actual_days: Int, roster_days: Int) -> Account {
   horizon = Horizon { actual_end: at(actual_days, 0), roster_end: at(roster_days, 0) }
-  Account.of(duties, usual_agreement(), horizon)
+  Account.of(duties, never_away(), usual_agreement(), horizon)
 }
 
 fn Account.first_status(self) -> Status { @status(@debts[0]) }
@@ -55,8 +55,9 @@ test "a day off settles nothing while a weekend that began under longer limits c
   agreement.revise(at(6, 0), usual_limits())
   week = short_rest_then([]) + [shift(3, 17, 23), shift(4, 10, 23), shift(5, 10, 20)]
   horizon = Horizon { actual_end: at(9, 0), roster_end: at(10, 0) }
-  expect Account.of(week + [shift(9, 6, 14)], agreement, horizon).first_status() == :overdue
-  expect Account.of(week, agreement, horizon).first_status() == :taken
+  expect Account.of(week + [shift(9, 6, 14)], never_away(), agreement, horizon).first_status()
+    == :overdue
+  expect Account.of(week, never_away(), agreement, horizon).first_status() == :taken
 }
 
 // The first week may last for twelve days, so a full rest on day 9 would make both days off daily.
@@ -68,10 +69,11 @@ test "a week that follows an undecided one makes no debt that a plan could take 
   agreement.revise(at(1, 0), Limits { ..usual_limits(), longest_working_week: hours(96) })
   duties = shifts([0, 2], 8, 16) + [shift(3, 8, 20)] + shifts([5, 6, 7, 8], 6, 19)
   horizon = Horizon { actual_end: at(9, 0), roster_end: at(each(9, 11), 0) }
-  expect Account.of(duties, agreement, horizon).debts == []
+  expect Account.of(duties, never_away(), agreement, horizon).debts == []
 
   worked_on = duties + shifts([9, 10, 11, 12], 6, 19)
-  later = Account.of(worked_on, agreement, Horizon { ..horizon, roster_end: at(13, 0) })
+  later =
+    Account.of(worked_on, never_away(), agreement, Horizon { ..horizon, roster_end: at(13, 0) })
   expect later.debts.map(debt => debt.minutes / 60) == [5, 11, 34]
 }
 
@@ -82,7 +84,7 @@ test "a week makes no debt while a later rest could replace the full one before 
   agreement.revise(at(1, 0), Limits { ..usual_limits(), longest_working_week: hours(96) })
   duties = shifts([0], 1, 8) + shifts([2, 3], 8, 20) + shifts([5, 6, 7, 8], 6, 19)
   horizon = Horizon { actual_end: at(9, 0), roster_end: at(each(9, 11), 0) }
-  expect Account.of(duties, agreement, horizon).debts == []
+  expect Account.of(duties, never_away(), agreement, horizon).debts == []
 }
 
 // The first week closes at 05:00 on day 15, long after the second, whose debt is due on day 6.
@@ -94,7 +96,8 @@ test "a weekly debt isn't overdue until every earlier week has closed too" {
   duties =
     shifts([0, 2], 8, 16) + [shift(3, 8, 20)] + shifts(List.filled_by(11, day => day + 5), 6, 19)
   (now, expected) = each((at(15, 5) - 1, Status.unplanned), (at(15, 5), Status.overdue))
-  driver = Account.of(duties, agreement, Horizon { actual_end: now, roster_end: at(16, 0) })
+  driver =
+    Account.of(duties, never_away(), agreement, Horizon { actual_end: now, roster_end: at(16, 0) })
   expect driver.debts[1].deadline == at(6, 6) and driver.status(driver.debts[1]) == expected
 }
 
@@ -106,8 +109,9 @@ test "a week closes later if its ordinary weekly rest is lengthened" {
   agreement.revise(at(4, 0), Limits { ..usual_limits(), weekly_rest: longer })
   duties = shifts([0, 1, 3, 4, 5], 8, 17)
   horizon = Horizon { actual_end: at(9, 6), roster_end: at(10, 0) }
-  expect Account.of(duties + [shift(9, 6, 14)], agreement, horizon).first_status() == :unplanned
-  expect Account.of(duties, agreement, horizon).debts == []
+  expect Account.of(duties + [shift(9, 6, 14)], never_away(), agreement, horizon).first_status()
+    == :unplanned
+  expect Account.of(duties, never_away(), agreement, horizon).debts == []
 }
 
 test "long leave settles a debt before the driver is back" {
@@ -158,4 +162,14 @@ test "a minute's overrun adds a minute to a weekly debt, and its rest still repa
   expect owed.map(debt => (debt.role, debt.minutes))
     == [(:daily, 120), (:weekly, 21 * 60 + overrun)]
   expect owed[0].repayment == shift(7, 10, 12)
+}
+
+// She's off from Tuesday night, and the first 45 hours of that are her weekly rest.
+test "a weekly rest may be spent away, but its debts wait for the driver to be back" {
+  horizon = Horizon { actual_end: at(12, 0), roster_end: at(13, 0) }
+  away = away_on(List.filled_by(10, day => day + 2))
+  sick = Account.of(short_rest_then([]), away, usual_agreement(), horizon)
+  expect sick.rests == account(short_rest_then([]), 12, 13).rests
+  expect sick.debts.map(debt => (debt.deadline, debt.repayment)) == [(at(8, 7), shift(12, 0, 2))]
+  expect sick.first_status() == :overdue
 }

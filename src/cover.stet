@@ -25,29 +25,39 @@ pub data Effects {
 
 pub type Verdict = suggested(Effects) | refused(Refusal)
 
-pub fn assess(duties: [Span], shift: Span, agreement: Agreement, horizon: Horizon) -> Verdict {
+pub fn assess(
+  duties: [Span],
+  shift: Span,
+  away: Timeline,
+  agreement: Agreement,
+  horizon: Horizon,
+) -> Verdict {
   claim (result is :suggested(..))
     == (is_safe(
-      Account.of(duties, agreement, horizon),
-      with_shift(duties, shift, agreement, horizon),
+      Account.of(duties, away, agreement, horizon),
+      with_shift(duties, shift, away, agreement, horizon),
       shift,
-    ) and risks_nothing(duties, shift, agreement, horizon))
+    ) and risks_nothing(duties, shift, away, agreement, horizon))
   claim if result is :suggested(..) {
     every duty in duties { not duty.overlaps(shift) }
   }
 
   claim if result is :suggested(..) {
-    breaches.keeps_limits(with_shift(duties, shift, agreement, horizon).work, agreement, shift)
+    breaches.keeps_limits(
+      with_shift(duties, shift, away, agreement, horizon).work,
+      agreement,
+      shift,
+    )
   }
 
   claim if result is :suggested(..) {
-    every was in Account.of(duties, agreement, horizon).debts {
-      was.rest.overlaps(shift) or is_kept(was, with_shift(duties, shift, agreement, horizon))
+    every was in Account.of(duties, away, agreement, horizon).debts {
+      was.rest.overlaps(shift) or is_kept(was, with_shift(duties, shift, away, agreement, horizon))
     }
   }
 
-  before = Account.of(duties, agreement, horizon)
-  after = with_shift(duties, shift, agreement, horizon)
+  before = Account.of(duties, away, agreement, horizon)
+  after = with_shift(duties, shift, away, agreement, horizon)
   verdict = judge(before, after, shift)
   prove if verdict is :suggested(..) { breaches.keeps_limits(after.work, agreement, shift) } by {
     breaches.clear_shift_keeps_limits(after.breaches, after.work, agreement, shift)
@@ -67,8 +77,8 @@ pub fn assess(duties: [Span], shift: Span, agreement: Agreement, horizon: Horizo
   // later miss can cost a repayment too, but it can also hide that harm, by taking the same break
   // with or without the shift. So it's tried both ways.
   for counts_later_misses in [false, true] {
-    without = debts_if_busy(duties, agreement, horizon, counts_later_misses)
-    with_it = debts_if_busy(duties + [shift], agreement, horizon, counts_later_misses)
+    without = debts_if_busy(duties, away, agreement, horizon, counts_later_misses)
+    with_it = debts_if_busy(duties + [shift], away, agreement, horizon, counts_later_misses)
     if displaced(before.debts, without, with_it) is some(was) {
       return :refused(:risks_repayment(was))
     }
@@ -80,19 +90,20 @@ pub fn assess(duties: [Span], shift: Span, agreement: Agreement, horizon: Horizo
 // Returns the debts as they'd be if the driver had no more time off after the roster's end.
 fn debts_if_busy(
   duties: [Span],
+  away: Timeline,
   agreement: Agreement,
   horizon: Horizon,
   counts_later_misses: Bool,
 ) -> List<Debt> {
   claim if counts_later_misses {
     busy = Timeline.of(duties + [endless_duty(horizon)])
-    result == debts.find(rests.find(busy, agreement, horizon.roster_end))
+    result == debts.find(rests.find(busy, agreement, horizon.roster_end), away)
   }
 
   last_sign_off = duties.map(duty => duty.end).max() else horizon.roster_end
   miss_before = if counts_later_misses { Int.max_value() } else { last_sign_off }
   work = Timeline.of(duties + [endless_duty(horizon)])
-  debts.find(rests.find(work, agreement, horizon.roster_end, miss_before))
+  debts.find(rests.find(work, agreement, horizon.roster_end, miss_before), away)
 }
 
 // Returns a debt that has a repayment, and that's worse off with the shift than without.
@@ -120,12 +131,18 @@ spec fn is_kept(was: Debt, after: Account) -> Bool {
 // Suppose that the driver has no more time off once the roster ends, so that every undecided rest
 // is judged as it stands. Even then, the shift costs no debt the repayment that it has now, whether
 // or not a weekly rest is missed after that.
-spec fn risks_nothing(duties: [Span], shift: Span, agreement: Agreement, horizon: Horizon) -> Bool {
+spec fn risks_nothing(
+  duties: [Span],
+  shift: Span,
+  away: Timeline,
+  agreement: Agreement,
+  horizon: Horizon,
+) -> Bool {
   every counts_later_misses in [false, true] {
     displaces_none(
-      Account.of(duties, agreement, horizon).debts,
-      debts_if_busy(duties, agreement, horizon, counts_later_misses),
-      debts_if_busy(duties + [shift], agreement, horizon, counts_later_misses),
+      Account.of(duties, away, agreement, horizon).debts,
+      debts_if_busy(duties, away, agreement, horizon, counts_later_misses),
+      debts_if_busy(duties + [shift], away, agreement, horizon, counts_later_misses),
     )
   }
 }
@@ -148,10 +165,16 @@ fn endless_duty(horizon: Horizon) -> Span {
   Span { start: horizon.roster_end, end: horizon.roster_end + length }
 }
 
-fn with_shift(duties: [Span], shift: Span, agreement: Agreement, horizon: Horizon) -> Account {
-  claim result == Account.of(duties + [shift], agreement, horizon)
+fn with_shift(
+  duties: [Span],
+  shift: Span,
+  away: Timeline,
+  agreement: Agreement,
+  horizon: Horizon,
+) -> Account {
+  claim result == Account.of(duties + [shift], away, agreement, horizon)
 
-  Account.of(duties + [shift], agreement, horizon)
+  Account.of(duties + [shift], away, agreement, horizon)
 }
 
 // The shift is part of no breach and causes none. Every debt is repaid in time, or else was owed

@@ -1,9 +1,9 @@
 import ./limits { Limits, RollingLimit }
-import ./samples { at, hours, shift, shifts, usual_agreement, usual_limits }
+import ./samples { at, away_on, hours, never_away, shift, shifts, usual_agreement, usual_limits }
 
 fn verdict(duties: [Span], open: Span, actual_days: Int, roster_days: Int) -> Verdict {
   horizon = Horizon { actual_end: at(actual_days, 0), roster_end: at(roster_days, 0) }
-  assess(duties, open, usual_agreement(), horizon)
+  assess(duties, open, never_away(), usual_agreement(), horizon)
 }
 
 fn no_effects() -> Verdict { :suggested(Effects { new_debts: [], moved_repayments: [] }) }
@@ -117,6 +117,15 @@ test "a shift can't join two spells on duty that are each longer than a rolling 
   original = Limits { ..usual_limits(), longest_working_day: hours(100), rolling_hours }
   duties = [shift(0, 0, 25), shift(1, 2, 27)]
   horizon = Horizon { actual_end: 0, roster_end: at(7, 0) }
-  expect assess(duties, shift(1, 1, 2), Agreement { original }, horizon)
+  expect assess(duties, shift(1, 1, 2), never_away(), Agreement { original }, horizon)
     is :refused(:breaks_limit(_))
+}
+
+// Without Wednesday off, only Sunday evening has room for Monday's two hours.
+test "a shift can't leave a debt to be repaid on a day away" {
+  horizon = Horizon { actual_end: at(2, 0), roster_end: at(9, 0) }
+  duties = short_rest_then([3, 4]) + [shift(7, 1, 9), shift(7, 20, 26)]
+  expect assess(duties, shift(2, 7, 20), away_on([5]), usual_agreement(), horizon) is :suggested(_)
+  expect assess(duties, shift(2, 7, 20), away_on([6]), usual_agreement(), horizon)
+    is :refused(:loses_repayment(_))
 }

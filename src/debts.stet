@@ -1,6 +1,6 @@
 // Works out what a driver is owed for shortened rests, and matches long breaks to those debts.
 import ./rests { Rest, Role }
-import ./spans { Span, minutes_per_day }
+import ./spans { Span, Timeline, minutes_per_day }
 
 pub data Debt {
   rest: Span,  // The rest that was cut short.
@@ -32,10 +32,11 @@ pub spec fn is_spare(block: Span, rest: Rest) -> Bool {
   rest.span.start + rest.rule.ordinary.minutes <= block.start and block.end <= rest.span.end
 }
 
-pub spec fn is_properly_repaid(debt: Debt, all_rests: [Rest]) -> Bool {
+pub spec fn is_properly_repaid(debt: Debt, all_rests: [Rest], away: Timeline) -> Bool {
   block = debt.repayment else return true
   block.end - block.start == debt.minutes
     and block.start >= debt.rest.end
+    and away.is_clear_of(block)
     and any rest in all_rests { is_spare(block, rest) }
 }
 
@@ -51,19 +52,21 @@ pub spec fn share_no_minute(debts: [Debt]) -> Bool {
   }
 }
 
-spec fn is_unused(block: Span, rest: Rest, debts: [Debt]) -> Bool {
+spec fn is_unused(block: Span, rest: Rest, debts: [Debt], away: Timeline) -> Bool {
   block.start < block.end
     and is_spare(block, rest)
+    and away.is_clear_of(block)
     and every debt in debts { are_apart(debt.repayment, block) }
 }
 
-// If a later rest has room for the debt that no repayment uses, the debt is repaid by then.
-spec fn misses_no_room(debt: Debt, debts: [Debt], all_rests: [Rest]) -> Bool {
+// If a later rest has room for the debt that no repayment or absence uses, the debt is repaid by
+// then.
+spec fn misses_no_room(debt: Debt, debts: [Debt], all_rests: [Rest], away: Timeline) -> Bool {
   every rest in all_rests {
     every room: Span {
       if rest.span.start >= debt.rest.end
           and room.end - room.start == debt.minutes
-          and is_unused(room, rest, debts) {
+          and is_unused(room, rest, debts, away) {
         debt.repayment is some(block) and block.end <= room.end
       }
     }
@@ -71,7 +74,7 @@ spec fn misses_no_room(debt: Debt, debts: [Debt], all_rests: [Rest]) -> Bool {
 }
 
 // Returns the debts in order of deadline.
-pub fn find(all_rests: [Rest]) -> List<Debt> {
+pub fn find(all_rests: [Rest], away: Timeline) -> List<Debt> {
   proved require rests.are_in_order(all_rests)
   claim every rest in all_rests {
     if is_short(rest) {
@@ -88,8 +91,8 @@ pub fn find(all_rests: [Rest]) -> List<Debt> {
     every i in 0..j { result[i].rest != result[j].rest }
   }
 
-  claim every debt in result { is_properly_repaid(debt, all_rests) }
-  claim every debt in result { misses_no_room(debt, result, all_rests) }
+  claim every debt in result { is_properly_repaid(debt, all_rests, away) }
+  claim every debt in result { misses_no_room(debt, result, all_rests, away) }
 
   // No minute is counted twice: not for two debts, nor for a debt and any rest's ordinary part.
   claim share_no_minute(result)
@@ -103,7 +106,7 @@ pub fn find(all_rests: [Rest]) -> List<Debt> {
   }
 
   var debts = all_rests.filter_map(debt_for).sorted_by(debt => debt.deadline)
-  repay(edit debts, all_rests)
+  repay(edit debts, all_rests, away)
   debts
 }
 
@@ -116,24 +119,26 @@ fn debt_for(rest: Rest) -> Debt? {
 
 // Debts that can still be met in time choose first, so that one that's late anyway can't make
 // another late too. What a break repays never depends on later ones, so it stays repaid.
-fn repay(edit debts: List<Debt>, all_rests: [Rest]) {
+fn repay(edit debts: List<Debt>, all_rests: [Rest], away: Timeline) {
   proved require rests.are_in_order(all_rests) and debts.all(debt => debt.repayment is none)
   claim debts.size == old debts.size
   claim every i in 0..debts.size { Debt { ..debts[i], repayment: none } == (old debts)[i] }
-  claim every debt in debts { is_properly_repaid(debt, all_rests) }
+  claim every debt in debts { is_properly_repaid(debt, all_rests, away) }
   claim share_no_minute(debts)
-  claim every debt in debts { misses_no_room(debt, debts, all_rests) }
+  claim every debt in debts { misses_no_room(debt, debts, all_rests, away) }
 
-  var free = spare_time(all_rests)
+  // Time away counts toward a rest's ordinary length, but repays nothing.
+  var free = away.cut_from(spare_time(all_rests))
   for may_be_late in [false, true] {
-    invariant is_consistent(debts, free, all_rests) and holds_unused(free, debts, all_rests)
+    invariant is_consistent(debts, free, all_rests, away)
+      and holds_unused(free, debts, all_rests, away)
 
     for at in 0..debts.size {
       // So the earliest block in the free time is the earliest that there's room for anywhere.
-      invariant holds_unused(free, debts, all_rests)
+      invariant holds_unused(free, debts, all_rests, away)
       invariant every i, debt in debts {
         if (may_be_late and i < at) or debt.repayment is not none {
-          misses_no_room(debt, debts, all_rests)
+          misses_no_room(debt, debts, all_rests, away)
         }
       }
 
@@ -141,16 +146,18 @@ fn repay(edit debts: List<Debt>, all_rests: [Rest]) {
       spec before = debts
       block = take_block(edit free, debts[at], may_be_late)
       debts[at].repayment = block
-      prove if may_be_late or block is not none { misses_no_room(debts[at], before, all_rests) }
+      prove if may_be_late or block is not none {
+        misses_no_room(debts[at], before, all_rests, away)
+      }
     }
   }
 }
 
 // No spare time has been lost from the free time, but for what the repayments use.
-spec fn holds_unused(free: [Span], debts: [Debt], all_rests: [Rest]) -> Bool {
+spec fn holds_unused(free: [Span], debts: [Debt], all_rests: [Rest], away: Timeline) -> Bool {
   every rest in all_rests {
     every room: Span {
-      if is_unused(room, rest, debts) {
+      if is_unused(room, rest, debts, away) {
         any span in free {
           rest.span.start <= span.start <= room.start and room.end <= span.end
         }
@@ -160,12 +167,12 @@ spec fn holds_unused(free: [Span], debts: [Debt], all_rests: [Rest]) -> Bool {
 }
 
 // The repayments so far are sound, and the free time is spare time that none of them has used.
-spec fn is_consistent(debts: [Debt], free: [Span], all_rests: [Rest]) -> Bool {
+spec fn is_consistent(debts: [Debt], free: [Span], all_rests: [Rest], away: Timeline) -> Bool {
   share_no_minute(debts)
     and spans.are_in_order(free)
-    and (every debt in debts { is_properly_repaid(debt, all_rests) })
+    and (every debt in debts { is_properly_repaid(debt, all_rests, away) })
     and (every span in free {
-      any rest in all_rests { is_spare(span, rest) }
+      away.is_clear_of(span) and any rest in all_rests { is_spare(span, rest) }
     })
     and (every debt in debts {
       every span in free { are_apart(debt.repayment, span) }

@@ -1,4 +1,4 @@
-import ./samples { at, shift, usual_limits }
+import ./samples { at, away_on, never_away, shift, usual_limits }
 
 // A daily rest that begins at midnight.
 fn daily(day: Int, length: Int) -> Rest {
@@ -14,10 +14,12 @@ fn weekly(day: Int, length: Int) -> Rest {
   Rest { ..daily(day, length), role: :weekly, rule: usual_limits().weekly_rest }
 }
 
-fn repayments(all_rests: [Rest]) -> List<Span?> { find(all_rests).map(debt => debt.repayment) }
+fn repayments(all_rests: [Rest], days_away: [Int] = []) -> List<Span?> {
+  find(all_rests, away_on(days_away)).map(debt => debt.repayment)
+}
 
 test "a shortened rest is owed its missing time, and an ordinary one nothing" {
-  expect find([daily(0, 9), daily(1, 11), weekly(2, 30), weekly(9, 45)]) == [
+  expect find([daily(0, 9), daily(1, 11), weekly(2, 30), weekly(9, 45)], never_away()) == [
     Debt { rest: shift(0, 0, 9), role: :daily, minutes: 120, deadline: at(7, 9) },
     Debt { rest: shift(2, 0, 30), role: :weekly, minutes: 900, deadline: at(23, 30) },
   ]
@@ -40,14 +42,15 @@ test "one break repays two debts only if it has room for both" {
 }
 
 test "the debt that's due first is repaid first" {
-  debts = find([weekly(0, 43), daily(3, 9), daily(4, 13)])
+  debts = find([weekly(0, 43), daily(3, 9), daily(4, 13)], never_away())
   expect debts.map(debt => (debt.role, debt.is_repaid_in_time()))
     == [(:daily, true), (:weekly, false)]
 }
 
 test "a block is in time if it ends at the deadline" {
-  expect find([daily(0, 9), Rest { ..daily(0, 0), span: shift(7, -4, 20) }])[0].is_repaid_in_time()
-  expect not find([daily(0, 9), Rest { ..daily(0, 0), span: shift(7, -3, 20) }])[0]
+  expect find([daily(0, 9), Rest { ..daily(0, 0), span: shift(7, -4, 20) }], never_away())[0]
+    .is_repaid_in_time()
+  expect not find([daily(0, 9), Rest { ..daily(0, 0), span: shift(7, -3, 20) }], never_away())[0]
     .is_repaid_in_time()
 }
 
@@ -58,4 +61,17 @@ test "an overdue debt is repaid late, but not at the cost of one that's still in
 
 test "an undecided rest makes no debt, and repays none" {
   expect repayments([daily(0, 9), Rest { ..weekly(1, 40), role: :undecided }]) == [none]
+}
+
+test "time away meets an ordinary requirement, but repays nothing" {
+  expect repayments([daily(0, 9), daily(1, 24)], [1]) == [none]
+  expect repayments([daily(0, 9), daily(1, 26)], [1]) == [shift(2, 0, 2)]
+  expect repayments([daily(0, 9), weekly(1, 50)], [1, 2]) == [shift(3, 0, 2)]
+}
+
+test "a repayment fits whole before or after an absence, and isn't split around it" {
+  expect repayments([daily(0, 9), weekly(1, 73)], [3]) == [shift(2, 21, 23)]
+  expect repayments([daily(0, 7), weekly(1, 75)], [3]) == [none]
+  expect repayments([daily(0, 7), weekly(1, 76)], [3]) == [shift(4, 0, 4)]
+  expect repayments([daily(0, 7), weekly(1, 200)], [3, 5]) == [shift(4, 0, 4)]
 }

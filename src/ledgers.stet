@@ -52,10 +52,10 @@ pub fn Ledger.horizon(self) -> Horizon {
 pub fn Ledger.account(self, driver: Driver) -> Account {
   claim if succeeds {
     @loaded is some(loaded)
-      and result == Account.of(counted_duties(driver), @agreement, loaded.horizon)
+      and result == Account.of(counted_duties(driver), driver.away, @agreement, loaded.horizon)
   }
 
-  Account.of(driver.duties(), @agreement, @horizon())
+  Account.of(driver.duties(), driver.away, @agreement, @horizon())
 }
 
 pub fn Ledger.driver(self, name: Str) -> Driver {
@@ -154,10 +154,11 @@ pub fn Ledger.check_open_shift(self, shift: Span) {
 pub fn Ledger.assess(self, driver: Driver, shift: Span) -> Verdict {
   claim if succeeds {
     @loaded is some(loaded)
-      and result == cover.assess(counted_duties(driver), shift, @agreement, loaded.horizon)
+      and result
+        == cover.assess(counted_duties(driver), shift, driver.away, @agreement, loaded.horizon)
   }
 
-  cover.assess(driver.duties(), shift, @agreement, @horizon())
+  cover.assess(driver.duties(), shift, driver.away, @agreement, @horizon())
 }
 
 // Adds the shift to the driver's roster, unless the verdict refuses it.
@@ -169,7 +170,8 @@ pub fn Ledger.assign(edit self, name: Str, shift: Span) -> Verdict {
     (old @loaded) is some(loaded)
       and (old @drivers).get(sheets.driver_key(name)) is some(was)
       and loaded.horizon.actual_end <= shift.start < loaded.horizon.roster_end
-      and result == cover.assess(counted_duties(was), shift, old @agreement, loaded.horizon)
+      and result
+        == cover.assess(counted_duties(was), shift, was.away, old @agreement, loaded.horizon)
       and (result is :refused(_)
         or (@drivers.get(sheets.driver_key(name)) is some(now)
           and now.name == was.name

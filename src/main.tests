@@ -541,6 +541,24 @@ test "a driver who has only open duties is flagged as having none" with scenario
   })
 }
 
+test "an absence may cost a planned repayment, or with --replace a settled one" with scenarios {
+  with_example(() => {
+    settled = "settled    2026-06-04 04:00 to 05:10"
+    _ = output("away Bo 2026-06-14 2026-06-14")
+    expect output("debts").contains("2026-06-17 06:00  planned    2026-06-15 00:00 to 01:30")
+    _ = output("away Bo 2026-06-15 2026-06-18")
+    expect output("debts").contains("2026-06-17 06:00  unplanned  none")
+    expect output("due").contains("Bo      2026-06-17 06:00          1:30 back")
+    expect output("debts --all").contains(settled)
+
+    _ = output("away Cy 2026-06-04 2026-06-10 --replace")
+    expect output("debts")
+      .contains("Cy      1:10   2026-06-02 23:10 (daily)   2026-06-10 09:00  OVERDUE")
+    _ = output("back Cy 2026-06-04 --replace")
+    expect output("debts --all").contains(settled)
+  })
+}
+
 // Ann worked on 10 June, and is rostered for the next day.
 const ledger_before_absences = """
   hMcloMa11iv3gvRhkpobwPHEAYKzCbATGwD9xAEbYPfEAWJDYW5ug98weuiv7kNBbm6hAiQf9GEbXPvEARtA+cQB

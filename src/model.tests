@@ -130,6 +130,10 @@ fn Diary.debts(self) -> List<Debt> {
     if minutes > 0 and role is not :undecided { owed.push(Debt { rest, role, minutes, deadline }) }
   }
 
+  for absence in @roster.absences {
+    for at in absence.start / tick..min(absence.end / tick, is_spare.size) { is_spare[at] = false }
+  }
+
   owed.sort_by(debt => debt.deadline)
   for must_be_in_time in [true, false] {
     for edit debt in owed {
@@ -263,13 +267,20 @@ fn model_effects(roster: Roster, shift: Span) -> cover.Effects {
 }
 
 fn account_of(roster: Roster, now: Int) -> Account {
-  Account.of(roster.duties, roster.agreement, Horizon { actual_end: now, roster_end: roster.end })
+  horizon = Horizon { actual_end: now, roster_end: roster.end }
+  Account.of(roster.duties, roster.away(), roster.agreement, horizon)
 }
 
 // Expects the model's verdict, and returns it.
 fn checked_verdict(roster: Roster, shift: Span) -> Text {
   horizon = Horizon { actual_end: 0, roster_end: roster.end }
-  verdict: Text = match cover.assess(roster.duties, shift, roster.agreement, horizon) {
+  verdict: Text = match cover.assess(
+    roster.duties,
+    shift,
+    roster.away(),
+    roster.agreement,
+    horizon,
+  ) {
     :suggested(effects) => {
       expect effects == model_effects(roster, shift)
       "suggested"
@@ -358,6 +369,20 @@ test "under any limits, and at the roster's end, verdicts match the model's" {
   expect seen.size == 8 and seen.values().all(count => count >= 20)
 }
 
+test "with absences, debts and their repayments match the model's" {
+  set_time_limit(120s)
+  var rng = random.new(9), changed_count = 0
+  workload = each(Workload.all)
+  for _ in 0..2000 {
+    roster = rosters.random_roster_with_absences(edit rng, workload)
+    owed = account_of(roster, 0).debts
+    expect owed == diary_of(roster).debts()
+    if owed != account_of(Roster { ..roster, absences: [] }, 0).debts { changed_count += 1 }
+  }
+
+  expect changed_count >= 200
+}
+
 // This doesn't ask which rest is the weekly one. New limits could move the week, so there are none.
 test "a week that's worked through, and a day more, is owed for if it had a full night's rest" {
   var rng = random.new(7), missed_count = 0
@@ -408,7 +433,7 @@ test "a suggested shift costs no debt its planned repayment, even if no more res
     roster = random_roster(edit rng)
     account = account_of(roster, 0)
     shift = trimming_shift(edit rng, account) else continue
-    verdict = cover.assess(roster.duties, shift, roster.agreement, account.horizon)
+    verdict = cover.assess(roster.duties, shift, roster.away(), roster.agreement, account.horizon)
     if verdict is :refused(:risks_repayment(_)) {
       expect model_verdict(roster, shift) == "debt"
       risk_count += 1
@@ -462,17 +487,31 @@ fn carried_on(
   }
 
   added = rosters.random_duties(edit rng, agreement, resumes, end, workload)
-  Roster { agreement, duties: kept + added, end }
+  Roster { ..roster, agreement, duties: kept + added, end }
+}
+
+// The driver goes away or is back, as `away` and `back` allow without --replace.
+fn change_absences(edit rng: random.Rng, edit roster: Roster, now: Int) {
+  match rng.below(4) {
+    0 => roster.add_absence(edit rng, now, now)
+    1 => {
+      var away = roster.away()
+      away.end_at(now + pick(edit rng, [0, 0, 50]))
+      roster.absences = away.spans
+    }
+    else => {}
+  }
 }
 
 test "a settled debt stays settled while days are loaded, the roster grows and limits change" {
   set_time_limit(120s)
   var rng = random.new(4), settled_count = 0
-  workload = each(Workload.all)
+  (workload, has_absences) = (each(Workload.all), each(false, true))
   for _ in 0..3000 {
     var roster = Roster { agreement: rosters.random_agreement(edit rng), duties: [], end: 0 }
     var now = 0, settled = List<Debt>()
     while now < 6000 {
+      if has_absences { change_absences(edit rng, edit roster, now) }
       was = now
       now += rng.between(1, 300)
       roster = carried_on(edit rng, roster, was, now, workload)
@@ -502,13 +541,16 @@ fn replanned(edit rng: random.Rng, roster: Roster, now: Int, workload: Workload)
 test "no change to the roster makes an overdue debt disappear" {
   set_time_limit(120s)
   var rng = random.new(8), weekly_count = 0
-  workload = each(Workload.all)
+  (workload, has_absences) = (each(Workload.all), each(false, true))
   for _ in 0..30000 {
     var roster = random_roster(edit rng, workload)
     if rng.below(2) == 0 { cut_working_week(edit rng, edit roster) }
     now = max(roster.end - rng.below(1500), 0)
+    if has_absences { roster.add_absence(edit rng, rng.below(roster.end), now) }
     before = account_of(roster, now)
-    after = account_of(replanned(edit rng, roster, now, workload), now)
+    roster = replanned(edit rng, roster, now, workload)
+    if has_absences { change_absences(edit rng, edit roster, now) }
+    after = account_of(roster, now)
     for was in before.debts.filter(debt => before.status(debt) is :overdue) {
       expect after.open_debts().any(debt => {
         Debt { ..debt, repayment: was.repayment } == was and after.status(debt) is :overdue | :taken

@@ -122,7 +122,9 @@ test "cover prints each driver once, on the side that their verdict gives, and t
     for name in ["Ann", "Bo", "Cy", "Dee"] {
       driver = ledger.driver(name)
       duties = driver.worked + driver.planned
-      :suggested(effects) = cover.assess(duties, open, ledger.agreement, horizon) else {
+      :suggested(effects) = cover.assess(
+        duties, open, driver.away, ledger.agreement, horizon,
+      ) else {
         unable.push(name)
         continue
       }
@@ -162,7 +164,7 @@ test "a shift in a weekly rest is noted just when that week no longer has one" {
     for row in rows_under(candidates(ledger, open), "Can take it") {
       driver = ledger.driver(row[0])
       had = ledger.account(driver).rests.filter(rest => rest.role is :weekly)
-      left = Account.of(driver.duties() + [open], ledger.agreement, horizon).rests
+      left = Account.of(driver.duties() + [open], driver.away, ledger.agreement, horizon).rests
       is_lost = had.find_where(rest => rest.span.overlaps(open)) is some(week)
         and left.count(rest => rest.role is :weekly) <= week
       expect row[row.size - 1].ends_with(cut_note) == is_lost

@@ -2,10 +2,18 @@
 // working week lasts about a day and a model can afford to look at every minute.
 import random { Rng }
 import ./limits { Agreement, Days, Hours, Limits, RestRule, Revision, RollingLimit }
-import ./spans { Span }
+import ./spans { Span, Timeline }
 
 // All that decides one driver's debts and breaches. Every time in it is a multiple of `tick`.
-pub data Roster { agreement: Agreement, duties: List<Span>, end: Int, tick: Int = 1 }
+pub data Roster {
+  agreement: Agreement,
+  duties: List<Span>,
+  end: Int,
+  tick: Int = 1,
+  absences: List<Span> = [],
+}
+
+pub fn Roster.away(self) -> Timeline { Timeline.of(@absences) }
 
 pub fn Roster.with_shift(self, shift: Span) -> Roster {
   Roster { ..self, duties: @duties + [shift] }
@@ -111,6 +119,25 @@ pub fn random_roster(edit rng: Rng, workload: Workload = :usual) -> Roster {
   until = rng.between(1, 6000)
   duties = random_duties(edit rng, agreement, rng.below(300), until, workload)
   Roster { agreement, duties, end: until + pick(edit rng, [0, 0, 0, 700]) }
+}
+
+// The absence starts from `from` on, and may outlast the roster. Duties that sign on during it are
+// left out as open, unless they sign on before `actual_end`.
+pub fn Roster.add_absence(edit self, edit rng: Rng, from: Int, actual_end: Int) {
+  start = from + pick(edit rng, [0, rng.below(max(@end - from, 0) + 100)])
+  end = start + rng.between(1, pick(edit rng, [30, 240, 1000]))
+  @absences.push(Span { start, end })
+  @duties.retain(duty => duty.start < max(start, actual_end) or duty.start >= end)
+}
+
+pub fn random_roster_with_absences(edit rng: Rng, workload: Workload) -> Roster {
+  var roster = random_roster(edit rng, workload)
+  actual_end = rng.below(roster.end)
+  for _ in 0..rng.between(1, 5) {
+    roster.add_absence(edit rng, rng.below(roster.end), actual_end)
+  }
+
+  roster
 }
 
 // A third of these sign on near the roster's end, and a third as a duty ends or a rest would.

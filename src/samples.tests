@@ -1,6 +1,6 @@
 // Values that the tests of several modules share. Times count from midnight on day 0, a Monday.
 import ./limits { Agreement, Hours, Limits, RestRule, RollingLimit }
-import ./spans { Span }
+import ./spans { Span, Timeline }
 
 pub fn hours(count: u16) -> Hours { Hours { minutes: u32(count) * 60 } }
 
@@ -26,3 +26,7 @@ pub fn shift(day: Int, sign_on: Int, sign_off: Int) -> Span {
 pub fn shifts(days: [Int], sign_on: Int, sign_off: Int) -> List<Span> {
   days.map(day => shift(day, sign_on, sign_off))
 }
+
+pub fn never_away() -> Timeline { Timeline.of([]) }
+
+pub fn away_on(days: [Int]) -> Timeline { Timeline.of(shifts(days, 0, 24)) }

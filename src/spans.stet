@@ -94,6 +94,28 @@ pub fn Timeline.end_at(edit self, minute: Int) {
   }
 }
 
+pub spec fn Timeline.is_clear_of(self, other: Span) -> Bool {
+  every span in @spans { span.end <= other.start or other.end <= span.start }
+}
+
+// Returns the pieces that are left of the spans once this timeline's minutes are cut out.
+pub fn Timeline.cut_from(self, wholes: [Span]) -> List<Span> {
+  var pieces = List<Span>()
+  for whole in wholes {
+    var start = whole.start
+    for at in @spans.partition_point(cut => cut.end <= whole.start)..@spans.size {
+      cut = @spans[at]
+      if cut.start >= whole.end { break }
+      if start < cut.start { pieces.push(Span { start, end: cut.start }) }
+      start = cut.end
+    }
+
+    if start < whole.end { pieces.push(Span { start, end: whole.end }) }
+  }
+
+  pieces
+}
+
 pub spec fn Timeline.has_gap(self, gap: Span) -> Bool {
   any at in 1..@spans.size {
     gap.start == @spans[at - 1].end and gap.end == @spans[at].start
