@@ -9,6 +9,7 @@ import ./spans { Span, Timeline }
 part proofs/cover
 
 pub type Refusal =
+  | away(Span)  // It holds the whole absence.
   | on_duty(Span)
   | breaks_limit(Breach)
   | loses_repayment(Debt)  // It holds the debt as it stands without the shift.
@@ -33,11 +34,13 @@ pub fn assess(
   horizon: Horizon,
 ) -> Verdict {
   claim (result is :suggested(..))
-    == (is_safe(
-      Account.of(duties, away, agreement, horizon),
-      with_shift(duties, shift, away, agreement, horizon),
-      shift,
-    ) and risks_nothing(duties, shift, away, agreement, horizon))
+    == (away.is_clear_of(shift)
+      and is_safe(
+        Account.of(duties, away, agreement, horizon),
+        with_shift(duties, shift, away, agreement, horizon),
+        shift,
+      )
+      and risks_nothing(duties, shift, away, agreement, horizon))
   claim if result is :suggested(..) {
     every duty in duties { not duty.overlaps(shift) }
   }
@@ -54,6 +57,10 @@ pub fn assess(
     every was in Account.of(duties, away, agreement, horizon).debts {
       was.rest.overlaps(shift) or is_kept(was, with_shift(duties, shift, away, agreement, horizon))
     }
+  }
+
+  if away.spans.first_where(days => days.overlaps(shift)) is some(days) {
+    return :refused(:away(days))
   }
 
   before = Account.of(duties, away, agreement, horizon)

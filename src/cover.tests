@@ -129,3 +129,14 @@ test "a shift can't leave a debt to be repaid on a day away" {
   expect assess(duties, shift(2, 7, 20), away_on([6]), usual_agreement(), horizon)
     is :refused(:loses_repayment(_))
 }
+
+test "one minute of a day away refuses a shift, before any other reason does" {
+  horizon = Horizon { actual_end: at(1, 0), roster_end: at(9, 0) }
+  away = away_on([2, 3, 6])
+  for open in [shift(1, 16, 24), shift(4, 0, 8)] {
+    expect assess([], open, away, usual_agreement(), horizon) == no_effects()
+    longer = Span { start: open.start - 1, end: open.end + 1 }
+    expect assess([open], longer, away, usual_agreement(), horizon)
+      == :refused(:away(shift(2, 0, 48)))
+  }
+}

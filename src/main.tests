@@ -559,6 +559,19 @@ test "an absence may cost a planned repayment, or with --replace a settled one" 
   })
 }
 
+test "cover and assign refuse a driver who's away, and give the whole absence" with scenarios {
+  with_example(() => {
+    _ = output("away Dee 2026-06-13 2026-06-13")
+    expect output("cover 2026-06-13 07:00 13:00")
+      .ends_with("\nDee            away 2026-06-13 to 2026-06-13\n")
+    _ = output("away Dee 2026-06-14 2026-06-30")
+    expect_refused(
+      "assign Dee 2026-06-12 20:00 00:01",
+      "Dee can't take it: away 2026-06-13 to 2026-06-30",
+    )
+  })
+}
+
 // Ann worked on 10 June, and is rostered for the next day.
 const ledger_before_absences = """
   hMcloMa11iv3gvRhkpobwPHEAYKzCbATGwD9xAEbYPfEAWJDYW5ug98weuiv7kNBbm6hAiQf9GEbXPvEARtA+cQB

@@ -221,6 +221,10 @@ fn is_harmed(debt: Debt, before: [Debt]) -> Bool {
 }
 
 fn model_verdict(roster: Roster, shift: Span) -> Text {
+  for minute in shift.start..shift.end {
+    if roster.absences.any(absence => absence.start <= minute < absence.end) { return "away" }
+  }
+
   before = diary_of(roster)
   if before.minutes_on(shift) > 0 { return "on duty" }
   after = diary_of(roster.with_shift(shift))
@@ -285,6 +289,7 @@ fn checked_verdict(roster: Roster, shift: Span) -> Text {
       expect effects == model_effects(roster, shift)
       "suggested"
     }
+    :refused(:away(_)) => "away"
     :refused(:on_duty(_)) => "on duty"
     :refused(:breaks_limit(_)) => "limit"
     :refused(:loses_repayment(_) | :makes_unrepaid_debt(_) | :hides_debt(_)) => "debt"
@@ -381,6 +386,18 @@ test "with absences, debts and their repayments match the model's" {
   }
 
   expect changed_count >= 200
+}
+
+test "with absences, verdicts match the model's, and every kind comes up" {
+  set_time_limit(120s)
+  var rng = random.new(10), seen = Map<Text, Int>()
+  workload = each(Workload.all)
+  for _ in 0..3000 {
+    roster = rosters.random_roster_with_absences(edit rng, workload)
+    seen.increment(checked_verdict(roster, random_shift(edit rng, roster)))
+  }
+
+  expect seen.size == 5 and seen.values().all(count => count >= 30)
 }
 
 // This doesn't ask which rest is the weekly one. New limits could move the week, so there are none.

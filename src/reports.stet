@@ -250,6 +250,7 @@ fn debt_text(debt: Debt, calendar: Calendar) -> Text {
 
 pub fn refusal_text(refusal: Refusal, calendar: Calendar) -> Text {
   match refusal {
+    :away(days) => "away {calendar.date(days.start)} to {calendar.date(days.end - 1)}"
     :on_duty(duty) => "on duty {calendar.span_text(duty)}"
     :breaks_limit(breach) => breach_text(breach, calendar)
     :loses_repayment(debt) => "would lose the planned repayment of {debt_text(debt, calendar)}"
