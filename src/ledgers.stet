@@ -161,18 +161,21 @@ pub fn Ledger.assess(self, driver: Driver, shift: Span) -> Verdict {
   cover.assess(driver.duties(), shift, driver.away, @agreement, @horizon())
 }
 
+// `taken_from` names the absent driver whose open duty it was.
+pub data Assignment { verdict: Verdict, taken_from: Text? = none }
+
 // Adds the shift to the driver's roster, unless the verdict refuses it.
-pub fn Ledger.assign(edit self, name: Str, shift: Span) -> Verdict {
-  claim if fails or result is :refused(_) { identical(self, old self) }
+pub fn Ledger.assign(edit self, name: Str, shift: Span) -> Assignment {
+  claim if fails or result.verdict is :refused(_) { identical(self, old self) }
 
   // The verdict is on all of the driver's duties, and the shift joins that driver's roster alone.
   claim if succeeds {
     (old @loaded) is some(loaded)
       and (old @drivers).get(sheets.driver_key(name)) is some(was)
       and loaded.horizon.actual_end <= shift.start < loaded.horizon.roster_end
-      and result
+      and result.verdict
         == cover.assess(counted_duties(was), shift, was.away, old @agreement, loaded.horizon)
-      and (result is :refused(_)
+      and (result.verdict is :refused(_)
         or (@drivers.get(sheets.driver_key(name)) is some(now)
           and now.name == was.name
           and now.worked == was.worked
@@ -180,7 +183,9 @@ pub fn Ledger.assign(edit self, name: Str, shift: Span) -> Verdict {
   }
 
   claim every key: Text {
-    key == sheets.driver_key(name) or @drivers.get(key) == (old @drivers).get(key)
+    key == sheets.driver_key(name)
+      or @drivers.get(key) == (old @drivers).get(key)
+      or (is_first_open(old @drivers, key, shift) and gives_up(old @drivers, @drivers, key, shift))
   }
 
   claim identical(self, Ledger { ..old self, drivers: @drivers })
@@ -189,12 +194,37 @@ pub fn Ledger.assign(edit self, name: Str, shift: Span) -> Verdict {
   @check_open_shift(shift)
   var driver = @driver(name)
   verdict = @assess(driver, shift)
-  if verdict is :suggested(_) {
-    driver.planned.push(shift)
-    @drivers[sheets.driver_key(name)] = driver
-  }
+  if verdict is :refused(_) { return Assignment { verdict } }
+  taken_from = take_open_duty(edit @drivers, shift)
+  driver.planned.push(shift)
+  @drivers[sheets.driver_key(name)] = driver
+  Assignment { verdict, taken_from }
+}
 
-  verdict
+// Takes the shift off the first driver by name who has it as an open duty, and returns that name.
+fn take_open_duty(edit drivers: Map<Text, Driver>, shift: Span) -> Text? {
+  key = try drivers.keys().filter(key => drivers[key].open_duties().has(shift)).min()
+  edit driver = drivers[key]
+  _ = driver.planned.remove(driver.planned.find(shift) else panic("an open duty is a planned one"))
+  driver.name
+}
+
+spec fn is_open(drivers: Map<Text, Driver>, key: Str, duty: Span) -> Bool {
+  drivers.get(key) is some(driver) and driver.planned.has(duty) and driver.away.has(duty.start)
+}
+
+spec fn is_first_open(drivers: Map<Text, Driver>, key: Str, duty: Span) -> Bool {
+  is_open(drivers, key, duty)
+    and every other: Text { key <= other or not is_open(drivers, other, duty) }
+}
+
+// The driver loses this one planned duty, and nothing else.
+spec fn gives_up(was: Map<Text, Driver>, now: Map<Text, Driver>, key: Str, duty: Span) -> Bool {
+  was.get(key) is some(before)
+    and now.get(key) is some(after)
+    and Driver { ..after, planned: before.planned } == before
+    and before.planned.find(duty) is some(at)
+    and after.planned == before.planned[..at] + before.planned[at + 1..]
 }
 
 spec fn Ledger.knows(self, minute: Int) -> Bool {

@@ -86,8 +86,8 @@ test "a night that overran into the next rostered duty is accepted" {
 
 test "an assigned shift joins one driver's roster, and a refused one changes nothing" {
   var ledger = started()
-  expect ledger.assign("bo", shift(3, 13, 15)) is :refused(_) and ledger == started()
-  expect ledger.assign(" BO", shift(4, 6, 14)) is :suggested(_)
+  expect ledger.assign("bo", shift(3, 13, 15)).verdict is :refused(_) and ledger == started()
+  expect ledger.assign(" BO", shift(4, 6, 14)).verdict is :suggested(_)
   expect ledger.driver("Bo").planned == [shift(3, 6, 14), shift(4, 6, 14)]
   expect ledger.driver("Ann") == started().driver("Ann")
 }
@@ -158,4 +158,22 @@ test "actual times drop open duties, and don't name a driver for those alone" {
   expect ledger.load_actuals(sheet([("Cy", 3, 6, 14), ("Cy", 4, 6, 14)]), later, false).absent
     == ["Ann"]
   expect ledger.open_shifts() == []
+}
+
+test "assign takes an open duty only for its exact times, and from the first driver by name" {
+  var ledger = started()
+  names = ["Zed", "cy", "Dee", "Abe"]
+  _ = ledger.load_roster(sheet(names.map(name => (name, 5, 8, 16))), false)
+  _ = ledger.load_roster(sheet([("Eve", 6, 8, 16), ("Fay", 6, 8, 16)]), false)
+  for name in names[..3] { ledger.add_absence(name, shift(5, 0, 24), false) }
+  expect ledger.open_duties().map(open => open.driver) == ["cy", "Dee", "Zed"]
+  expect ledger.assign("Abe", shift(5, 8, 16))
+    == Assignment { verdict: :refused(:on_duty(shift(5, 8, 16))) }
+  expect ledger.assign("Eve", each(shift(5, 8, 15), shift(5, 9, 16)))
+    is Assignment { verdict: :suggested(_), taken_from: none }
+  expect ledger.assign("Fay", shift(5, 8, 16)).taken_from == "cy"
+  expect ledger.open_duties().map(open => open.driver) == ["Dee", "Zed"]
+
+  ledger.end_absence("cy", at(5, 0), false)
+  expect ledger.driver("cy").planned == [] and ledger.driver("Abe").planned == [shift(5, 8, 16)]
 }

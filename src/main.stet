@@ -145,8 +145,9 @@ fn assign(path: Path, driver: Str, date: Date, sign_on: ClockTime, sign_off: Clo
     calendar = ledger.calendar()
     shift = calendar.duty(date, sign_on, sign_off)
     name = ledger.driver(driver).name
-    match ledger.assign(name, shift) {
-      :suggested(effects) => reports.assignment(ledger, name, shift, effects)
+    assignment = ledger.assign(name, shift)
+    match assignment.verdict {
+      :suggested(effects) => reports.assignment(ledger, name, shift, effects, assignment.taken_from)
       :refused(refusal) => fail Problem {
         message: "{name} can't take it: {reports.refusal_text(refusal, calendar)}",
       }

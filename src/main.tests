@@ -572,6 +572,19 @@ test "cover and assign refuse a driver who's away, and give the whole absence" w
   })
 }
 
+test "assign says whose open duty it took, before any notes" with scenarios {
+  with_example(() => {
+    _ = output("assign Dee 2026-06-13 07:00 13:00")
+    _ = output("away Dee 2026-06-13 2026-06-13")
+    expect output("assign Cy 2026-06-13 07:00 13:00") == """
+      Added 2026-06-13 07:00 to 13:00 to Cy's roster.
+      Taken from Dee.
+      Note: new debt of 1:00, repaid 2026-06-16 04:00 to 05:00
+
+      """
+  })
+}
+
 // Ann worked on 10 June, and is rostered for the next day.
 const ledger_before_absences = """
   hMcloMa11iv3gvRhkpobwPHEAYKzCbATGwD9xAEbYPfEAWJDYW5ug98weuiv7kNBbm6hAiQf9GEbXPvEARtA+cQB
@@ -601,6 +614,16 @@ const changes: [Str] = [
 test "two commands at once act as if one ran after the other" with scenarios {
   (first, second) = (each(changes), each(changes))
   with_example(() => check_concurrent(first, second))
+}
+
+// Cy's duty of 12 June is open, and Dee can take it.
+test "absences and the cover for them act one after the other too" with scenarios {
+  other =
+    each("back Cy 2026-06-12", "away Dee 2026-06-12 2026-06-12", "away Cy 2026-06-13 2026-06-15")
+  with_example(() => {
+    _ = output("away Cy 2026-06-12 2026-06-12")
+    check_concurrent("assign Dee 2026-06-12 09:00 17:00", other)
+  })
 }
 
 test "whatever fails, the ledger is the old one or the new one" with scenarios {

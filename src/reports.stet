@@ -277,10 +277,17 @@ fn effect_notes(effects: Effects, calendar: Calendar) -> List<Text> {
   notes
 }
 
-pub fn assignment(ledger: Ledger, name: Str, shift: Span, effects: Effects) -> Text {
+pub fn assignment(
+  ledger: Ledger,
+  name: Str,
+  shift: Span,
+  effects: Effects,
+  taken_from: Text?,
+) -> Text {
   calendar = ledger.calendar()
   notes = effect_notes(effects, calendar).map(note => "Note: {note}\n")
   "Added {calendar.span_text(shift)} to {name}'s roster.\n"
+    + (taken_from.map(absent => "Taken from {absent}.\n") else "")
     + notes.join("")
     + roster_end_warning(ledger, shift)
 }
