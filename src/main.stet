@@ -28,6 +28,7 @@ type Command =
   | hours  // list each driver's rolling hours
   | breaches  // list where worked or rostered duties break a limit
   | driver(name: Text)  // show one driver's rests and debts
+  | open  // list the duties of drivers who are away, and who can take them
   // list who can take an open shift
   | cover(date: Date, sign_on: ClockTime, sign_off: ClockTime)
   // add an open shift to a driver's roster, if they can take it
@@ -189,6 +190,7 @@ fn run(options: Options) -> Text {
     :hours => reports.rolling_hours(storage.load(path))
     :breaches => reports.breach_list(storage.load(path))
     :driver(name) => reports.statement(storage.load(path), name)
+    :open => reports.open_list(storage.load(path))
     :cover(date, sign_on, sign_off) => {
       ledger = storage.load(path)
       reports.candidates(ledger, ledger.calendar().duty(date, sign_on, sign_off))

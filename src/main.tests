@@ -340,6 +340,7 @@ test "a new ledger takes new limits, but no roster until it has actual times" wi
       "hours",
       "breaches",
       "absences",
+      "open",
       "cover 2026-06-13 07:00 13:00",
     ] {
       expect_refused("{command} --ledger new", "load at least one day of actual times first")
@@ -580,6 +581,66 @@ test "assign says whose open duty it took, before any notes" with scenarios {
       Added 2026-06-13 07:00 to 13:00 to Cy's roster.
       Taken from Dee.
       Note: new debt of 1:00, repaid 2026-06-16 04:00 to 05:00
+
+      """
+  })
+}
+
+// Ann's weekend is seven hours short, and her roster then cuts Monday night by two.
+fn write_depot() {
+  write_file("limits.json", limits_json)
+  write_file(
+    "actuals.csv",
+    [
+      header,
+      rows("Ann", 6, [8, 9, 10, 11, 12], "08:00,17:00") + "Ann,2026-06-13,14:00,23:00\n",
+      rows("Bo", 6, [8, 9, 12], "09:00,15:00"),
+      rows("Cy", 6, [8, 12], "09:00,15:00"),
+      rows("Di", 6, [11, 12], "09:00,15:00"),
+      rows("Ed", 6, [12], "09:00,15:00"),
+    ].join(""),
+  )
+  write_file(
+    "roster.csv",
+    [
+      header,
+      "Ann,2026-06-15,13:00,23:00\n",
+      rows("Ann", 6, [16, 17, 18, 19, 22, 23, 24, 25, 26], "08:00,17:00"),
+      rows("Bo", 6, [15, 16, 19, 22, 23, 26], "09:00,15:00"),
+      rows("Cy", 6, [15, 19, 22, 26], "09:00,15:00"),
+      rows("Di", 6, [18, 19, 25, 26], "09:00,15:00"),
+      rows("Ed", 6, [19, 26], "09:00,15:00"),
+    ].join(""),
+  )
+}
+
+test "a sick driver's duties are listed and covered, and her debts wait for her" with scenarios {
+  scenarios.run(main, autostart: false, () => {
+    set_clock("2026-06-15T08:00:00Z")
+    write_depot()
+    heading = "Actual times to 2026-06-14, roster to 2026-06-28.\n\n"
+    expect output("init limits.json --zone Europe/London") == "Started rest-owed.ledger.\n"
+    expect output("actuals actuals.csv --from 2026-06-08 --to 2026-06-14")
+      == "Loaded actual times for 2026-06-08 to 2026-06-14: 14 duties.\nNew drivers: Ann, Bo, Cy, Di, Ed\n"
+    expect output("roster roster.csv --from 2026-06-15 --to 2026-06-28")
+      == "Loaded the roster for 2026-06-15 to 2026-06-28: 26 duties.\n"
+    expect output("open") == heading + "No duty is open.\n"
+    expect output("away Ann 2026-06-17 2026-06-21")
+      == "Ann is away 2026-06-17 to 2026-06-21.\nOpen duties: 3\n"
+    expect output("open") == heading + """
+      Open duty                  Away  Can take it
+      2026-06-17 08:00 to 17:00  Ann   Ed, Cy, Di
+      2026-06-18 08:00 to 17:00  Ann   Ed, Cy, Bo
+      2026-06-19 08:00 to 17:00  Ann   nobody
+
+      """
+    expect output("assign Ed 2026-06-18 08:00 17:00")
+      == "Added 2026-06-18 08:00 to 17:00 to Ed's roster.\nTaken from Ann.\n"
+    expect output("back Ann 2026-06-19") == "Ann is back on 2026-06-19.\nOpen duties: 1\n"
+    expect output("debts") == heading + """
+      Driver  Owed  For the rest from          Due by            Status   Repayment
+      Ann     2:00  2026-06-15 23:00 (daily)   2026-06-23 08:00  planned  2026-06-19 00:00 to 02:00
+      Ann     7:00  2026-06-13 23:00 (weekly)  2026-06-29 13:00  planned  2026-06-21 14:00 to 21:00
 
       """
   })

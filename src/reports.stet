@@ -378,6 +378,21 @@ fn candidate_cells(candidate: Candidate) -> List<Text> {
   [candidate.name, hours_text(candidate.minutes), (warnings + candidate.notes).join("; ")]
 }
 
+pub fn open_list(ledger: Ledger) -> Text {
+  calendar = ledger.calendar()
+  rows = ledger.open_duties().map(open => {
+    best = choices(ledger, open.shift).able.first_items(3).map(each => each.name)
+    cells: List<Text> = [
+      calendar.span_text(open.shift),
+      open.driver,
+      if best.is_empty() { "nobody" } else { best.join(", ") },
+    ]
+    cells
+  })
+
+  heading(ledger) + table_text(["Open duty", "Away", "Can take it"], rows, "No duty is open.")
+}
+
 pub fn absence_list(ledger: Ledger, includes_ended: Bool) -> Text {
   calendar = ledger.calendar()
   now = ledger.horizon().actual_end

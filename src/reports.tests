@@ -248,3 +248,69 @@ test "a weekly debt is OVERDUE in every report from the minute that its week clo
       == if is_overdue { 1 } else { 0 }
   }
 }
+
+// There are more drivers than `open` names, and some have nothing left on the roster.
+fn ledger_with_absences(edit rng: random.Rng) -> Ledger {
+  var ledger = random_ledger(edit rng)
+  (now, end) = (ledger.horizon().actual_end, ledger.horizon().roster_end)
+  for name in ["Fay", "Ed", "Hal", "Gus"] {
+    duties = random_duties(edit rng, ledger.agreement, rng.below(now), rng.between(now, end))
+    ledger.drivers[name.lower_ascii()] =
+      ledger_of(ledger.agreement, ledger.horizon(), [(name, duties)]).driver(name)
+  }
+
+  for _ in 0..3 {
+    start = rng.between(now - 200, end)
+    name = ledger.drivers_by_name()[rng.below(8)].name
+    ledger.add_absence(name, Span { start, end: start + rng.between(1, 600) }, true)
+  }
+
+  ledger
+}
+
+test "open prints each open duty in order, with the first three drivers that cover prints" {
+  set_time_limit(120s)
+  var rng = random.new(4), seen = Map<Int, Int>()
+  for _ in 0..600 {
+    ledger = ledger_with_absences(edit rng)
+    var expected = List<(Int, Text, Text, Text)>()
+    for _, driver in ledger.drivers {
+      for duty in driver.planned {
+        if driver.away.spans.all(days => duty.start < days.start or duty.start >= days.end) {
+          continue
+        }
+
+        able = rows_under(candidates(ledger, duty), "Can take it").map(row => row[0])
+        best = if able.is_empty() { "nobody" } else { able.first_items(3).join(", ") }
+        expected.push((duty.start, driver.name, ledger.calendar().span_text(duty), best))
+        seen.increment(min(able.size, 4))
+      }
+    }
+
+    expect rows_under(open_list(ledger), "Open duty").map(row => row.join("|"))
+      == expected.sorted().map(((_, name, times, best)) => "{times}|{name}|{best}")
+  }
+
+  expect seen.size == 5 and seen.values().all(count => count >= 20)
+}
+
+test "a driver's reports are as if her open duties had never been rostered" {
+  var rng = random.new(5)
+  for _ in 0..200 {
+    ledger = ledger_with_absences(edit rng)
+    var without = copy ledger
+    for _, edit driver in without.drivers {
+      for days in driver.away.spans {
+        driver.planned.retain(duty => duty.start < days.start or duty.start >= days.end)
+      }
+    }
+
+    start = rng.between(ledger.horizon().actual_end, ledger.horizon().roster_end - 1)
+    open = Span { start, end: start + rng.between(1, 30) }
+    expect candidates(ledger, open) == candidates(without, open)
+    expect debt_list(ledger, true) == debt_list(without, true)
+    expect time_off(ledger, 7) == time_off(without, 7)
+    expect breach_list(ledger) == breach_list(without)
+    expect rolling_hours(ledger) == rolling_hours(without)
+  }
+}
