@@ -33,6 +33,31 @@ pub fn assess(
   agreement: Agreement,
   horizon: Horizon,
 ) -> Verdict {
+  before = Account.of(duties, away, agreement, horizon)
+  assess_against(before, duties, shift, away, agreement, horizon)
+}
+
+// Judges each shift alone, but works out the account without it only once.
+pub fn assess_each(
+  duties: [Span],
+  shifts: [Span],
+  away: Timeline,
+  agreement: Agreement,
+  horizon: Horizon,
+) -> List<Verdict> {
+  before = Account.of(duties, away, agreement, horizon)
+  shifts.map(shift => assess_against(before, duties, shift, away, agreement, horizon))
+}
+
+fn assess_against(
+  before: Account,
+  duties: [Span],
+  shift: Span,
+  away: Timeline,
+  agreement: Agreement,
+  horizon: Horizon,
+) -> Verdict {
+  proved require before == Account.of(duties, away, agreement, horizon)
   claim (result is :suggested(..))
     == (away.is_clear_of(shift)
       and is_safe(
@@ -63,7 +88,10 @@ pub fn assess(
     return :refused(:away(days))
   }
 
-  before = Account.of(duties, away, agreement, horizon)
+  if before.work.spans.first_where(duty => duty.overlaps(shift)) is some(duty) {
+    return :refused(:on_duty(duty))
+  }
+
   after = with_shift(duties, shift, away, agreement, horizon)
   verdict = judge(before, after, shift)
   prove if verdict is :suggested(..) { breaches.keeps_limits(after.work, agreement, shift) } by {
@@ -217,6 +245,7 @@ spec fn waits_no_longer(debt: Debt, was: Debt) -> Bool {
 }
 
 fn judge(before: Account, after: Account, shift: Span) -> Verdict {
+  proved require every duty in before.work.spans { not duty.overlaps(shift) }
   claim (result is :suggested(..)) == is_safe(before, after, shift)
 
   // No debt is left without a repayment unless it had none before.
@@ -228,10 +257,6 @@ fn judge(before: Account, after: Account, shift: Span) -> Verdict {
 
   // A driver whose roster was in order still has one that's in order.
   claim if result is :suggested(..) and is_in_order(before) { is_in_order(after) }
-
-  if before.work.spans.first_where(duty => duty.overlaps(shift)) is some(duty) {
-    return :refused(:on_duty(duty))
-  }
 
   known = Set.of(before.breaches)
   joined = after.work.spans.filter(spell => spell.contains(shift))

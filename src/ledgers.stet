@@ -161,6 +161,10 @@ pub fn Ledger.assess(self, driver: Driver, shift: Span) -> Verdict {
   cover.assess(driver.duties(), shift, driver.away, @agreement, @horizon())
 }
 
+pub fn Ledger.assess_each(self, driver: Driver, shifts: [Span]) -> List<Verdict> {
+  cover.assess_each(driver.duties(), shifts, driver.away, @agreement, @horizon())
+}
+
 // `taken_from` names the absent driver whose open duty it was.
 pub data Assignment { verdict: Verdict, taken_from: Text? = none }
 

@@ -1,4 +1,5 @@
 // Words what the commands print.
+import parallel
 import unicode
 import ./accounts { Account, Status }
 import ./breaches { Breach }
@@ -294,6 +295,12 @@ pub fn assignment(
 
 data Candidate { name: Text, is_unrostered: Bool, minutes: Int, new_debt: Int, notes: List<Text> }
 
+// The lowest is the best. Someone who has left, or whose leave isn't recorded, would otherwise come
+// first as the best rested.
+fn Candidate.rank(self) -> (Bool, Int, Int, Int) {
+  (@is_unrostered, @new_debt, @notes.size, @minutes)
+}
+
 // The drivers who can take a shift, best first, and a row for each of the others.
 data Choices { able: List<Candidate>, unable: List<List<Text>> }
 
@@ -346,9 +353,7 @@ fn choices(ledger: Ledger, shift: Span) -> Choices {
     }
   }
 
-  // Someone who has left, or whose leave isn't recorded, would otherwise come first as the best
-  // rested.
-  able.sort_by(each => (each.is_unrostered, each.new_debt, each.notes.size, each.minutes))
+  able.sort_by(each => each.rank())
   Choices { able, unable }
 }
 
@@ -380,17 +385,38 @@ fn candidate_cells(candidate: Candidate) -> List<Text> {
 
 pub fn open_list(ledger: Ledger) -> Text {
   calendar = ledger.calendar()
-  rows = ledger.open_duties().map(open => {
-    best = choices(ledger, open.shift).able.first_items(3).map(each => each.name)
-    cells: List<Text> = [
-      calendar.span_text(open.shift),
-      open.driver,
-      if best.is_empty() { "nobody" } else { best.join(", ") },
-    ]
-    cells
-  })
+  open_duties = ledger.open_duties()
+  var rows = List<List<Text>>()
+  for at, able in able_for_each(ledger, open_duties.map(open => open.shift)) {
+    best = if able.is_empty() {
+      "nobody"
+    } else {
+      able.first_items(3).map(each => each.name).join(", ")
+    }
+
+    rows.push([calendar.span_text(open_duties[at].shift), open_duties[at].driver, best])
+  }
 
   heading(ledger) + table_text(["Open duty", "Away", "Can take it"], rows, "No duty is open.")
+}
+
+// Returns the drivers who can take each shift, best first, as `choices` does for one. It goes
+// driver by driver, since that shares half of the work among the shifts.
+fn able_for_each(ledger: Ledger, shifts: [Span]) -> List<List<Candidate>> {
+  if shifts.is_empty() { return [] }
+  calendar = ledger.calendar()
+  drivers = ledger.drivers_by_name()
+  verdicts = parallel.map(drivers, driver => ledger.assess_each(driver, shifts))
+  List.filled_by(shifts.size, at => {
+    var able = List<Candidate>()
+    for row, driver in drivers {
+      if verdicts[row][at] is :suggested(effects) {
+        able.push(candidate_for(driver, shifts[at], effects, calendar))
+      }
+    }
+
+    able.sorted_by(each => each.rank())
+  })
 }
 
 pub fn absence_list(ledger: Ledger, includes_ended: Bool) -> Text {
