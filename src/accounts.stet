@@ -86,6 +86,15 @@ pub fn Account.of(
     }
   }
 
+  // Nor is anyone away during one.
+  claim every debt in result.debts {
+    every minute: Int {
+      if debt.repayment is some(block) and block.start <= minute < block.end {
+        not away.has(minute)
+      }
+    }
+  }
+
   work = Timeline.of(duties)
   all_rests = rests.find(work, agreement, horizon.roster_end)
   all_debts = debts.find(all_rests, away)

@@ -45,6 +45,12 @@ pub fn assess_each(
   agreement: Agreement,
   horizon: Horizon,
 ) -> List<Verdict> {
+  claim result.size == shifts.size
+  claim every at, shift in shifts {
+    assess(duties, shift, away, agreement, horizon) returns _
+      and result[at] == assess(duties, shift, away, agreement, horizon)
+  }
+
   before = Account.of(duties, away, agreement, horizon)
   shifts.map(shift => assess_against(before, duties, shift, away, agreement, horizon))
 }
@@ -57,6 +63,7 @@ fn assess_against(
   agreement: Agreement,
   horizon: Horizon,
 ) -> Verdict {
+  proved require Account.of(duties, away, agreement, horizon) returns _
   proved require before == Account.of(duties, away, agreement, horizon)
   claim (result is :suggested(..))
     == (away.is_clear_of(shift)
@@ -68,6 +75,13 @@ fn assess_against(
       and risks_nothing(duties, shift, away, agreement, horizon))
   claim if result is :suggested(..) {
     every duty in duties { not duty.overlaps(shift) }
+  }
+
+  // One minute away refuses the shift, whatever else would, and with a whole absence.
+  claim every minute in shift.start..shift.end {
+    if away.has(minute) {
+      result is :refused(:away(days)) and away.spans.has(days) and days.overlaps(shift)
+    }
   }
 
   claim if result is :suggested(..) {

@@ -84,12 +84,36 @@ pub data OpenDuty { shift: Span, driver: Text }
 
 // Returns them by sign-on, and then by name.
 pub fn Ledger.open_duties(self) -> List<OpenDuty> {
+  claim every _, driver in @drivers { lists_open_duties(result, driver) }
+  claim every open in result {
+    any _, driver in @drivers { is_open_duty_of(open, driver) }
+  }
+
+  drivers = @drivers_by_name()
   var found = List<OpenDuty>()
-  for driver in @drivers_by_name() {
+  for at, driver in drivers {
+    invariant every done in drivers[..at] { lists_open_duties(found, done) }
+    invariant every open in found {
+      any done in drivers[..at] { is_open_duty_of(open, done) }
+    }
+
     found += driver.open_duties().map(shift => OpenDuty { shift, driver: driver.name })
   }
 
   found.sorted_by(open => open.shift.start)
+}
+
+spec fn lists_open_duties(listed: [OpenDuty], driver: Driver) -> Bool {
+  every duty in driver.planned {
+    not driver.away.has(duty.start)
+      or any open in listed { open.shift == duty and open.driver == driver.name }
+  }
+}
+
+spec fn is_open_duty_of(open: OpenDuty, driver: Driver) -> Bool {
+  open.driver == driver.name
+    and driver.planned.has(open.shift)
+    and driver.away.has(open.shift.start)
 }
 
 // Returns the minute from which the limits apply, or none if they replace the original ones.
@@ -115,6 +139,23 @@ pub fn Ledger.revise_limits(edit self, revised: Limits, asked: Int?, may_replace
 }
 
 pub fn Ledger.add_absence(edit self, name: Str, days: Span, may_replace: Bool) {
+  claim if fails { identical(self, old self) }
+  claim identical(self, Ledger { ..old self, drivers: @drivers })
+  claim have_same_duties(@drivers, old @drivers)
+  claim every key: Text {
+    every minute: Int {
+      if succeeds {
+        is_away(@drivers, key, minute)
+          == (is_away(old @drivers, key, minute)
+            or (key == sheets.driver_key(name) and days.start <= minute < days.end))
+      }
+    }
+  }
+
+  claim if succeeds and not may_replace {
+    @loaded is some(loaded) and days.start >= loaded.horizon.actual_end
+  }
+
   var driver = @driver(name)
   if days.minutes() == 0 { fail Problem { message: "the depot's clocks skip that day" } }
   if not may_replace { refuse_backdating(days.start, @horizon().actual_end) }
@@ -124,6 +165,24 @@ pub fn Ledger.add_absence(edit self, name: Str, days: Span, may_replace: Bool) {
 
 // The driver is back on the day that starts at `from`.
 pub fn Ledger.end_absence(edit self, name: Str, from: Int, may_replace: Bool) {
+  claim if fails { identical(self, old self) }
+  claim identical(self, Ledger { ..old self, drivers: @drivers })
+  claim have_same_duties(@drivers, old @drivers)
+  claim every key: Text {
+    every minute: Int {
+      if succeeds {
+        is_away(@drivers, key, minute) == any days in absences_of(old @drivers, key) {
+          days.start <= minute < days.end
+            and not (key == sheets.driver_key(name) and days.start <= from <= minute)
+        }
+      }
+    }
+  }
+
+  claim if succeeds and not may_replace {
+    @loaded is some(loaded) and from >= loaded.horizon.actual_end
+  }
+
   var driver = @driver(name)
   if not driver.away.has(from) {
     fail Problem { message: "{driver.name} isn't away on {@calendar().date(from)}" }
@@ -162,6 +221,12 @@ pub fn Ledger.assess(self, driver: Driver, shift: Span) -> Verdict {
 }
 
 pub fn Ledger.assess_each(self, driver: Driver, shifts: [Span]) -> List<Verdict> {
+  claim if succeeds {
+    result.size == shifts.size and every at, shift in shifts {
+      @assess(driver, shift) returns verdict and result[at] == verdict
+    }
+  }
+
   cover.assess_each(driver.duties(), shifts, driver.away, @agreement, @horizon())
 }
 
@@ -186,14 +251,21 @@ pub fn Ledger.assign(edit self, name: Str, shift: Span) -> Assignment {
           and now.planned == was.planned + [shift]))
   }
 
+  // The only other change is that the first driver who has it as an open duty loses it.
   claim every key: Text {
-    key == sheets.driver_key(name)
-      or @drivers.get(key) == (old @drivers).get(key)
-      or (is_first_open(old @drivers, key, shift) and gives_up(old @drivers, @drivers, key, shift))
+    if succeeds and result.verdict is :suggested(_) and key != sheets.driver_key(name) {
+      hands_over(old @drivers, @drivers, key, shift)
+    }
   }
 
   claim identical(self, Ledger { ..old self, drivers: @drivers })
   claim if (old self).holds_only_loaded_days() { @holds_only_loaded_days() }
+  claim have_same_absences(@drivers, old @drivers)
+
+  // Nobody is given a minute of work on a day away.
+  claim every minute in shift.start..shift.end {
+    if is_away(old @drivers, sheets.driver_key(name), minute) { identical(self, old self) }
+  }
 
   @check_open_shift(shift)
   var driver = @driver(name)
@@ -207,6 +279,8 @@ pub fn Ledger.assign(edit self, name: Str, shift: Span) -> Assignment {
 
 // Takes the shift off the first driver by name who has it as an open duty, and returns that name.
 fn take_open_duty(edit drivers: Map<Text, Driver>, shift: Span) -> Text? {
+  claim every key: Text { hands_over(old drivers, drivers, key, shift) }
+
   key = try drivers.keys().filter(key => drivers[key].open_duties().has(shift)).min()
   edit driver = drivers[key]
   _ = driver.planned.remove(driver.planned.find(shift) else panic("an open duty is a planned one"))
@@ -222,8 +296,9 @@ spec fn is_first_open(drivers: Map<Text, Driver>, key: Str, duty: Span) -> Bool 
     and every other: Text { key <= other or not is_open(drivers, other, duty) }
 }
 
-// The driver loses this one planned duty, and nothing else.
-spec fn gives_up(was: Map<Text, Driver>, now: Map<Text, Driver>, key: Str, duty: Span) -> Bool {
+// If it's this driver's to give up, she loses this one planned duty. Nothing else changes.
+spec fn hands_over(was: Map<Text, Driver>, now: Map<Text, Driver>, key: Str, duty: Span) -> Bool {
+  if not is_first_open(was, key, duty) { return now.get(key) == was.get(key) }
   was.get(key) is some(before)
     and now.get(key) is some(after)
     and Driver { ..after, planned: before.planned } == before
@@ -255,6 +330,18 @@ spec fn worked_by(drivers: Map<Text, Driver>, key: Str) -> [Span] {
 
 spec fn planned_for(drivers: Map<Text, Driver>, key: Str) -> [Span] {
   if drivers.get(key) is some(driver) { driver.planned } else { [] }
+}
+
+spec fn absences_of(drivers: Map<Text, Driver>, key: Str) -> [Span] {
+  if drivers.get(key) is some(driver) { driver.away.spans } else { [] }
+}
+
+spec fn is_away(drivers: Map<Text, Driver>, key: Str, minute: Int) -> Bool {
+  any days in absences_of(drivers, key) { days.start <= minute < days.end }
+}
+
+spec fn have_same_absences(a: Map<Text, Driver>, b: Map<Text, Driver>) -> Bool {
+  every key: Text { absences_of(a, key) == absences_of(b, key) }
 }
 
 spec fn have_same_duties(a: Map<Text, Driver>, b: Map<Text, Driver>) -> Bool {
@@ -315,6 +402,7 @@ pub fn Ledger.load_actuals(edit self, sheet: Sheet, now: Int, may_replace: Bool)
 
   // Other limits would change what's owed on every day.
   claim identical(self, Ledger { ..old self, loaded: @loaded, drivers: @drivers })
+  claim have_same_absences(@drivers, old @drivers)
 
   days = sheet.days
   calendar = @calendar()
@@ -331,6 +419,7 @@ pub fn Ledger.load_actuals(edit self, sheet: Sheet, now: Int, may_replace: Bool)
   var receipt = Receipt { days, new_drivers: add_drivers(edit @drivers, sheet, days) }
   spec before = @drivers
   for key, edit driver in @drivers {
+    invariant have_same_absences(@drivers, before)
     invariant every other: Text {
       if _rest.has(other) or not before.has(other) {
         @drivers.get(other) == before.get(other)
@@ -414,6 +503,7 @@ pub fn Ledger.load_roster(
 
   claim if (old self).holds_only_loaded_days() { @holds_only_loaded_days() }
   claim identical(self, Ledger { ..old self, loaded: @loaded, drivers: @drivers })
+  claim have_same_absences(@drivers, old @drivers)
 
   was = @horizon()
   if sheet.days.end <= was.actual_end {
@@ -429,6 +519,7 @@ pub fn Ledger.load_roster(
   var receipt = Receipt { days, new_drivers: add_drivers(edit @drivers, sheet, days) }
   spec before = @drivers
   for key, edit driver in @drivers {
+    invariant have_same_absences(@drivers, before)
     invariant every other: Text {
       if _rest.has(other) or not before.has(other) {
         @drivers.get(other) == before.get(other)
@@ -465,7 +556,7 @@ fn replace_days(edit duties: List<Span>, days: Span, replacements: [Span]) {
 
 // Returns the names that are new.
 fn add_drivers(edit drivers: Map<Text, Driver>, sheet: Sheet, days: Span) -> List<Text> {
-  claim have_same_duties(drivers, old drivers)
+  claim have_same_duties(drivers, old drivers) and have_same_absences(drivers, old drivers)
   claim every key: Text {
     drivers.has(key)
       or every duty in sheet.listed_for(key) { not (days.start <= duty.start < days.end) }
@@ -483,7 +574,7 @@ fn add_drivers(edit drivers: Map<Text, Driver>, sheet: Sheet, days: Span) -> Lis
 
 // This is how a misspelled name goes away once its rows have been corrected.
 fn drop_idle_drivers(edit drivers: Map<Text, Driver>) {
-  claim have_same_duties(drivers, old drivers)
+  claim have_same_duties(drivers, old drivers) and have_same_absences(drivers, old drivers)
 
   drivers.retain((_, driver) => {
     not (driver.worked.is_empty() and driver.planned.is_empty() and driver.away.spans.is_empty())

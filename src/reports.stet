@@ -403,20 +403,45 @@ pub fn open_list(ledger: Ledger) -> Text {
 // Returns the drivers who can take each shift, best first, as `choices` does for one. It goes
 // driver by driver, since that shares half of the work among the shifts.
 fn able_for_each(ledger: Ledger, shifts: [Span]) -> List<List<Candidate>> {
+  claim if succeeds {
+    result.size == shifts.size
+      and every at, shift in shifts { are_suggested(result[at], ledger, shift) }
+  }
+
   if shifts.is_empty() { return [] }
   calendar = ledger.calendar()
   drivers = ledger.drivers_by_name()
   verdicts = parallel.map(drivers, driver => ledger.assess_each(driver, shifts))
-  List.filled_by(shifts.size, at => {
-    var able = List<Candidate>()
-    for row, driver in drivers {
-      if verdicts[row][at] is :suggested(effects) {
-        able.push(candidate_for(driver, shifts[at], effects, calendar))
+  prove every row, driver in drivers {
+    verdicts[row].size == shifts.size and every at, shift in shifts {
+      ledger.assess(driver, shift) returns verdict and verdicts[row][at] == verdict
+    }
+  }
+
+  var able = List.filled(shifts.size, List<Candidate>())
+  for row, driver in drivers {
+    invariant able.size == shifts.size
+    invariant every at, shift in shifts { are_suggested(able[at], ledger, shift) }
+
+    for at, verdict in verdicts[row] {
+      invariant able.size == shifts.size
+      invariant every other, shift in shifts { are_suggested(able[other], ledger, shift) }
+
+      if verdict is :suggested(effects) {
+        able[at].push(candidate_for(driver, shifts[at], effects, calendar))
       }
     }
+  }
 
-    able.sorted_by(each => each.rank())
-  })
+  able.map(listed => listed.sorted_by(each => each.rank()))
+}
+
+spec fn are_suggested(listed: [Candidate], ledger: Ledger, shift: Span) -> Bool {
+  every each in listed {
+    any _, driver in ledger.drivers {
+      driver.name == each.name and ledger.assess(driver, shift) is :suggested(..)
+    }
+  }
 }
 
 pub fn absence_list(ledger: Ledger, includes_ended: Bool) -> Text {

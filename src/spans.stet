@@ -86,6 +86,12 @@ pub fn Timeline.has(self, minute: Int) -> Bool {
 
 // Removes this minute and the rest of its span, if it's in one.
 pub fn Timeline.end_at(edit self, minute: Int) {
+  claim every other: Int {
+    @has(other) == any span in (old self).spans {
+      span.start <= other < span.end and not (span.start <= minute <= other)
+    }
+  }
+
   at = @spans.find_where(span => span.start <= minute < span.end) else return
   if @spans[at].start == minute {
     _ = @spans.remove(at)
@@ -100,10 +106,32 @@ pub spec fn Timeline.is_clear_of(self, other: Span) -> Bool {
 
 // Returns the pieces that are left of the spans once this timeline's minutes are cut out.
 pub fn Timeline.cut_from(self, wholes: [Span]) -> List<Span> {
+  proved require are_in_order(wholes)
+  claim are_in_order(result)
+  claim every piece in result { @is_piece_of(piece, wholes) }
+  claim every whole in wholes { @leaves_room(result, whole, whole.end) }
+
   var pieces = List<Span>()
-  for whole in wholes {
+  for done, whole in wholes {
+    invariant are_in_order(pieces)
+    invariant every piece in pieces {
+      @is_piece_of(piece, wholes) and done > 0 and piece.end <= wholes[done - 1].end
+    }
+
+    invariant every earlier in wholes[..done] { @leaves_room(pieces, earlier, earlier.end) }
+
     var start = whole.start
-    for at in @spans.partition_point(cut => cut.end <= whole.start)..@spans.size {
+    first = @spans.partition_point(cut => cut.end <= whole.start)
+    for at in first..@spans.size {
+      invariant start == if at == first { whole.start } else { @spans[at - 1].end }
+      invariant start >= whole.start and are_in_order(pieces)
+      invariant every piece in pieces {
+        @is_piece_of(piece, wholes) and piece.end <= min(start, whole.end)
+      }
+
+      invariant every earlier in wholes[..done] { @leaves_room(pieces, earlier, earlier.end) }
+      invariant @leaves_room(pieces, whole, start)
+
       cut = @spans[at]
       if cut.start >= whole.end { break }
       if start < cut.start { pieces.push(Span { start, end: cut.start }) }
@@ -114,6 +142,25 @@ pub fn Timeline.cut_from(self, wholes: [Span]) -> List<Span> {
   }
 
   pieces
+}
+
+pub spec fn Timeline.is_piece_of(self, piece: Span, wholes: [Span]) -> Bool {
+  @is_clear_of(piece)
+    and any whole in wholes { whole.start <= piece.start and piece.end <= whole.end }
+}
+
+// Each stretch of the whole that's clear of this timeline, and starts before `until`, is in one
+// piece.
+pub spec fn Timeline.leaves_room(self, pieces: [Span], whole: Span, until: Int) -> Bool {
+  every room: Span {
+    if whole.start <= room.start < room.end <= whole.end
+        and room.start < until
+        and @is_clear_of(room) {
+      any piece in pieces {
+        whole.start <= piece.start <= room.start and room.end <= piece.end
+      }
+    }
+  }
 }
 
 pub spec fn Timeline.has_gap(self, gap: Span) -> Bool {
