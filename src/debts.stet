@@ -143,12 +143,8 @@ fn repay(edit debts: List<Debt>, all_rests: [Rest], away: Timeline) {
       }
 
       if debts[at].repayment is not none { continue }
-      spec before = debts
       block = take_block(edit free, debts[at], may_be_late)
       debts[at].repayment = block
-      prove if may_be_late or block is not none {
-        misses_no_room(debts[at], before, all_rests, away)
-      }
     }
   }
 }

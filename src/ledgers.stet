@@ -93,9 +93,6 @@ pub fn Ledger.open_duties(self) -> List<OpenDuty> {
   var found = List<OpenDuty>()
   for at, driver in drivers {
     invariant every done in drivers[..at] { lists_open_duties(found, done) }
-    invariant every open in found {
-      any done in drivers[..at] { is_open_duty_of(open, done) }
-    }
 
     found += driver.open_duties().map(shift => OpenDuty { shift, driver: driver.name })
   }

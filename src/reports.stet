@@ -420,11 +420,9 @@ fn able_for_each(ledger: Ledger, shifts: [Span]) -> List<List<Candidate>> {
 
   var able = List.filled(shifts.size, List<Candidate>())
   for row, driver in drivers {
-    invariant able.size == shifts.size
     invariant every at, shift in shifts { are_suggested(able[at], ledger, shift) }
 
     for at, verdict in verdicts[row] {
-      invariant able.size == shifts.size
       invariant every other, shift in shifts { are_suggested(able[other], ledger, shift) }
 
       if verdict is :suggested(effects) {

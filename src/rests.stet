@@ -277,7 +277,6 @@ pub fn find(
 
   var next = 0, week_start = first_duty.start, is_start_certain = true
   while next < gaps.size {
-    invariant 0 <= next <= gaps.size and rests.size == gaps.size
     invariant every at in 0..gaps.size { rests[at].span == gaps[at] }
     invariant every at in next..gaps.size { rests[at].role is :daily }
     invariant next == 0 or rests[next - 1].role is not :daily

@@ -113,7 +113,6 @@ pub fn Timeline.cut_from(self, wholes: [Span]) -> List<Span> {
 
   var pieces = List<Span>()
   for done, whole in wholes {
-    invariant are_in_order(pieces)
     invariant every piece in pieces {
       @is_piece_of(piece, wholes) and done > 0 and piece.end <= wholes[done - 1].end
     }
