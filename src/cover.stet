@@ -33,6 +33,16 @@ pub fn assess(
   agreement: Agreement,
   horizon: Horizon,
 ) -> Verdict {
+  // So all that `assess_against` claims holds here too.
+  claim result == assess_against(
+    Account.of(duties, away, agreement, horizon),
+    duties,
+    shift,
+    away,
+    agreement,
+    horizon,
+  )
+
   before = Account.of(duties, away, agreement, horizon)
   assess_against(before, duties, shift, away, agreement, horizon)
 }
