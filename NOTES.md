@@ -36,7 +36,8 @@ None.
   stays the driver's, and a worked duty always counts.
 - Loads replace and drop open duties like any others. `actuals` doesn't name a driver as missing from
   the file for open duties alone.
-- No load changes an absence, so a driver who has one stays in the ledger, even with no duties.
+- No load changes an absence, so a driver who has one stays in the ledger, even with no duties. One
+  who's left with neither goes at the next load.
 - After `back`, the duties that are still open on those days are the driver's again, even if they
   break a limit.
 - `assign` takes an open duty off its driver only if the times are exactly the same, and takes only
@@ -61,6 +62,8 @@ None.
 - A repayment stays `taken` while its rest, or an earlier one, could still become a weekly rest. A
   week's longest full night can, until a later rest is as long or the week has had a long-enough one.
   The night that a miss has chosen isn't final until its week closes.
+- A repayment in the break that's still under way stays `taken` while another debt is unrepaid. That
+  can last for the whole of an absence.
 - If the ordinary weekly rest is revised between a week's start and 24:00 after its limit, the longest
   of those lengths sets its close.
 - Adding days to the roster takes no debt away.
@@ -94,4 +97,5 @@ None.
   between and around their words, are one driver.
 - Lengths are real time across clock changes. A time that the clocks skip is refused, and one that
   they show twice needs its offset, as in `01:30+01:00`. If they go back over midnight, a duty in the
-  repeated time has to be loaded together with the next day.
+  repeated time has to be loaded together with the next day. An absence of just a day that they skip
+  altogether is refused.
