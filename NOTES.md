@@ -1,7 +1,13 @@
 # Notes
 
 ## Open questions
-None.
+- May `forget` write off an overdue debt? Its ticket removes any driver who's off the roster, but
+  SPEC.md and rule 6 keep an overdue debt visible until it's settled, and the ticket doesn't mention
+  them. For now the rule wins, and `forget` refuses that driver. It matters most for one who's recorded
+  as away for ever, since his debts are never repaid. After `back`, his time off settles them, and he
+  can be forgotten, though he can be offered shifts meanwhile.
+- Should a debt that isn't overdue yet stop `forget` too? For now it goes with the driver's duties,
+  as the ticket's words have it, and nothing warns of that.
 
 ## Rules that must always hold
 1. Every shortened rest is remembered as a debt of exactly the missing time.
@@ -16,6 +22,8 @@ None.
 10. A driver is never suggested for, or assigned, a shift that overlaps a day away.
 11. No minute of a day away repays a debt.
 12. An open duty stays listed until it's assigned, its driver is back, or a load removes it.
+13. Forgetting a driver changes no other driver's duties, absences, debts or hours.
+14. A refused `forget` changes nothing.
 
 ## Other rules
 - A driver's first sign-on counts as the end of a weekly rest, with nothing owed. To bring in older
@@ -38,6 +46,8 @@ None.
   the file for open duties alone.
 - No load changes an absence, so a driver who has one stays in the ledger, even with no duties. One
   who's left with neither goes at the next load.
+- `forget` is refused for a debt that's OVERDUE, or that's repaid late and is still only `taken`. It
+  gives the one with the earliest deadline. A duty on the roster is given before any debt.
 - After `back`, the duties that are still open on those days are the driver's again, even if they
   break a limit.
 - `assign` takes an open duty off its driver only if the times are exactly the same, and takes only
