@@ -197,6 +197,19 @@ fn refuse_backdating(from: Int, actual_end: Int) {
   }
 }
 
+// Removes the driver, and returns the record that he had.
+pub fn Ledger.forget(edit self, name: Str) -> Driver {
+  driver = @driver(name)
+  if driver.planned.min_by(duty => duty.start) is some(first) {
+    duty = @calendar().span_text(first)
+    fail Problem { message: "{driver.name} still has a duty on the roster: {duty}" }
+  }
+
+  forgotten = sheets.driver_key(name)
+  @drivers.retain((key, _) => key != forgotten)
+  driver
+}
+
 // A shift beyond the roster can't be judged, since the duties around it aren't known.
 pub fn Ledger.check_open_shift(self, shift: Span) {
   horizon = @horizon()

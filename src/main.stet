@@ -36,6 +36,7 @@ type Command =
   | away(driver: Text, first: Date, last: Date, Backdate)  // record whole days away
   | back(driver: Text, date: Date, Backdate)  // remove a day away, and the rest of its absence
   | absences(Absences)  // list who is away
+  | forget(driver: Text)  // remove a driver who has left, with all duties and absences
 
 data Init {
   zone: Text,  // the depot's time zone, such as Europe/London
@@ -176,6 +177,13 @@ fn end_absence(path: Path, driver: Str, date: Date, may_replace: Bool) -> Text {
   })
 }
 
+fn forget(path: Path, name: Str) -> Text {
+  storage.change(path, (edit ledger) => {
+    driver = ledger.forget(name)
+    "Forgot {driver.name} and {driver.worked.size.with_noun("worked duty", "worked duties")}.\n"
+  })
+}
+
 // Returns what to print.
 fn run(options: Options) -> Text {
   path: Path = if options.ledger is some(file) { file.path() } else { "rest-owed.ledger" }
@@ -199,6 +207,7 @@ fn run(options: Options) -> Text {
     :away(name, first, last, backdate) => add_absence(path, name, first, last, backdate.replace)
     :back(name, date, backdate) => end_absence(path, name, date, backdate.replace)
     :absences(absences) => reports.absence_list(storage.load(path), absences.all)
+    :forget(name) => forget(path, name)
   }
 }
 

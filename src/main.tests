@@ -646,6 +646,121 @@ test "a sick driver's duties are listed and covered, and her debts wait for her"
   })
 }
 
+// Cy has left. He was owed an hour for the night of 1 June, and had it back on the next.
+fn with_leaver(scene: fn()) {
+  scenarios.run(main, autostart: false, () => {
+    set_clock("2026-06-15T08:00:00Z")
+    write_file("limits.json", limits_json)
+    write_file(
+      "actuals.csv",
+      [
+        header,
+        rows("Ann", 6, [2, 3, 4, 5, 8, 9, 10, 11, 12], "08:00,16:00"),
+        rows("Bo", 6, [3, 4, 5, 8, 9, 10], "09:00,15:00"),
+        "Cy,2026-06-01,13:00,22:00\n" + rows("Cy", 6, [2, 3], "08:00,16:00"),
+      ].join(""),
+    )
+    write_file(
+      "roster.csv",
+      header
+        + rows("Ann", 6, [15, 16, 17, 18, 19], "08:00,16:00")
+        + rows("Bo", 6, [15, 16, 17], "09:00,15:00"),
+    )
+    write_file("later.csv", header + "CY,2026-06-22,08:00,16:00\n")
+    expect output("init limits.json --zone Europe/London") == "Started rest-owed.ledger.\n"
+    expect output("actuals actuals.csv --from 2026-06-01 --to 2026-06-14")
+      == "Loaded actual times for 2026-06-01 to 2026-06-14: 18 duties.\nNew drivers: Ann, Bo, Cy\n"
+    expect output("roster roster.csv --from 2026-06-15 --to 2026-06-21")
+      == "Loaded the roster for 2026-06-15 to 2026-06-21: 8 duties.\n"
+    expect output("away Cy 2026-06-15 9999-12-31") == "Cy is away 2026-06-15 to 9999-12-31.\n"
+    scene()
+  })
+}
+
+test "a driver who has left is forgotten, and is new if he's loaded again" with scenarios {
+  with_leaver(() => {
+    expect_refused("forget Bo", "Bo still has a duty on the roster: 2026-06-15 09:00 to 15:00")
+    expect output("forget cy") == "Forgot Cy and 3 worked duties.\n"
+    expect output("cover 2026-06-18 08:00 16:00") == """
+      Actual times to 2026-06-14, roster to 2026-06-21.
+
+      Open shift: 2026-06-18 08:00 to 16:00
+
+      Can take it  7-day hours  Notes
+      Bo           26:00
+
+      Can't take it  Why
+      Ann            on duty 2026-06-18 08:00 to 16:00
+
+      """
+    expect output("roster later.csv")
+      == "Loaded the roster for 2026-06-22: 1 duty.\nNew drivers: CY\n"
+    expect output("debts --all").ends_with("No rest is owed.\n")
+    expect output("absences --all").ends_with("Nobody is away.\n")
+    expect not output("driver Cy").contains("2026-06-0")
+  })
+}
+
+test "no report or command knows a forgotten driver" with scenarios {
+  with_leaver(() => {
+    _ = output("back Cy 2026-06-15")
+    _ = output("away Cy 2026-06-10 2026-06-11 --replace")
+    _ = output("away Ann 2026-06-18 2026-06-18")
+    listings = ["debts --all", "hours", "absences --all", "open", "cover 2026-06-18 08:00 16:00"]
+    for command in listings { expect output(command).contains("Cy") }
+    _ = output("forget Cy")
+    for command in listings { expect not output(command).contains("Cy") }
+    for command in [
+      "driver Cy",
+      "assign Cy 2026-06-18 08:00 16:00",
+      "away Cy 2026-06-18 2026-06-18",
+      "back Cy 2026-06-10 --replace",
+      "forget Cy",
+    ] {
+      expect_refused(command, "there's no driver named Cy")
+    }
+  })
+}
+
+test "forget counts each half of a split shift, and may count one duty or none" with scenarios {
+  with_example(() => {
+    split_shift = "Abe,2026-05-31,06:00,10:00\nAbe,2026-05-31,13:00,17:00\n"
+    write_file("may.csv", header + split_shift + "Fay,2026-05-31,06:00,14:00\n")
+    _ = output("actuals may.csv")
+    roster_eve()
+    _ = output("away Eve 2026-06-11 2026-06-30")
+    _ = output("roster roster.csv --last --replace")
+    expect output("forget Abe") == "Forgot Abe and 2 worked duties.\n"
+    expect output("forget Fay") == "Forgot Fay and 1 worked duty.\n"
+    expect output("forget Eve") == "Forgot Eve and 0 worked duties.\n"
+  })
+}
+
+test "forget gives the earliest duty on the roster, even if it's open or was added last"
+    with scenarios {
+  with_leaver(() => {
+    _ = output("assign Bo 2026-06-15 06:00 08:00")
+    message = "Bo still has a duty on the roster: 2026-06-15 06:00 to 08:00"
+    expect_refused("forget bo", message)
+    _ = output("away Bo 2026-06-15 {each("2026-06-15", "9999-12-31")}")
+    expect_refused("forget bo", message)
+  })
+}
+
+test "the last driver can be forgotten, and the days and limits stay" with scenarios {
+  with_example(() => {
+    write_file("abe.csv", header + "Abe,2026-06-01,06:00,14:00\n")
+    _ = output("init limits.json --zone UTC --ledger new")
+    expect_refused("forget Abe --ledger new", "there's no driver named Abe")
+    _ = output("actuals abe.csv --ledger new")
+    history = output("limits --ledger new")
+    _ = output("forget Abe --ledger new")
+    expect output("hours --ledger new")
+      == "Actual times to 2026-06-01, no roster beyond.\n\nThere are no drivers.\n"
+    expect output("limits --ledger new") == history
+  })
+}
+
 // Ann worked on 10 June, and is rostered for the next day.
 const ledger_before_absences = """
   hMcloMa11iv3gvRhkpobwPHEAYKzCbATGwD9xAEbYPfEAWJDYW5ug98weuiv7kNBbm6hAiQf9GEbXPvEARtA+cQB
@@ -684,6 +799,14 @@ test "absences and the cover for them act one after the other too" with scenario
   with_example(() => {
     _ = output("away Cy 2026-06-12 2026-06-12")
     check_concurrent("assign Dee 2026-06-12 09:00 17:00", other)
+  })
+}
+
+test "forget and another change to that driver act one after the other" with scenarios {
+  other = each("assign Cy 2026-06-18 08:00 16:00", "roster later.csv", "forget Cy")
+  with_leaver(() => {
+    _ = output("back Cy 2026-06-15")
+    check_concurrent("forget Cy", other)
   })
 }
 
