@@ -167,6 +167,15 @@ pub fn Account.open_debts(self) -> List<Debt> {
   @debts.filter(debt => @status(debt) is not :settled)
 }
 
+// Returns the debts that are overdue, or were repaid late by a break that may not stand.
+pub fn Account.arrears(self) -> List<Debt> {
+  @debts.filter(debt => match @status(debt) {
+    :overdue => true
+    :taken => not debt.is_repaid_in_time()
+    :unplanned | :planned | :settled => false
+  })
+}
+
 // Returns the debts that are overdue, or that are unplanned and fall due by `until`.
 pub fn Account.pressing_debts(self, until: Int) -> List<Debt> {
   claim every debt in @debts {

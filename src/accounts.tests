@@ -125,6 +125,20 @@ test "an overdue debt is still listed a year on, even with its repayment planned
   expect year.pressing_debts(0) == year.debts.filter(debt => debt.deadline <= at(367, 0))
 }
 
+test "a debt is in arrears from its deadline until it's settled, unless it was repaid in time" {
+  late = short_rest_then([2, 3, 4, 5, 6, 7, 8])
+  (duties, today, expected, count) = each(
+    (short_rest_then([2]), 3, Status.unplanned, 0),
+    (short_rest_then([2, 3, 4]), 7, Status.taken, 0),
+    (late, 8, Status.unplanned, 0),
+    (late, 9, Status.overdue, 1),
+    (late, 11, Status.taken, 1),
+    (late, 20, Status.settled, 0),
+  )
+  driver = account(duties, today, today)
+  expect (driver.first_status(), driver.arrears().size) == (expected, count)
+}
+
 test "an unplanned debt is pressing once its deadline is near" {
   driver = account(short_rest_then([2]), 2, 3)
   expect driver.pressing_debts(at(8, 7) - 1).is_empty()

@@ -4,7 +4,7 @@ import bytes { Bytes }
 import ./accounts { Account, Horizon }
 import ./calendars { Calendar }
 import ./cover { Verdict }
-import ./limits { Agreement, Limits }
+import ./limits { Agreement, Limits, hours_text }
 import ./problems { Problem }
 import ./sheets { Sheet }
 import ./spans { Span, Timeline }
@@ -203,6 +203,15 @@ pub fn Ledger.forget(edit self, name: Str) -> Driver {
   if driver.planned.min_by(duty => duty.start) is some(first) {
     duty = @calendar().span_text(first)
     fail Problem { message: "{driver.name} still has a duty on the roster: {duty}" }
+  }
+
+  // An overdue debt has to stay visible until it's settled, and would go with his duties.
+  if @account(driver).arrears().min_by(debt => debt.deadline) is some(debt) {
+    owed = "{hours_text(debt.minutes)} due by {@calendar().time_text(debt.deadline)}"
+    advice = "Only time off that isn't recorded as away can settle it"
+    fail Problem {
+      message: "{driver.name} has an overdue debt of {owed} that isn't settled. {advice}",
+    }
   }
 
   forgotten = sheets.driver_key(name)

@@ -747,6 +747,33 @@ test "forget gives the earliest duty on the roster, even if it's open or was add
   })
 }
 
+test "a driver with an overdue debt isn't forgotten until it's settled" with scenarios {
+  with_leaver(() => {
+    _ = output("away Cy 2026-06-03 2026-06-14 --replace")
+    expect_refused(
+      "forget Cy",
+      "Cy has an overdue debt of 1:00 due by 2026-06-09 08:00 that isn't settled. Only time off that isn't recorded as away can settle it",
+    )
+    expect output("debts").contains("2026-06-09 08:00  OVERDUE")
+    _ = output("back Cy 2026-06-14 --replace")
+    expect output("forget Cy") == "Forgot Cy and 3 worked duties.\n"
+  })
+}
+
+test "a debt that isn't overdue yet is forgotten with its driver" with scenarios {
+  with_example(() => {
+    write_file("ann.csv", header + "Ann,2026-06-11,06:00,14:00\n")
+    _ = output("roster ann.csv --last --replace")
+    _ = output("away Bo 2026-06-11 9999-12-31")
+    expect output("debts").contains("2026-06-17 06:00  unplanned  none")
+    _ = output("forget Bo")
+    expect not (output("debts --all") + output("due")).contains("Bo")
+
+    // Ann's debt is overdue, but her duty is given first.
+    expect_refused("forget Ann", "Ann still has a duty on the roster: 2026-06-11 06:00 to 14:00")
+  })
+}
+
 test "the last driver can be forgotten, and the days and limits stay" with scenarios {
   with_example(() => {
     write_file("abe.csv", header + "Abe,2026-06-01,06:00,14:00\n")
