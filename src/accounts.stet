@@ -167,8 +167,17 @@ pub fn Account.open_debts(self) -> List<Debt> {
   @debts.filter(debt => @status(debt) is not :settled)
 }
 
+pub spec fn Account.is_in_arrears(self) -> Bool {
+  any debt in @debts {
+    @status(debt) is :overdue
+      or (@status(debt) is :taken and debt.repayment is some(block) and block.end > debt.deadline)
+  }
+}
+
 // Returns the debts that are overdue, or were repaid late by a break that may not stand.
 pub fn Account.arrears(self) -> List<Debt> {
+  claim result.is_empty() == not @is_in_arrears()
+
   @debts.filter(debt => match @status(debt) {
     :overdue => true
     :taken => not debt.is_repaid_in_time()
