@@ -49,3 +49,13 @@ first=$(sed -n '/^Can take it/{n;p;}' out | cut -d ' ' -f 1)
 test "$(grep -c '^D[0-9]' out)" -eq "$drivers"
 "$PROGRAM" breaches > out
 "$PROGRAM" driver D1 > out
+
+# Once they're off the roster, D2 can be forgotten, but D1's overdue debts keep him in the ledger.
+grep -v '^D[12],' roster.csv > without.csv
+"$PROGRAM" roster without.csv --replace > out
+"$PROGRAM" forget D1 2> err && exit 1
+grep -q 'overdue debt' err
+"$PROGRAM" hours | grep -v '^D2 ' > others
+"$PROGRAM" forget D2 > out
+tr -d , < out | grep -qx "Forgot D2 and $(grep -c '^D2,' actuals.csv) worked duties."
+"$PROGRAM" hours | cmp - others
