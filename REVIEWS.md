@@ -61,3 +61,59 @@ Each of these was seen. Most are deliberate, but could hurt someone.
   entered for 09-01.
 - **Should the ledger have a checksum?** Every file that was cut short was refused. But of 2,208 with
   one bit flipped, 472 opened with no warning and changed what `debts --all` printed.
+
+## 2027-01-08, a second review, at aad36c1
+
+One more bug, a small one. The code is the same as above, so those two bugs still stand. Examples use
+the same limits, zone and month.
+
+### What was tried
+- 1,200 random runs through the built program, with random and revised limits, in eight zones, some of
+  whose clocks change at midnight or by half an hour. `hours`, `absences`, the duties in `open`, and the
+  rests, days and weeks in `breaches` matched a separate count. `due` agreed with `debts`. Nothing
+  panicked, no settled debt changed, and no OVERDUE one vanished. 93 runs ended early at a refused load.
+  Those looked into were in Havana, where the checker's zone data (2025b) differs from the program's (2026f).
+- Following `due`'s advice, breaches that overlap, files that overlap, and a wrong `--to` or a missing
+  driver in a load.
+- Ledgers saved by the program at 1cb4561. Their reports were the same, and two spellings became one driver.
+- Repeated columns and limits, rows with extra cells, a ledger that can't be written, its permissions,
+  and output to a full disk.
+- Times with long rolling periods, and with several debts a week.
+
+### Bug
+1. **`due` asks for a rest that's too short to repay the debt, if new limits are about to start.**
+   - Input: actual times `Ann,2026-06-01,14:00,22:00` and `Ann,2026-06-02,08:00,16:00`, so she's owed
+     1:00 by 06-09. Then `limits new.json --from 2026-06-04`, where the ordinary daily rest is 12:00.
+     Then roster her for 06-03 03:00 to 06:00, and 06-03 17:00 to 01:00. Then `due`.
+   - Right answer: a daily rest of 13:00, or both figures with the day on which they change. A rest is
+     judged by the limits in force when it begins, and her next free one begins on 06-04.
+   - What it did: said "1:00 back, in a daily rest of 12:00". With her next duty at 06-04 13:00 she has
+     just that, but it repays nothing, and `due` asks for 12:00 again. At 14:00 it's repaid. The weekly
+     figure is wrong in the same way: with 48:00 from 06-04, it still asks for 46:00.
+
+### For the owner to decide
+Each of these was seen.
+
+- **Should a worked breach hide a rostered one, which could still be prevented?** Ann worked 07:00 to
+  18:00 on 06-01 to 06-06, had 06-07 off, and is rostered 07:00 to 17:00 on 06-08 to 06-12. Monday's
+  duty makes 65:00 in seven days. `breaches` lists only the `worked` 66:00, and `due` says that nobody
+  needs time off. NOTES.md keeps only the worst period, but warns only of the opposite case. A breach
+  of a revised limit can be hidden by one of the old limit too.
+- **Should `actuals` need `--replace` to turn rostered days into days off for everyone?** In the
+  example, 06-11's times were loaded with a mistyped `--to 2026-06-17`, a day that was over. Six days
+  of roster went, Ann's OVERDUE debt was settled, and `debts` said "No rest is owed." The receipt named
+  only Dee. Nothing like `--last` undoes it, so it stands until those days' real times are loaded.
+- **Should `roster` name the drivers that its file lacks, as `actuals` does?** Without Ann's rows, the
+  example's roster loaded with no warning. Her unplanned 10:00 became `planned`, and left `due --days 14`.
+- **Should a driver who's rostered twice at once be reported?** One roster had Ann on 06-02 22:00 to
+  07:00, and the next on 06-03 05:00 to 09:00. Both loaded with no warning, and `breaches` said "No
+  limit is broken." The same rows in one file are refused.
+- **Should `open` carry `cover`'s warnings?** It offered drivers with no rostered duties, for a shift
+  whose next rest was past the roster's end, and said neither. With names like `"Lee, Ann"`, two
+  drivers read as four: `Fox, Bo, Lee, Ann`.
+- **Should a duty that's covered in two halves stay open?** After 15:00 to 19:00 and 19:00 to 23:00
+  were assigned, `open` still listed 15:00 to 23:00. Only a load, or `back`, takes it off the list.
+- **Do the times have to hold for long rolling limits?** README.md doesn't say that they depend on
+  them. With limits over 119 and 365 days added, and six-day weeks of split shifts, `open` took 10 to
+  12 s on four cores for 200 drivers, a year and 100 open. Its ticket asks for under ten, and with the
+  sample limits it took under 3. For 2,000 drivers and five years, `cover` went from 10 s to 44 s.
