@@ -58,6 +58,21 @@ test "a day's load names the rostered drivers that it lacks" with scenarios {
   })
 }
 
+test "a mistyped --to can't turn rostered days into days off for everyone" with scenarios {
+  with_example(() => {
+    set_clock("2026-06-18T08:00:00Z")
+    command = "actuals thursday.csv --from 2026-06-11 --to 2026-06-17"
+    expect_refused(
+      command,
+      "2026-06-12 has rostered duties, but none in this file, so it would become a day off for everyone. If that's right, add --replace",
+    )
+    expect output("debts").contains("2026-06-09 06:00  OVERDUE")
+    expect output("{command} --replace")
+      .starts_with("Loaded actual times for 2026-06-11 to 2026-06-17: 2 duties.\n")
+    expect output("debts").ends_with("No rest is owed.\n")
+  })
+}
+
 test "bad input is refused, and changes nothing" with scenarios {
   with_example(() => {
     write_file("bad.csv", header + "Ann,2026-06-11,06:00,14:00\nBo,2026-06-11,06:00,25:00\n")
