@@ -418,6 +418,12 @@ spec fn takes_actuals(
     and is_replaced(planned_for(was, key), planned_for(now, key), start, end, [])
 }
 
+spec fn is_day_worked(drivers: Map<Text, Driver>, minute: Int, calendar: Calendar) -> Bool {
+  any key: Text {
+    any duty in worked_by(drivers, key) { calendar.date(duty.start) == calendar.date(minute) }
+  }
+}
+
 pub fn Ledger.load_actuals(edit self, sheet: Sheet, now: Int, may_replace: Bool) -> Receipt {
   // The only time that becomes known is the time that the sheet covers.
   claim every minute: Int {
@@ -440,6 +446,17 @@ pub fn Ledger.load_actuals(edit self, sheet: Sheet, now: Int, may_replace: Bool)
 
   claim if (old self).holds_only_loaded_days() and sheet.keeps_to_its_days() {
     @holds_only_loaded_days()
+  }
+
+  // Unless that's asked for, a rostered duty goes only if somebody has worked on its day.
+  claim every key: Text {
+    every duty in planned_for(old @drivers, key) {
+      if succeeds and not may_replace and sheet.keeps_to_its_days() {
+        planned_for(@drivers, key).has(duty)
+          or is_away(@drivers, key, duty.start)
+          or is_day_worked(@drivers, duty.start, (old self).calendar())
+      }
+    }
   }
 
   // Other limits would change what's owed on every day.

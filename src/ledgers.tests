@@ -1,3 +1,4 @@
+import random
 import time
 import ./samples { at, shift, usual_agreement }
 
@@ -49,6 +50,60 @@ test "a loaded duty is removed only on request" {
   _ = ledger.load_roster(sheet([("Ann", 3, 9, 17)]), true)
   expect ledger.drivers.keys() == ["ann"]
   expect ledger.horizon() == started().horizon()
+}
+
+// Each duty is a driver, one of five days around a clock change, and a time of sign-on.
+fn random_duties(edit rng: random.Rng) -> List<(Text, Int, Text)> {
+  var duties = List<(Text, Int, Text)>()
+  for day in 0..5 {
+    for name in ["Ann", "Bo"] {
+      if rng.below(3) == 0 {
+        duties.push((name, day, ["00:00", "09:00", "23:30"][rng.below(3)]))
+      }
+    }
+  }
+
+  duties
+}
+
+fn october(day: Int) -> time.Date { time.Date.of(2026, 10, 23 + day) else panic("not a date") }
+
+fn sheet_for(duties: [(Text, Int, Text)], first: Int, last: Int, calendar: Calendar) -> Sheet {
+  var text = "driver,date,sign_on,sign_off\n"
+  for (name, day, sign_on) in duties {
+    sign_off = if sign_on == "23:30" { "00:00" } else { "12:00" }
+    if first <= day <= last { text.add("{name},{october(day)},{sign_on},{sign_off}\n") }
+  }
+
+  Sheet.parse(text, calendar, sheets.DateRange { first: october(first), last: october(last) })
+}
+
+test "actual times need --replace just when they'd leave a rostered day with no work" {
+  var rng = random.new(1), seen = Map<Int?, Int>()
+  zone_name = each("Europe/London", "Pacific/Auckland")
+  (calendar, now) = (Calendar(zone_name), 100_000_000)
+  for _ in 0..300 {
+    (planned, worked) = (random_duties(edit rng), random_duties(edit rng))
+    (day_away, last) = (rng.below(5), rng.below(5))
+    var ledger = Ledger { zone_name, agreement: usual_agreement() }
+    _ = ledger.load_actuals(sheet_for([("Ann", -1, "09:00")], -1, -1, calendar), now, false)
+    _ = ledger.load_roster(sheet_for(planned, 0, 4, calendar), false)
+    ledger.add_absence("Ann", calendar.days(october(day_away), october(day_away)), false)
+    emptied = planned
+      .filter(((name, day, _)) => day <= last and not (name == "Ann" and day == day_away))
+      .map(((_, day, _)) => day)
+      .first_where(day => worked.all(duty => duty.1 != day))
+    seen.increment(emptied)
+
+    file = sheet_for(worked, 0, last, calendar)
+    var expected = copy ledger, refusal = ""
+    if emptied is none { _ = expected.load_actuals(file, now, true) }
+    _ = ledger.load_actuals(file, now, false) catch problem { refusal = problem.message }
+    expect refusal.cut(' ').0 == (emptied.map(day => "{october(day)}") else "")
+    expect ledger == expected
+  }
+
+  expect seen.size == 6
 }
 
 test "no day can be skipped" {
