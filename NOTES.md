@@ -24,6 +24,7 @@
 12. An open duty stays listed until it's assigned, its driver is back, or a load removes it.
 13. Forgetting a driver changes no other driver's duties, absences, debts or hours.
 14. A refused `forget` changes nothing.
+15. Without `--replace`, no load of actual times turns a rostered day into a day off for everyone.
 
 ## Other rules
 - A driver's first sign-on counts as the end of a weekly rest, with nothing owed. To bring in older
@@ -63,6 +64,7 @@
   end that turns out longer may go to a larger debt, in place of the one that was planned there.
 - One driver's duties can't overlap within a file. Across files they're joined, as when a night
   overran into the next rostered duty.
+- If actual times would both empty a rostered day and change a worked duty, the refusal gives the day.
 - A roster's rows for days that have actual times are left out.
 - A roster's end moves back only with `--last`, and never into the days that have actual times.
 - A rest is `undecided` while the roster is too short to tell whether it's the weekly one, or where

@@ -1,6 +1,7 @@
 // All that's kept between runs: the limits, the duties, the absences, and which days have been
 // loaded.
 import bytes { Bytes }
+import time { Date }
 import ./accounts { Account, Horizon }
 import ./calendars { Calendar }
 import ./cover { Verdict }
@@ -8,6 +9,8 @@ import ./limits { Agreement, Limits, hours_text }
 import ./problems { Problem }
 import ./sheets { Sheet }
 import ./spans { Span, Timeline }
+
+part proofs/ledgers
 
 pub data Driver {
   name: Text,
@@ -418,6 +421,16 @@ spec fn takes_actuals(
     and is_replaced(planned_for(was, key), planned_for(now, key), start, end, [])
 }
 
+spec fn empties_no_day(was: Map<Text, Driver>, now: Map<Text, Driver>, calendar: Calendar) -> Bool {
+  every key: Text {
+    every duty in planned_for(was, key) {
+      planned_for(now, key).has(duty)
+        or is_away(was, key, duty.start)
+        or is_day_worked(now, duty.start, calendar)
+    }
+  }
+}
+
 spec fn is_day_worked(drivers: Map<Text, Driver>, minute: Int, calendar: Calendar) -> Bool {
   any key: Text {
     any duty in worked_by(drivers, key) { calendar.date(duty.start) == calendar.date(minute) }
@@ -449,14 +462,8 @@ pub fn Ledger.load_actuals(edit self, sheet: Sheet, now: Int, may_replace: Bool)
   }
 
   // Unless that's asked for, a rostered duty goes only if somebody has worked on its day.
-  claim every key: Text {
-    every duty in planned_for(old @drivers, key) {
-      if succeeds and not may_replace and sheet.keeps_to_its_days() {
-        planned_for(@drivers, key).has(duty)
-          or is_away(@drivers, key, duty.start)
-          or is_day_worked(@drivers, duty.start, (old self).calendar())
-      }
-    }
+  claim if succeeds and not may_replace and sheet.keeps_to_its_days() {
+    empties_no_day(old @drivers, @drivers, (old self).calendar())
   }
 
   // Other limits would change what's owed on every day.
@@ -473,7 +480,10 @@ pub fn Ledger.load_actuals(edit self, sheet: Sheet, now: Int, may_replace: Bool)
 
   refuse_gap(was.horizon.actual_end, days.start, calendar)
   refuse_gap(days.end, was.start, calendar)
-  if not may_replace { @refuse_changes(sheet, days, driver => driver.worked) }
+  if not may_replace {
+    refuse_emptied_days(@drivers, sheet, calendar)
+    @refuse_changes(sheet, days, driver => driver.worked)
+  }
 
   var receipt = Receipt { days, new_drivers: add_drivers(edit @drivers, sheet, days) }
   spec before = @drivers
@@ -498,6 +508,12 @@ pub fn Ledger.load_actuals(edit self, sheet: Sheet, now: Int, may_replace: Bool)
   }
 
   drop_idle_drivers(edit @drivers)
+  prove if not may_replace and sheet.keeps_to_its_days() {
+    empties_no_day(old @drivers, @drivers, calendar)
+  } by {
+    load_empties_no_day(old @drivers, @drivers, sheet, calendar)
+  }
+
   @loaded = Loaded {
     start: min(was.start, days.start),
     horizon: Horizon {
@@ -658,6 +674,44 @@ fn refuse_gap(from: Int, until: Int, calendar: Calendar) {
   if from >= until { return }
   advice = "Load it first, or if nobody works then, include it with --from and --to"
   fail Problem { message: "{calendar.date(from)} would be skipped. {advice}" }
+}
+
+// A mistyped --to would otherwise turn rostered days into rest, which repays debts.
+fn refuse_emptied_days(drivers: Map<Text, Driver>, sheet: Sheet, calendar: Calendar) {
+  claim every _, driver in drivers {
+    if succeeds { keeps_days_worked(sheet, driver, calendar) }
+  }
+
+  worked = sheet.sign_on_dates(calendar)
+  emptied =
+    drivers.filter_map((_, driver) => first_emptied_day(driver, sheet.days, worked, calendar))
+  first = emptied.min() else return
+  harm = "so it would become a day off for everyone"
+  fail Problem {
+    message: "{first} has rostered duties, but none in this file, {harm}. If that's right, add --replace",
+  }
+}
+
+fn first_emptied_day(driver: Driver, days: Span, worked: Set<Date>, calendar: Calendar) -> Date? {
+  claim every duty in driver.planned {
+    if result is none and starts_in(duty, days) and not driver.away.has(duty.start) {
+      worked.has(calendar.date(duty.start))
+    }
+  }
+
+  driver.rostered()
+    .filter(duty => starts_in(duty, days))
+    .map(duty => calendar.date(duty.start))
+    .filter(day => not worked.has(day))
+    .min()
+}
+
+spec fn keeps_days_worked(sheet: Sheet, driver: Driver, calendar: Calendar) -> Bool {
+  every duty in driver.planned {
+    if starts_in(duty, sheet.days) and not driver.away.has(duty.start) {
+      sheet.has_duty_on(calendar.date(duty.start), calendar)
+    }
+  }
 }
 
 // A file that has only some of a day's duties would otherwise turn the others into rest.

@@ -50,7 +50,7 @@ data Revise {
 data Load {
   from: Date?,    // the first day that the file covers, if it has days with no duties
   to: Date?,      // the last day that it covers
-  replace: Bool,  // let it remove or change duties that were loaded for those days
+  replace: Bool,  // let it remove or change worked duties, or leave a rostered day with none
 }
 
 data RosterLoad {

@@ -81,6 +81,23 @@ pub fn Sheet.duties_of(self, key: Str) -> List<Span> {
   driver.duties
 }
 
+pub spec fn Sheet.has_duty_on(self, day: Date, calendar: Calendar) -> Bool {
+  any key: Text {
+    any duty in @listed_for(key) { calendar.date(duty.start) == day }
+  }
+}
+
+pub fn Sheet.sign_on_dates(self, calendar: Calendar) -> Set<Date> {
+  claim every day in result { @has_duty_on(day, calendar) }
+
+  var dates = Set<Date>()
+  for _, driver in @drivers {
+    for duty in driver.duties { dates.add(calendar.date(duty.start)) }
+  }
+
+  dates
+}
+
 fn on_line(line: Int, message: Str) -> Problem { Problem { message: "line {line}: {message}" } }
 
 fn read_duties(text: Str, calendar: Calendar) -> List<Duty> {
