@@ -280,6 +280,50 @@ test "a driver who was saved under two such spellings is read as one" with scena
   })
 }
 
+test "a Turkish name in capitals can't be booked twice" with scenarios {
+  with_example(() => {
+    write_file("may.csv", header + "Yılmaz,2026-05-31,08:00,16:00\n")
+    write_file("capitals.csv", header + "YILMAZ,2026-06-19,08:00,16:00\n")
+    _ = output("actuals may.csv")
+    _ = output("roster capitals.csv")
+    expect_refused(
+      "assign Yılmaz 2026-06-19 09:00 15:00",
+      "Yılmaz can't take it: on duty 2026-06-19 08:00 to 16:00",
+    )
+  })
+}
+
+test "a ledger with two Turkish spellings has one driver, with all that both had" with scenarios {
+  with_example(() => {
+    _ = output("away Bo 2026-06-12 2026-06-12")
+    _ = output("away Bo 2026-06-20 2026-06-21")
+    saved = read_file_bytes("rest-owed.ledger") else panic("there's no ledger")
+    var ledger = bytes.try_decode<Ledger>(saved) else panic("it isn't a ledger")
+    var bo = ledger.drivers.swap_remove("bo") else panic("Bo isn't in it")
+    bo.name = "Yılmaz"
+    ledger.drivers["yılmaz"] = bo
+    write_file("whole", bytes.encode(ledger))
+
+    ledger.drivers["yılmaz"] = ledgers.Driver {
+      name: "Yılmaz",
+      worked: bo.worked.split_off(5),
+      planned: bo.planned.split_off(5),
+      away: spans.Timeline.of(bo.away.spans[..1]),
+    }
+
+    ledger.drivers["yilmaz"] = ledgers.Driver {
+      ..bo,
+      name: "YILMAZ",
+      away: spans.Timeline.of(bo.away.spans[1..]),
+    }
+
+    write_file("rest-owed.ledger", bytes.encode(ledger))
+    for command in ["hours", "absences", "open", "driver YİLMAZ"] {
+      expect output(command) == output("{command} --ledger whole")
+    }
+  })
+}
+
 test "rolling hours are carried forward as days are loaded" with scenarios {
   with_example(() => {
     expect output("hours") == """
