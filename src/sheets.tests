@@ -32,6 +32,51 @@ test "names that look alike are one driver, and those that don't are two" (seed:
   }
 }
 
+fn turkish_upper(name: Str) -> Text { unicode.upper(name.replace("i", "İ")) }
+
+fn turkish_lower(name: Str) -> Text { unicode.lower(name.replace("İ", "i").replace("I", "ı")) }
+
+fn in_every_case(name: Str) -> List<Text> {
+  cased = [unicode.upper(name), unicode.lower(name), turkish_upper(name), turkish_lower(name)]
+  cased.flat_map(each => [unicode.nfc(each), unicode.nfd(each), each])
+}
+
+test "a name is one driver in any case, Turkish or not, whatever letter it has" {
+  for code in u32(0)..0x20000 {
+    letter = Char.of(code) else continue
+    if not unicode.is_upper(letter) and not unicode.is_lower(letter) { continue }
+    for name in ["{letter}a{letter}", unicode.nfd("{letter}a{letter}")] {
+      for typed in in_every_case(name) { expect driver_key(typed) == driver_key(name) }
+    }
+  }
+}
+
+// Each list has the ways to write one letter.
+const letters: List<List<Text>> = [
+  ["i", "I", "İ", "ı", "i\u{307}", "I\u{307}"],
+  ["í", "Í", "ı\u{301}", "İ\u{301}"],
+  ["ị", "Ị", "ı\u{323}", "İ\u{323}"],
+  ["ï", "Ï"],
+  ["î", "Î"],
+  ["z", "Z"],
+  ["ż", "Ż", "z\u{307}"],
+  ["c", "C"],
+  ["ç", "Ç"],
+]
+
+test "two names are one driver just when they have the same letters, with all four i's as one" {
+  var meanings = Map<Text, (Int, Int)>()
+  for first, firsts in letters {
+    for second, seconds in letters {
+      for name in firsts.flat_map(start => seconds.map(end => start + end)) {
+        expect meanings.get_or_insert(driver_key(name), (first, second)) == (first, second)
+      }
+    }
+  }
+
+  expect meanings.size == letters.size * letters.size
+}
+
 test "a spreadsheet's export is read, with its other columns" {
   text = "\u{feff}Date;Route;Driver;Sign_on;Sign_off\r\n2026-06-01;7;Ann;6:00;14:00\r\n"
   expect Sheet.parse(text, Calendar("UTC"), none) == parse("Ann,2026-06-01,06:00,14:00")
