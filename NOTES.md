@@ -25,6 +25,7 @@
 13. Forgetting a driver changes no other driver's duties, absences, debts or hours.
 14. A refused `forget` changes nothing.
 15. Without `--replace`, no load of actual times turns a rostered day into a day off for everyone.
+16. Names that differ only in case, Turkish or not, are one driver.
 
 ## Other rules
 - A driver's first sign-on counts as the end of a weekly rest, with nothing owed. To bring in older
@@ -105,8 +106,10 @@
 - A rest, a working day or a working week is judged by the limits in force when it began. A rolling
   period is judged by those of the duty that starts or ends it.
 - New limits replace any that were to start on or after their day. Backdating them needs `--replace`.
-- Names that differ only in case, in invisible characters, or in the kind and number of spaces
-  between and around their words, are one driver.
+- Names that differ only in invisible characters, or in the kind and number of spaces between and
+  around their words, are one driver too.
+- A ledger that holds two spellings of one name opens with one driver, under the spelling that was
+  loaded first. He has every duty and absence of both, even a duty that both had.
 - Lengths are real time across clock changes. A time that the clocks skip is refused, and one that
   they show twice needs its offset, as in `01:30+01:00`. If they go back over midnight, a duty in the
   repeated time has to be loaded together with the next day. An absence of just a day that they skip

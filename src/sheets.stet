@@ -36,7 +36,21 @@ pub fn driver_key(name: Str) -> Text {
     if not unicode.is_default_ignorable(char) { visible.push_char(char) }
   }
 
-  unicode.name_key(unicode.words(visible).join(" "))
+  with_plain_i(unicode.name_key(unicode.words(visible).join(" ")))
+}
+
+const dot_above: Char = '\u{307}'
+
+// In Turkish, I is the capital of ı, and İ of i, so all four have to be one letter. A key has İ as
+// an i and a dot, and another accent may come between them.
+fn with_plain_i(key: Str) -> Text {
+  var plain = "", is_on_i = false
+  for char in unicode.nfd(key).replace("ı", "i").chars {
+    if unicode.category(char) is not :nonspacing_mark { is_on_i = char == 'i' }
+    if not (is_on_i and char == dot_above) { plain.push_char(char) }
+  }
+
+  unicode.nfc(plain)
 }
 
 // The sheet covers the `stated` days, or else the days that it has duties on.
