@@ -222,6 +222,16 @@ test "breaches prints the worst period for each rolling limit, and says which we
     == ["rostered: 31:00 on duty in 3 days", "worked: 24:00 on duty in 2 days"]
 }
 
+test "a worse breach that was worked doesn't hide one that can still be prevented" {
+  rolling_hours: List<RollingLimit> = [RollingLimit { days: 7, most: hours(60) }]
+  agreement = Agreement { original: Limits { ..usual_limits(), rolling_hours } }
+  horizon = Horizon { actual_end: at(7, 0), roster_end: at(9, 0) }
+  duties = shifts([0, 1, 2, 3, 4, 5], 7, 18) + shifts([7, 8], 8, 17)
+  expect rows_under(breach_list(ledger_of(agreement, horizon, [("Ann", duties)])), "Driver")
+      .map(row => "{row[1]}: {row[2].cut(',').0}")
+    == ["worked: 66:00 on duty in 7 days", "rostered: 65:00 on duty in 7 days"]
+}
+
 // Weekly debts have to be repaid within two days. Bo's day off is six hours short, and his week
 // closes at 05:00 on day 9.
 fn bo_ledger(actual_end: Int, later: List<Span>) -> Ledger {
