@@ -232,6 +232,42 @@ test "a worse breach that was worked doesn't hide one that can still be prevente
     == ["worked: 66:00 on duty in 7 days", "rostered: 65:00 on duty in 7 days"]
 }
 
+fn are_rivals(a: Breach, b: Breach) -> Bool {
+  (a.kind, b.kind) == (:rolling_hours, :rolling_hours)
+    and a.span.minutes() == b.span.minutes()
+    and a.span.overlaps(b.span)
+}
+
+// Picks the worst breach, or the first in a tie, strikes out its rivals, and goes on with the rest.
+fn worst_of(found: [Breach]) -> List<Breach> {
+  worst = found.min_by(breach => -breach.minutes) else return []
+  [worst] + worst_of(found.filter(breach => breach != worst and not are_rivals(breach, worst)))
+}
+
+test "breaches picks among the worked ones and the rostered ones, each as if alone" {
+  var rng = random.new(6), rival_count = 0
+  for _ in 0..1000 {
+    ledger = random_ledger(edit rng)
+    var expected = List<List<Text>>()
+    for driver in ledger.drivers_by_name() {
+      found = ledger.account(driver).breaches
+      with_no_roster = ledger.account(Driver { ..driver, planned: [] }).breaches
+      worked = worst_of(found.filter(breach => with_no_roster.has(breach)))
+      rostered = worst_of(found.filter(breach => not with_no_roster.has(breach)))
+      rival_count += rostered.count(breach => worked.any(other => are_rivals(breach, other)))
+      listed = Set.of(found).keys().filter(breach => worked.has(breach) or rostered.has(breach))
+      for breach in listed.sorted_by(each => (each.span.start, -each.minutes)) {
+        source: Text = if worked.has(breach) { "worked" } else { "rostered" }
+        expected.push([driver.name, source, breach_text(breach, ledger.calendar())])
+      }
+    }
+
+    expect rows_under(breach_list(ledger), "Driver") == expected
+  }
+
+  expect rival_count >= 100
+}
+
 // Weekly debts have to be repaid within two days. Bo's day off is six hours short, and his week
 // closes at 05:00 on day 9.
 fn bo_ledger(actual_end: Int, later: List<Span>) -> Ledger {
