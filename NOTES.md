@@ -26,6 +26,7 @@
 14. A refused `forget` changes nothing.
 15. Without `--replace`, no load of actual times turns a rostered day into a day off for everyone.
 16. Names that differ only in case, Turkish or not, are one driver.
+17. A breach that was already worked never hides a rostered one.
 
 ## Other rules
 - A driver's first sign-on counts as the end of a weekly rest, with nothing owed. To bring in older
@@ -100,9 +101,11 @@
 - `cover` orders drivers by least new debt, then fewest debts affected, then fewest hours in the
   seven days that end with the shift. Those with no rostered duties, or only open ones, are flagged,
   and come last.
-- `breaches` shows only the worst of the overlapping periods that break one rolling limit. A breach
-  is `rostered` if its figures depend on a planned duty, and otherwise `worked`. So a worked breach
-  that the roster makes worse is listed only as `rostered`.
+- A breach is `rostered` if its figures depend on a planned duty, and otherwise `worked`. So a working
+  day or week that's already too long, and that the roster makes longer, is listed only as `rostered`.
+- Of the overlapping periods that break one rolling limit, `breaches` shows the worst `worked` one and
+  the worst `rostered` one, or the earliest in a tie. Limits over the same number of days count as one
+  for this, even if one has replaced the other.
 - A rest, a working day or a working week is judged by the limits in force when it began. A rolling
   period is judged by those of the duty that starts or ends it.
 - New limits replace any that were to start on or after their day. Backdating them needs `--replace`.

@@ -109,14 +109,21 @@ fn overfull_periods(work: Timeline, agreement: Agreement) -> List<Breach> {
   found
 }
 
-// One busy spell overfills many overlapping periods. For a report, this keeps the worst of them.
-pub fn without_repeats(all: [Breach]) -> List<Breach> {
+// One busy spell overfills many overlapping periods. For a report, this keeps the worst of those
+// that were worked, and the worst of the others, which can still be prevented.
+pub fn without_repeats(all: [Breach], worked: Set<Breach>) -> List<Breach> {
+  claim every breach in all { is_shown(breach, result, worked) }
+
+  worst_first = all.sorted_by(breach => -breach.minutes)
   var kept = List<Breach>()
-  for breach in all.sorted_by(breach => -breach.minutes) {
+  for at, breach in worst_first {
+    invariant every done in worst_first[..at] { is_shown(done, kept, worked) }
+
     is_repeat = breach.kind is :rolling_hours and kept.any(other => {
       other.kind is :rolling_hours
         and other.span.overlaps(breach.span)
         and other.span.minutes() == breach.span.minutes()
+        and worked.has(other) == worked.has(breach)
     })
 
     if not is_repeat { kept.push(breach) }
@@ -194,6 +201,16 @@ pub spec fn misses_none(found: [Breach], work: Timeline, agreement: Agreement) -
     and has_long_runs(found, :long_day, work, agreement)
     and has_long_runs(found, :long_week, work, agreement)
     and has_overfull_periods(found, work, agreement)
+}
+
+// It's listed, or an overlapping period of the same length is, which is worked just if this one is.
+spec fn is_shown(breach: Breach, listed: [Breach], worked: Set<Breach>) -> Bool {
+  listed.has(breach) or any other in listed {
+    (breach.kind, other.kind) == (:rolling_hours, :rolling_hours)
+      and other.span.overlaps(breach.span)
+      and other.span.end - other.span.start == breach.span.end - breach.span.start
+      and worked.has(other) == worked.has(breach)
+  }
 }
 
 // Nobody is refused a shift for a breach that isn't one.

@@ -2,7 +2,7 @@ import ./limits { Limits }
 import ./samples { at, hours, shift, shifts, usual_agreement, usual_limits }
 
 fn breaches_of(duties: [Span]) -> List<Breach> {
-  without_repeats(find(Timeline.of(duties), usual_agreement()))
+  without_repeats(find(Timeline.of(duties), usual_agreement()), Set())
 }
 
 fn a_minute_longer(duty: Span) -> Span { Span { start: duty.start, end: duty.end + 1 } }

@@ -475,7 +475,7 @@ pub fn breach_list(ledger: Ledger) -> Text {
   var rows = List<List<Text>>()
   for driver in ledger.drivers_by_name() {
     worked = Set.of(breaches.find(Timeline.of(driver.worked), ledger.agreement))
-    for breach in breaches.without_repeats(ledger.account(driver).breaches) {
+    for breach in breaches.without_repeats(ledger.account(driver).breaches, worked) {
       source: Text = if worked.has(breach) { "worked" } else { "rostered" }
       rows.push([driver.name, source, breach_text(breach, calendar)])
     }

@@ -219,7 +219,11 @@ test "breaches prints the worst period for each rolling limit, and says which we
   expect rows_under(breach_list(ledger), "Driver")
       .map(row => "{row[1]}: {row[2].cut(',').0}")
       .sorted()
-    == ["rostered: 31:00 on duty in 3 days", "worked: 24:00 on duty in 2 days"]
+    == [
+      "rostered: 24:00 on duty in 2 days",
+      "rostered: 31:00 on duty in 3 days",
+      "worked: 24:00 on duty in 2 days",
+    ]
 }
 
 test "a worse breach that was worked doesn't hide one that can still be prevented" {
