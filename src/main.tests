@@ -491,6 +491,66 @@ test "missed and open weeks are reported, on a roster whose end was moved back" 
   })
 }
 
+// Ann has worked 66:00 in six days. Yılmaz is owed an hour, and the ordinary rests are about to
+// rise.
+test "due allows for limits that are about to rise, in a week with Turkish names" with scenarios {
+  scenarios.run(main, autostart: false, () => {
+    set_clock("2026-06-12T08:00:00Z")
+    write_file("limits.json", limits_json)
+    write_file("new.json", limits_json.replace("11:00", "12:00").replace("45:00", "48:00"))
+    write_file(
+      "actuals.csv",
+      header
+        + rows("Ann", 6, [1, 2, 3, 4, 5, 6], "07:00,18:00")
+        + "Yılmaz,2026-06-06,14:00,22:00\nYılmaz,2026-06-07,08:00,21:00\n"
+        + "Çelik,2026-06-07,09:00,17:00\n",
+    )
+    write_file(
+      "roster.csv",
+      header
+        + rows("Ann", 6, [8, 9], "08:00,17:00")
+        + rows("YILMAZ", 6, [8, 9], "08:00,21:00")
+        + rows("ÇELİK", 6, [8, 9], "09:00,17:00"),
+    )
+    write_file(
+      "monday.csv",
+      header
+        + rows("Ann", 6, [8], "08:00,17:00")
+        + rows("Yilmaz", 6, [8], "08:00,21:00")
+        + rows("Çelik", 6, [8], "09:00,17:00"),
+    )
+    heading = "Actual times to 2026-06-07, roster to 2026-06-09.\n\n"
+    monday = "actuals monday.csv --from 2026-06-08 --to 2026-06-09"
+    expect output("init limits.json --zone Europe/London") == "Started rest-owed.ledger.\n"
+    expect output("actuals actuals.csv")
+      == "Loaded actual times for 2026-06-01 to 2026-06-07: 9 duties.\nNew drivers: Ann, Yılmaz, Çelik\n"
+    expect output("limits new.json --from 2026-06-10")
+      == "The new limits apply from 2026-06-10 on.\n"
+    expect output("roster roster.csv")
+      == "Loaded the roster for 2026-06-08 to 2026-06-09: 6 duties.\n"
+    expect_refused(
+      monday,
+      "2026-06-09 has rostered duties, but none in this file, so it would become a day off for everyone. If that's right, add --replace",
+    )
+    expect output("breaches") == heading + """
+      Driver  As        Breach
+      Ann     worked    66:00 on duty in 7 days, over the limit of 60:00 (2026-05-30 18:00 to 2026-06-06 18:00)
+      Ann     rostered  65:00 on duty in 7 days, over the limit of 60:00 (2026-06-01 17:00 to 2026-06-08 17:00)
+
+      """
+    expect output("due") == heading + """
+      Driver  By                Needs
+      Yılmaz  2026-06-12 14:00  to begin a weekly rest
+      Çelik   2026-06-13 09:00  to begin a weekly rest
+      Ann     2026-06-14 08:00  to begin a weekly rest
+      Yılmaz  2026-06-14 08:00  1:00 back, in a daily rest of 13:00 or a weekly one of 49:00
+
+      """
+    expect output("{monday} --replace")
+      == "Loaded actual times for 2026-06-08 to 2026-06-09: 3 duties.\n"
+  })
+}
+
 const example_heading = "Actual times to 2026-06-10, roster to 2026-06-18.\n\n"
 
 fn absence_rows(options: Str = "") -> List<Text> {
