@@ -3,7 +3,7 @@ import random
 import ./accounts { Horizon }
 import ./ledgers { Loaded }
 import ./limits { RestRule, RollingLimit }
-import ./rosters { random_agreement, random_duties }
+import ./rosters { limits_at, pick, random_agreement, random_duties, random_limits }
 import ./samples { at, hours, shift, shifts, usual_agreement, usual_limits }
 
 fn ledger_of(agreement: Agreement, horizon: Horizon, duties: [(Text, List<Span>)]) -> Ledger {
@@ -206,6 +206,47 @@ test "due, hours and cover go by revised limits" {
   expect rolling_hours(ledger).lines()[2..4]
     == ["Driver  Last 2 days (limit 30:00)", "Ann     21:00"]
   expect candidates(ledger, shift(2, 8, 13)).contains("The roster ends too soon")
+}
+
+// Tries every minute at which the rest could begin. No limits start after `last_revised`.
+fn expected_advice(debt: Debt, driver: Driver, ledger: Ledger) -> Text {
+  now = ledger.horizon().actual_end
+  first = driver.worked.last()?.end else now
+  last_revised = ledger.agreement.revisions.last()?.from else 0
+  var daily = 0, weekly = 0
+  for minute in first..=max(first, last_revised) {
+    if minute > first and minute >= debt.deadline and debt.deadline > now { break }
+    rules = limits_at(ledger.agreement, minute)
+    daily = max(daily, rules.daily_rest.ordinary.minutes + debt.minutes)
+    weekly = max(weekly, rules.weekly_rest.ordinary.minutes + debt.minutes)
+  }
+
+  "daily rest of {hours_text(daily)} or a weekly one of {hours_text(weekly)}"
+}
+
+test "due asks for the least that repays a debt, whenever the rest begins" {
+  set_time_limit(120s)
+  var rng = random.new(7), seen = Map<(Bool, Bool), Int>()
+  for _ in 0..1000 {
+    var ledger = random_ledger(edit rng)
+    ledger.drivers.retain((key, _) => key == "ann")
+    (ann, now) = (ledger.driver("Ann"), ledger.horizon().actual_end)
+
+    // New limits start within a minute of a time that decides whether they count.
+    moments = ledger.account(ann).debts.last_items(3).map(debt => debt.deadline)
+      + [now, ann.worked.last()?.end else now]
+    ledger.agreement.revise(pick(edit rng, moments) + rng.between(-1, 1), random_limits(edit rng))
+
+    owed = ledger.account(ann).pressing_debts(now + 7 * 24 * 60)
+    rows = rows_under(time_off(ledger, 7), "Driver").filter(row => row[2].contains(" back"))
+    expect rows.size == owed.size
+    for at, debt in owed {
+      expect rows[at][2].contains(expected_advice(debt, ann, ledger))
+      seen.increment((debt.deadline <= now, ann.worked.is_empty()))
+    }
+  }
+
+  expect seen.size == 3 and seen.values().all(count => count >= 5)
 }
 
 test "breaches prints the worst period for each rolling limit, and says which were worked" {
