@@ -108,6 +108,10 @@
   for this, even if one has replaced the other.
 - A rest, a working day or a working week is judged by the limits in force when it began. A rolling
   period is judged by those of the duty that starts or ends it.
+- The daily and weekly rests that `due` asks for are each the debt plus the longest such ordinary rest
+  among the limits that are in force at the driver's last worked sign-off, or that start after it and
+  before the deadline. Once the deadline has passed, all later limits count. For a driver who has
+  worked no duty, the end of the actual times stands in for that sign-off.
 - New limits replace any that were to start on or after their day. Backdating them needs `--replace`.
 - Names that differ only in invisible characters, or in the kind and number of spaces between and
   around their words, are one driver too.

@@ -84,27 +84,35 @@ pub fn Agreement.revise(edit self, from: Int, take limits: Limits) {
   @revisions.push(Revision { from, limits })
 }
 
-// Returns the most minutes that an ordinary weekly rest has to last, if it begins between these
-// two.
+// Returns the most minutes that an ordinary rest has to last, if it begins between these two.
+pub fn Agreement.longest_rest(self, first: Int, last: Int, rule: fn(Limits) -> RestRule) -> Int {
+  claim every minute in first..=last { rule(@at(minute)).ordinary.minutes <= result }
+  claim result == rule(@at(first)).ordinary.minutes or any revision in @revisions {
+    first < revision.from <= last and result == rule(revision.limits).ordinary.minutes
+  }
+
+  var longest = Int(rule(@at(first)).ordinary.minutes)
+  for at, revision in @revisions {
+    invariant longest >= rule(@at(first)).ordinary.minutes
+    invariant every seen in @revisions[..at] {
+      if first < seen.from <= last { rule(seen.limits).ordinary.minutes <= longest }
+    }
+
+    if first < revision.from <= last {
+      longest = max(longest, rule(revision.limits).ordinary.minutes)
+    }
+  }
+
+  longest
+}
+
 pub fn Agreement.longest_weekly_rest(self, first: Int, last: Int) -> Int {
   claim every minute in first..=last { @at(minute).weekly_rest.ordinary.minutes <= result }
   claim result == @at(first).weekly_rest.ordinary.minutes or any revision in @revisions {
     first < revision.from <= last and result == revision.limits.weekly_rest.ordinary.minutes
   }
 
-  var longest = Int(@at(first).weekly_rest.ordinary.minutes)
-  for at, revision in @revisions {
-    invariant longest >= @at(first).weekly_rest.ordinary.minutes
-    invariant every seen in @revisions[..at] {
-      if first < seen.from <= last { seen.limits.weekly_rest.ordinary.minutes <= longest }
-    }
-
-    if first < revision.from <= last {
-      longest = max(longest, revision.limits.weekly_rest.ordinary.minutes)
-    }
-  }
-
-  longest
+  @longest_rest(first, last, limits => limits.weekly_rest)
 }
 
 // A gap between duties is either a rest, or a break in a split shift.

@@ -200,12 +200,17 @@ fn debt_needs(
   proved require until >= account.horizon.actual_end
   claim shows_overdue(result, driver, account)
 
-  rules = agreement.at(account.horizon.actual_end)
+  now = account.horizon.actual_end
+  last_sign_off = driver.worked.map(duty => duty.end).max() else now
   account.pressing_debts(until).map(debt => Need {
     driver: driver.name,
     deadline: debt.deadline,
     is_overdue: account.status(debt) is :overdue,
-    description: repayment_advice(debt, rules, calendar),
+    description: repayment_advice(
+      debt,
+      rests_to_repay(debt, agreement, last_sign_off, now),
+      calendar,
+    ),
   })
 }
 
@@ -222,9 +227,26 @@ fn weekly_needs(driver: Driver, account: Account, agreement: Agreement, until: I
   })
 }
 
-fn repayment_advice(debt: Debt, rules: Limits, calendar: Calendar) -> Text {
-  daily = hours_text(rules.daily_rest.ordinary.minutes + debt.minutes)
-  weekly = hours_text(rules.weekly_rest.ordinary.minutes + debt.minutes)
+data RestMinutes { daily: Int, weekly: Int }
+
+// A rest is judged by the limits in force when it begins. The one that repays the debt may be under
+// way already, or may begin under any limits that are to come.
+fn rests_to_repay(debt: Debt, agreement: Agreement, last_sign_off: Int, now: Int) -> RestMinutes {
+  claim every start in last_sign_off..Int.max_value() {
+    if start < debt.deadline or debt.deadline <= now {
+      result.daily - agreement.at(start).daily_rest.ordinary.minutes >= debt.minutes
+        and result.weekly - agreement.at(start).weekly_rest.ordinary.minutes >= debt.minutes
+    }
+  }
+
+  last_start = if debt.deadline <= now { Int.max_value() } else { debt.deadline - 1 }
+  daily = agreement.longest_rest(last_sign_off, last_start, rules => rules.daily_rest)
+  weekly = agreement.longest_rest(last_sign_off, last_start, rules => rules.weekly_rest)
+  RestMinutes { daily: daily + debt.minutes, weekly: weekly + debt.minutes }
+}
+
+fn repayment_advice(debt: Debt, needed: RestMinutes, calendar: Calendar) -> Text {
+  (daily, weekly) = (hours_text(needed.daily), hours_text(needed.weekly))
   advice = "{hours_text(debt.minutes)} back, in a daily rest of {daily} or a weekly one of {weekly}"
   block = debt.repayment else return advice
   "{advice} (planned late, for {calendar.date(block.start)})"
