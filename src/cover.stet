@@ -47,7 +47,8 @@ pub fn assess(
   assess_against(before, duties, shift, away, agreement, horizon)
 }
 
-// Judges each shift alone, but works out the account without it only once.
+// Judges each shift alone, but works out the account without it only once. Each shift still costs
+// several passes over all of the duties, so none may be given twice.
 pub fn assess_each(
   duties: [Span],
   shifts: [Span],
@@ -55,6 +56,7 @@ pub fn assess_each(
   agreement: Agreement,
   horizon: Horizon,
 ) -> List<Verdict> {
+  proved require shifts.all_distinct(shift => shift)
   claim result.size == shifts.size
   claim every at, shift in shifts {
     assess(duties, shift, away, agreement, horizon) returns _

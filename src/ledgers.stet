@@ -266,6 +266,7 @@ pub fn Ledger.assess(self, driver: Driver, shift: Span) -> Verdict {
 }
 
 pub fn Ledger.assess_each(self, driver: Driver, shifts: [Span]) -> List<Verdict> {
+  proved require shifts.all_distinct(shift => shift)
   claim if succeeds {
     result.size == shifts.size and every at, shift in shifts {
       @assess(driver, shift) returns verdict and result[at] == verdict

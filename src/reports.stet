@@ -425,6 +425,7 @@ pub fn open_list(ledger: Ledger) -> Text {
 // Returns the drivers who can take each shift, best first, as `choices` does for one. It goes
 // driver by driver, since that shares half of the work among the shifts.
 fn able_for_each(ledger: Ledger, shifts: [Span]) -> List<List<Candidate>> {
+  proved require shifts.all_distinct(shift => shift)
   claim if succeeds {
     result.size == shifts.size
       and every at, shift in shifts { are_suggested(result[at], ledger, shift) }
