@@ -408,15 +408,16 @@ fn candidate_cells(candidate: Candidate) -> List<Text> {
 pub fn open_list(ledger: Ledger) -> Text {
   calendar = ledger.calendar()
   open_duties = ledger.open_duties()
-  var rows = List<List<Text>>()
-  for at, able in able_for_each(ledger, open_duties.map(open => open.shift)) {
-    best = if able.is_empty() {
-      "nobody"
-    } else {
-      able.first_items(3).map(each => each.name).join(", ")
-    }
+  shifts = Set.of(open_duties.map(open => open.shift)).keys()
+  var best = Map<Span, Text>()
+  for at, able in able_for_each(ledger, shifts) {
+    names = able.first_items(3).map(each => each.name)
+    best[shifts[at]] = if names.is_empty() { "nobody" } else { names.join(", ") }
+  }
 
-    rows.push([calendar.span_text(open_duties[at].shift), open_duties[at].driver, best])
+  var rows = List<List<Text>>()
+  for open in open_duties {
+    rows.push([calendar.span_text(open.shift), open.driver, best[open.shift]])
   }
 
   heading(ledger) + table_text(["Open duty", "Away", "Can take it"], rows, "No duty is open.")

@@ -385,6 +385,19 @@ test "open prints each open duty in order, with the first three drivers that cov
   expect seen.size == 5 and seen.values().all(count => count >= 20)
 }
 
+test "open duties with the same times each have a row, and a longer one is judged apart" {
+  horizon = Horizon { actual_end: at(1, 0), roster_end: at(7, 0) }
+  var ledger = ledger_of(usual_agreement(), horizon, [
+    ("Ann", [shift(2, 8, 12)]),
+    ("Bo", [shift(2, 8, 16)]),
+    ("Cy", [shift(2, 8, 12)]),
+    ("Dee", [shift(2, 14, 18)]),
+  ])
+  for name in ["Ann", "Bo", "Cy"] { ledger.add_absence(name, shift(2, 0, 24), false) }
+  expect rows_under(open_list(ledger), "Open duty").map(row => row[1..].join("|"))
+    == ["Ann|Dee", "Bo|nobody", "Cy|Dee"]
+}
+
 test "a driver's reports are as if her open duties had never been rostered" {
   var rng = random.new(5)
   for _ in 0..200 {
