@@ -1,6 +1,6 @@
 // Finds where a driver's duties break a limit.
 import ./limits { Agreement, Hours, RollingLimit }
-import ./spans { Span, Timeline, minutes_per_day }
+import ./spans { Span, Tally, Timeline, minutes_per_day }
 
 part proofs/breaches
 
@@ -91,14 +91,15 @@ fn overfull_periods(work: Timeline, agreement: Agreement) -> List<Breach> {
   claim has_overfull_periods(result, work, agreement)
   claim every breach in result { is_real(breach, work, agreement) }
 
+  tally = Tally.of(work)
   var found = List<Breach>()
-  for duty in work.spans {
+  for at, duty in work.spans {
     for rule in agreement.at(duty.start).rolling_hours {
       length = Int(rule.days) * minutes_per_day
       ending = Span { start: duty.end - length, end: duty.end }
       starting = Span { start: duty.start, end: duty.start + length }
       for span in [ending, starting] {
-        minutes = work.minutes_within(span)
+        minutes = tally.minutes_within(span, at)
         if minutes > rule.most.minutes {
           found.push(Breach { kind: :rolling_hours, span, minutes, limit: rule.most })
         }

@@ -271,3 +271,52 @@ pub fn Timeline.minutes_within(self, window: Span) -> Int {
   proof counts_free(self, window.start, counted_to, window.end)
   total
 }
+
+// A timeline with its running totals, for measuring a window around every one of its spans.
+pub type Tally { pub readonly work: Timeline, before: List<Int> }
+  claim @before.size == @work.spans.size
+  claim every at, span in @work.spans { @before[at] == @work.count_before(span.start) }
+
+spec fn Timeline.count_before(self, minute: Int) -> Int {
+  first = @spans.first() else return 0
+  @count_on_duty(first.start, max(first.start, minute))
+}
+
+pub fn Tally.of(work: Timeline) -> Tally {
+  claim result.work == work
+
+  var before = List<Int>(), total = 0
+  for at, span in work.spans {
+    invariant before.size == at
+    invariant every done in 0..at { before[done] == work.count_before(work.spans[done].start) }
+    invariant at == work.spans.size or total == work.count_before(work.spans[at].start)
+
+    before.push(total)
+    total += span.minutes()
+    proof counts_past(work, at, work.spans.get(at + 1)?.start else span.end)
+  }
+
+  Tally { work, before }
+}
+
+// It's quickest if the span at `near` is in the window.
+pub fn Tally.minutes_within(self, window: Span, near: Int) -> Int {
+  proved require 0 <= near < @work.spans.size
+  claim result == @work.count_on_duty(window.start, window.end)
+
+  proof counts_between(@work, window.start, window.end)
+  @minutes_before(window.end, near) - @minutes_before(window.start, near)
+}
+
+fn Tally.minutes_before(self, minute: Int, near: Int) -> Int {
+  proved require 0 <= near < @work.spans.size
+  claim result == @work.count_before(minute)
+
+  spans = @work.spans
+  if minute <= spans[0].start { return 0 }
+  var at = near
+  while spans[at].start > minute { at -= 1 }
+  while at + 1 < spans.size and spans[at + 1].start <= minute { at += 1 }
+  proof counts_past(@work, at, minute)
+  @before[at] + (min(minute, spans[at].end) - spans[at].start)
+}

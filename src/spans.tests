@@ -19,5 +19,9 @@ test "each minute of work in a window counts once" (pairs: List<(u8, u8)>, start
     if duties.any(duty => duty.start <= minute < duty.end) { expected += 1 }
   }
 
-  expect Timeline.of(duties).minutes_within(window) == expected
+  work = Timeline.of(duties)
+  expect work.minutes_within(window) == expected
+  for near in 0..work.spans.size {
+    expect Tally.of(work).minutes_within(window, near) == expected
+  }
 }

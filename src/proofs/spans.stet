@@ -21,6 +21,33 @@ proof fn counts_busy(work: Timeline, start: Int, middle: Int, end: Int) {
   claim work.count_on_duty(start, end) == work.count_on_duty(start, middle) + end - middle
 }
 
+// The minute is in the span at `at`, or in the time off after it.
+proof fn counts_past(work: Timeline, at: Int, minute: Int) {
+  require 0 <= at < work.spans.size and work.spans[at].start <= minute
+  require at + 1 == work.spans.size or minute <= work.spans[at + 1].start
+  claim work.count_before(minute)
+    == work.count_before(work.spans[at].start)
+      + min(minute, work.spans[at].end)
+      - work.spans[at].start
+
+  (first, span) = (work.spans[0], work.spans[at])
+  counts_busy(work, first.start, span.start, min(minute, span.end))
+  counts_free(work, first.start, min(minute, span.end), minute)
+}
+
+proof fn counts_between(work: Timeline, start: Int, end: Int) {
+  require start <= end and work.spans.size > 0
+  claim work.count_on_duty(start, end) == work.count_before(end) - work.count_before(start)
+
+  first = work.spans[0].start
+  if first <= start {
+    counts_split(work, first, start, end)
+  } else {
+    counts_free(work, start, start, min(first, end))
+    counts_split(work, start, min(first, end), end)
+  }
+}
+
 // A period that overlaps a spell on duty can be slid until it holds all of that spell, and starts
 // at a sign-on or ends at a sign-off, without losing any work.
 pub proof fn fullest_period(work: Timeline, spell: Span, start: Int, length: Int) {
