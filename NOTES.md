@@ -1,13 +1,7 @@
 # Notes
 
 ## Open questions
-- May `forget` write off an overdue debt? Its ticket removes any driver who's off the roster, but
-  SPEC.md and rule 6 keep an overdue debt visible until it's settled, and the ticket doesn't mention
-  them. For now the rule wins, and `forget` refuses that driver. It matters most for one who's recorded
-  as away for ever, since his debts are never repaid. After `back`, his time off settles them, and he
-  can be forgotten, though he can be offered shifts meanwhile.
-- Should a debt that isn't overdue yet stop `forget` too? For now it goes with the driver's duties,
-  as the ticket's words have it, and nothing warns of that.
+None.
 
 ## Rules that must always hold
 1. Every shortened rest is remembered as a debt of exactly the missing time.
@@ -50,7 +44,8 @@
 - No load changes an absence, so a driver who has one stays in the ledger, even with no duties. One
   who's left with neither goes at the next load.
 - `forget` is refused for a debt that's OVERDUE, or that's repaid late and is still only `taken`. It
-  gives the one with the earliest deadline. A duty on the roster is given before any debt.
+  gives the one with the earliest deadline. A duty on the roster is given before any debt. So it never
+  writes off an overdue debt. Other debts go with the driver, and nothing warns of that.
 - After `back`, the duties that are still open on those days are the driver's again, even if they
   break a limit.
 - `assign` takes an open duty off its driver only if the times are exactly the same, and takes only
