@@ -93,16 +93,31 @@ fn overfull_periods(work: Timeline, agreement: Agreement) -> List<Breach> {
 
   tally = Tally.of(work)
   var found = List<Breach>()
-  for at, duty in work.spans {
-    for rule in agreement.at(duty.start).rolling_hours {
-      length = Int(rule.days) * minutes_per_day
-      ending = Span { start: duty.end - length, end: duty.end }
-      starting = Span { start: duty.start, end: duty.start + length }
-      for span in [ending, starting] {
-        minutes = tally.minutes_within(span, at)
-        if minutes > rule.most.minutes {
-          found.push(Breach { kind: :rolling_hours, span, minutes, limit: rule.most })
-        }
+  for at in 0..work.spans.size {
+    invariant every done in work.spans[..at] { has_periods_around(found, done, work, agreement) }
+
+    found += overfull_around(at, tally, agreement)
+  }
+
+  found
+}
+
+// Measures the periods that end or start with the duty at `at`.
+fn overfull_around(at: Int, tally: Tally, agreement: Agreement) -> List<Breach> {
+  proved require 0 <= at < tally.work.spans.size
+  claim has_periods_around(result, tally.work.spans[at], tally.work, agreement)
+  claim every breach in result { is_real(breach, tally.work, agreement) }
+
+  duty = tally.work.spans[at]
+  var found = List<Breach>()
+  for rule in agreement.at(duty.start).rolling_hours {
+    length = Int(rule.days) * minutes_per_day
+    ending = Span { start: duty.end - length, end: duty.end }
+    starting = Span { start: duty.start, end: duty.start + length }
+    for span in [ending, starting] {
+      minutes = tally.minutes_within(span, at)
+      if minutes > rule.most.minutes {
+        found.push(Breach { kind: :rolling_hours, span, minutes, limit: rule.most })
       }
     }
   }
@@ -188,13 +203,20 @@ spec fn has_period(found: [Breach], work: Timeline, start: Int, end: Int, most: 
   work.count_on_duty(start, end) <= most.minutes or has_breach(found, :rolling_hours, start, end)
 }
 
-spec fn has_overfull_periods(found: [Breach], work: Timeline, agreement: Agreement) -> Bool {
-  every duty in work.spans {
-    every rule in agreement.at(duty.start).rolling_hours {
-      has_period(found, work, duty.start, duty.start + rule.days * 24 * 60, rule.most)
-        and has_period(found, work, duty.end - rule.days * 24 * 60, duty.end, rule.most)
-    }
+spec fn has_periods_around(
+  found: [Breach],
+  duty: Span,
+  work: Timeline,
+  agreement: Agreement,
+) -> Bool {
+  every rule in agreement.at(duty.start).rolling_hours {
+    has_period(found, work, duty.start, duty.start + rule.days * 24 * 60, rule.most)
+      and has_period(found, work, duty.end - rule.days * 24 * 60, duty.end, rule.most)
   }
+}
+
+spec fn has_overfull_periods(found: [Breach], work: Timeline, agreement: Agreement) -> Bool {
+  every duty in work.spans { has_periods_around(found, duty, work, agreement) }
 }
 
 pub spec fn misses_none(found: [Breach], work: Timeline, agreement: Agreement) -> Bool {
