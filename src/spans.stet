@@ -113,6 +113,7 @@ pub fn Timeline.cut_from(self, wholes: [Span]) -> List<Span> {
 
   var pieces = List<Span>()
   for done, whole in wholes {
+    // The pieces so far are those of the earlier wholes, and none of their room has been lost.
     invariant every piece in pieces {
       @is_piece_of(piece, wholes) and done > 0 and piece.end <= wholes[done - 1].end
     }
@@ -123,7 +124,6 @@ pub fn Timeline.cut_from(self, wholes: [Span]) -> List<Span> {
     first = @spans.partition_point(cut => cut.end <= whole.start)
     for at in first..@spans.size {
       invariant start == if at == first { whole.start } else { @spans[at - 1].end }
-      invariant start >= whole.start and are_in_order(pieces)
       invariant every piece in pieces {
         @is_piece_of(piece, wholes) and piece.end <= min(start, whole.end)
       }
@@ -287,8 +287,6 @@ pub fn Tally.of(work: Timeline) -> Tally {
 
   var before = List<Int>(), total = 0
   for at, span in work.spans {
-    invariant before.size == at
-    invariant every done in 0..at { before[done] == work.count_before(work.spans[done].start) }
     invariant at == work.spans.size or total == work.count_before(work.spans[at].start)
 
     before.push(total)

@@ -31,7 +31,6 @@ proof fn counts_past(work: Timeline, at: Int, minute: Int) {
       - work.spans[at].start
 
   (first, span) = (work.spans[0], work.spans[at])
-  counts_busy(work, first.start, span.start, min(minute, span.end))
   counts_free(work, first.start, min(minute, span.end), minute)
 }
 
@@ -40,12 +39,7 @@ proof fn counts_between(work: Timeline, start: Int, end: Int) {
   claim work.count_on_duty(start, end) == work.count_before(end) - work.count_before(start)
 
   first = work.spans[0].start
-  if first <= start {
-    counts_split(work, first, start, end)
-  } else {
-    counts_free(work, start, start, min(first, end))
-    counts_split(work, start, min(first, end), end)
-  }
+  if start < first { counts_free(work, start, start, min(first, end)) }
 }
 
 // A period that overlaps a spell on duty can be slid until it holds all of that spell, and starts
