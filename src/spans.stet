@@ -287,6 +287,9 @@ pub fn Tally.of(work: Timeline) -> Tally {
 
   var before = List<Int>(), total = 0
   for at, span in work.spans {
+    // Each earlier span has its total, and `total` is this one's.
+    invariant before.size == at
+    invariant every done in 0..at { before[done] == work.count_before(work.spans[done].start) }
     invariant at == work.spans.size or total == work.count_before(work.spans[at].start)
 
     before.push(total)
