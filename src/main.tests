@@ -907,6 +907,105 @@ test "the last driver can be forgotten, and the days and limits stay" with scena
   })
 }
 
+const export_csv = """
+  Date;Route;Driver;Sign_on;Sign_off
+  2026-10-18;7;Di;22:00;06:00
+  2026-10-19;7;Bo;14:00;22:00
+  2026-10-19;7;Cy;8:00;16:00
+  2026-10-20;7;Bo;7:00;15:00
+  2026-10-20;7;Cy;8:00;16:00
+  2026-10-21;7;Ann;6:00;10:00
+  2026-10-21;7;Ann;14:00;18:00
+  2026-10-21;7;Cy;8:00;16:00
+  2026-10-22;7;Ann;6:00;10:00
+  2026-10-22;7;Ann;14:00;18:00
+  2026-10-22;7;Cy;8:00;16:00
+  2026-10-23;7;Ann;6:00;14:00
+  2026-10-23;7;Bo;8:00;16:00
+  2026-10-23;7;Cy;8:00;16:00
+  2026-10-24;7;Ann;13:00;21:00
+  2026-10-24;7;Bo;22:00;6:00
+  2026-10-24;7;Cy;8:00;16:00
+  2026-10-25;7;Ann;6:30;15:00
+  2026-10-25;7;Cy;4:00;6:00
+
+  """
+
+const export_heading = "Actual times to 2026-10-25, no roster beyond.\n\n"
+
+// A spreadsheet's export is loaded, for the week in which the clocks went back. Bo's two days away
+// were recorded afterward.
+fn with_export(scene: fn()) {
+  scenarios.run(main, autostart: false, () => {
+    set_clock("2026-10-26T08:00:00Z")
+    write_file("limits.json", limits_json)
+    write_file("export.csv", export_csv.replace("\n", "\r\n"))
+    expect output("init limits.json --zone Europe/London") == "Started rest-owed.ledger.\n"
+    expect output("actuals export.csv")
+      == "Loaded actual times for 2026-10-18 to 2026-10-25: 19 duties.\nNew drivers: Ann, Bo, Cy, Di\n"
+    expect output("away Bo 2026-10-21 2026-10-22 --replace")
+      == "Bo is away 2026-10-21 to 2026-10-22.\n"
+    scene()
+  })
+}
+
+test "a backdated absence is listed with --all" with scenarios {
+  with_export(() => {
+    expect output("absences --all") == export_heading + """
+      Driver  First day   Last day
+      Bo      2026-10-21  2026-10-22
+
+      """
+  })
+}
+
+test "rolling hours are real time across a clock change" with scenarios {
+  with_export(() => {
+    expect output("hours") == export_heading + """
+      Driver  Last 7 days (limit 60:00)  Last 14 days (limit 120:00)
+      Ann     40:30                      40:30
+      Bo      33:00                      33:00
+      Cy      50:00                      50:00
+      Di      5:00                       8:00
+
+      """
+  })
+}
+
+test "a statement shows a repayment that waited for an absence to end" with scenarios {
+  with_export(() => {
+    expect output("driver bo") == export_heading + """
+      Bo's rest                             Length  Kind       Requires  Short by  Repays
+      2026-10-19 22:00 to 2026-10-20 07:00  9:00    daily      11:00     2:00
+      2026-10-20 15:00 to 2026-10-23 08:00  65:00   weekly     45:00               2:00
+      2026-10-23 16:00 to 2026-10-24 22:00  30:00   undecided  45:00
+      2026-10-25 06:00 to 2026-10-26 00:00  18:00   undecided  45:00
+
+      Owed  For the rest from         Due by            Status  Repayment
+      2:00  2026-10-19 22:00 (daily)  2026-10-27 06:00  taken   2026-10-23 00:00 to 02:00
+
+      """
+  })
+}
+
+test "due --days says who has to begin or complete a weekly rest by then" with scenarios {
+  with_export(() => {
+    expect output("due --days 2") == export_heading + """
+      Driver  By                Needs
+      Cy      2026-10-26 06:00  to stay off until then, to complete a weekly rest
+      Ann     2026-10-27 05:00  to begin a weekly rest
+
+      """
+  })
+}
+
+test "limits prints the limits as JSON" with scenarios {
+  with_export(() => {
+    json = `{"daily_rest":{"ordinary":"11:00","shortest":"9:00","repay_within_days":7},"weekly_rest":{"ordinary":"45:00","shortest":"24:00","repay_within_days":14},"longest_split_break":"4:00","longest_working_day":"13:00","longest_working_week":"144:00","rolling_hours":[{"days":7,"most":"60:00"},{"days":14,"most":"120:00"}]}`
+    expect output("limits") == "From the start:\n{json}\n"
+  })
+}
+
 // Ann worked on 10 June, and is rostered for the next day.
 const ledger_before_absences = """
   hMcloMa11iv3gvRhkpobwPHEAYKzCbATGwD9xAEbYPfEAWJDYW5ug98weuiv7kNBbm6hAiQf9GEbXPvEARtA+cQB

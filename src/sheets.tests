@@ -125,6 +125,13 @@ test "a duty outside the stated days is refused" {
   }) fails Problem { message: "line 2: 2026-06-01 is outside --from and --to" }
 }
 
+test "a sheet can't reach the last day that can be written" {
+  expect parse("Ann,9999-12-30,06:00,14:00").days.minutes() == 24 * 60
+  expect parse("Ann,9999-12-31,06:00,14:00") fails Problem {
+    message: "9999-12-31 is too far in the future",
+  }
+}
+
 test "a damaged file doesn't panic" (position: u16, new_byte: u8?) {
   var input = concat([header, "Ann,2026-10-24,22:00,01:30+01:00\n\"B,o\",2026-10-25,6:00,14:00\n"])
   index = Int(position) % input.size
