@@ -25,21 +25,35 @@ fn expect_refused(command: Str, message: Str) {
   expect read_file_bytes("rest-owed.ledger") == saved
 }
 
-fn set_clock(text: Str) {
-  moment = time.parse(text) else panic("not a time")
-  move_clock(moment - Moment.from_ms(checkpoint().at))
+fn set_today(date: Str) {
+  morning = time.parse("{date}T08:00:00Z") else panic("not a date")
+  move_clock(morning - Moment.from_ms(checkpoint().at))
+}
+
+fn saved_ledger() -> Ledger {
+  saved = read_file_bytes("rest-owed.ledger") else panic("there's no ledger")
+  bytes.try_decode<Ledger>(saved) else panic("it isn't a ledger")
+}
+
+data Depot { today: Text, zone: Text = "Europe/London", limits: Text = limits_json }
+
+// Every scene starts here, just after `init`.
+fn with_new_ledger(depot: Depot, scene: fn()) {
+  scenarios.run(main, autostart: false, () => {
+    set_today(depot.today)
+    write_file("limits.json", depot.limits)
+    expect output("init limits.json --zone {depot.zone}") == "Started rest-owed.ledger.\n"
+    scene()
+  })
 }
 
 // The example is loaded, and it's the morning of 12 June. Thursday's times are ready to load.
 fn with_example(scene: fn()) {
-  scenarios.run(main, autostart: false, () => {
-    set_clock("2026-06-12T08:00:00Z")
-    write_file("limits.json", limits_json)
+  with_new_ledger(Depot { today: "2026-06-12" }, () => {
     write_file("actuals.csv", actuals_csv)
     write_file("roster.csv", roster_csv)
     write_file("thursday.csv", header + "Ann,2026-06-11,06:00,19:00\nBo,2026-06-11,08:00,19:45\n")
     write_file("later.csv", header + "Ann,2026-06-19,10:00,18:00\n")
-    expect output("init limits.json --zone Europe/London") == "Started rest-owed.ledger.\n"
     expect output("actuals actuals.csv")
       == "Loaded actual times for 2026-06-01 to 2026-06-10: 47 duties.\nNew drivers: Ann, Bo, Cy, Dee\n"
     expect output("roster roster.csv")
@@ -60,7 +74,7 @@ test "a day's load names the rostered drivers that it lacks" with scenarios {
 
 test "a mistyped --to can't turn rostered days into days off for everyone" with scenarios {
   with_example(() => {
-    set_clock("2026-06-18T08:00:00Z")
+    set_today("2026-06-18")
     command = "actuals thursday.csv --from 2026-06-11 --to 2026-06-17"
     expect_refused(
       command,
@@ -269,8 +283,7 @@ test "a character that can't be seen doesn't make a second driver" with scenario
 test "a driver who was saved under two such spellings is read as one" with scenarios {
   with_example(() => {
     expected = output("driver Bo")
-    saved = read_file_bytes("rest-owed.ledger") else panic("there's no ledger")
-    var ledger = bytes.try_decode<Ledger>(saved) else panic("it isn't a ledger")
+    var ledger = saved_ledger()
     edit bo = ledger.drivers.get("bo") else panic("Bo isn't in it")
     (worked, planned) = (bo.worked.split_off(5), bo.planned.split_off(5))
     ledger.drivers["b\u{ad}o"] = ledgers.Driver { name: "B\u{ad}o", worked, planned }
@@ -297,8 +310,7 @@ test "a ledger with two Turkish spellings has one driver, with all that both had
   with_example(() => {
     _ = output("away Bo 2026-06-12 2026-06-12")
     _ = output("away Bo 2026-06-20 2026-06-21")
-    saved = read_file_bytes("rest-owed.ledger") else panic("there's no ledger")
-    var ledger = bytes.try_decode<Ledger>(saved) else panic("it isn't a ledger")
+    var ledger = saved_ledger()
     var bo = ledger.drivers.swap_remove("bo") else panic("Bo isn't in it")
     bo.name = "Yılmaz"
     ledger.drivers["yılmaz"] = bo
@@ -431,9 +443,8 @@ fn hard_weeks() -> Text {
 }
 
 test "missed and open weeks are reported, on a roster whose end was moved back" with scenarios {
-  scenarios.run(main, autostart: false, () => {
-    set_clock("2026-06-14T08:00:00Z")
-    write_file("limits.json", limits_json.replace("days\": 14 }", "days\": 2 }"))
+  limits = limits_json.replace("days\": 14 }", "days\": 2 }")
+  with_new_ledger(Depot { today: "2026-06-14", zone: "UTC", limits }, () => {
     write_file("actuals.csv", hard_weeks())
     write_file(
       "roster.csv",
@@ -441,7 +452,6 @@ test "missed and open weeks are reported, on a roster whose end was moved back" 
         + rows("Ann", 6, [15, 16, 17, 18, 19], "14:00,22:00")
         + rows("Bo", 6, [14, 15, 18, 19], "08:00,17:00"),
     )
-    expect output("init limits.json --zone UTC") == "Started rest-owed.ledger.\n"
     expect output("actuals actuals.csv --from 2026-05-18 --to 2026-06-13")
       == "Loaded actual times for 2026-05-18 to 2026-06-13: 54 duties.\nNew drivers: Ann, Bo, Cy, Di, Ed\n"
     expect output("roster roster.csv --from 2026-06-14 --to 2026-07-21")
@@ -491,12 +501,12 @@ test "missed and open weeks are reported, on a roster whose end was moved back" 
   })
 }
 
+const busy_heading = "Actual times to 2026-06-07, roster to 2026-06-09.\n\n"
+
 // Ann has worked 66:00 in six days. Yılmaz is owed an hour, and the ordinary rests are about to
-// rise.
-test "due allows for limits that are about to rise, in a week with Turkish names" with scenarios {
-  scenarios.run(main, autostart: false, () => {
-    set_clock("2026-06-12T08:00:00Z")
-    write_file("limits.json", limits_json)
+// rise. The roster has the Turkish names in capitals.
+fn with_busy_week(scene: fn()) {
+  with_new_ledger(Depot { today: "2026-06-12" }, () => {
     write_file("new.json", limits_json.replace("11:00", "12:00").replace("45:00", "48:00"))
     write_file(
       "actuals.csv",
@@ -512,6 +522,19 @@ test "due allows for limits that are about to rise, in a week with Turkish names
         + rows("YILMAZ", 6, [8, 9], "08:00,21:00")
         + rows("ÇELİK", 6, [8, 9], "09:00,17:00"),
     )
+    expect output("actuals actuals.csv")
+      == "Loaded actual times for 2026-06-01 to 2026-06-07: 9 duties.\nNew drivers: Ann, Yılmaz, Çelik\n"
+    expect output("limits new.json --from 2026-06-10")
+      == "The new limits apply from 2026-06-10 on.\n"
+    expect output("roster roster.csv")
+      == "Loaded the roster for 2026-06-08 to 2026-06-09: 6 duties.\n"
+    scene()
+  })
+}
+
+test "actual times may spell Turkish names a third way, but can't empty a day unasked"
+    with scenarios {
+  with_busy_week(() => {
     write_file(
       "monday.csv",
       header
@@ -519,26 +542,30 @@ test "due allows for limits that are about to rise, in a week with Turkish names
         + rows("Yilmaz", 6, [8], "08:00,21:00")
         + rows("Çelik", 6, [8], "09:00,17:00"),
     )
-    heading = "Actual times to 2026-06-07, roster to 2026-06-09.\n\n"
     monday = "actuals monday.csv --from 2026-06-08 --to 2026-06-09"
-    expect output("init limits.json --zone Europe/London") == "Started rest-owed.ledger.\n"
-    expect output("actuals actuals.csv")
-      == "Loaded actual times for 2026-06-01 to 2026-06-07: 9 duties.\nNew drivers: Ann, Yılmaz, Çelik\n"
-    expect output("limits new.json --from 2026-06-10")
-      == "The new limits apply from 2026-06-10 on.\n"
-    expect output("roster roster.csv")
-      == "Loaded the roster for 2026-06-08 to 2026-06-09: 6 duties.\n"
     expect_refused(
       monday,
       "2026-06-09 has rostered duties, but none in this file, so it would become a day off for everyone. If that's right, add --replace",
     )
-    expect output("breaches") == heading + """
+    expect output("{monday} --replace")
+      == "Loaded actual times for 2026-06-08 to 2026-06-09: 3 duties.\n"
+  })
+}
+
+test "breaches lists a rostered period beside a worse one that was worked" with scenarios {
+  with_busy_week(() => {
+    expect output("breaches") == busy_heading + """
       Driver  As        Breach
       Ann     worked    66:00 on duty in 7 days, over the limit of 60:00 (2026-05-30 18:00 to 2026-06-06 18:00)
       Ann     rostered  65:00 on duty in 7 days, over the limit of 60:00 (2026-06-01 17:00 to 2026-06-08 17:00)
 
       """
-    expect output("due") == heading + """
+  })
+}
+
+test "due allows for limits that are about to rise" with scenarios {
+  with_busy_week(() => {
+    expect output("due") == busy_heading + """
       Driver  By                Needs
       Yılmaz  2026-06-12 14:00  to begin a weekly rest
       Çelik   2026-06-13 09:00  to begin a weekly rest
@@ -546,8 +573,6 @@ test "due allows for limits that are about to rise, in a week with Turkish names
       Yılmaz  2026-06-14 08:00  1:00 back, in a daily rest of 13:00 or a weekly one of 49:00
 
       """
-    expect output("{monday} --replace")
-      == "Loaded actual times for 2026-06-08 to 2026-06-09: 3 duties.\n"
   })
 }
 
@@ -707,7 +732,6 @@ test "assign says whose open duty it took, before any notes" with scenarios {
 
 // Ann's weekend is seven hours short, and her roster then cuts Monday night by two.
 fn write_depot() {
-  write_file("limits.json", limits_json)
   write_file(
     "actuals.csv",
     [
@@ -734,11 +758,9 @@ fn write_depot() {
 }
 
 test "a sick driver's duties are listed and covered, and her debts wait for her" with scenarios {
-  scenarios.run(main, autostart: false, () => {
-    set_clock("2026-06-15T08:00:00Z")
+  with_new_ledger(Depot { today: "2026-06-15" }, () => {
     write_depot()
     heading = "Actual times to 2026-06-14, roster to 2026-06-28.\n\n"
-    expect output("init limits.json --zone Europe/London") == "Started rest-owed.ledger.\n"
     expect output("actuals actuals.csv --from 2026-06-08 --to 2026-06-14")
       == "Loaded actual times for 2026-06-08 to 2026-06-14: 14 duties.\nNew drivers: Ann, Bo, Cy, Di, Ed\n"
     expect output("roster roster.csv --from 2026-06-15 --to 2026-06-28")
@@ -767,9 +789,7 @@ test "a sick driver's duties are listed and covered, and her debts wait for her"
 
 // Cy has left. He was owed an hour for the night of 1 June, and had it back on the next.
 fn with_leaver(scene: fn()) {
-  scenarios.run(main, autostart: false, () => {
-    set_clock("2026-06-15T08:00:00Z")
-    write_file("limits.json", limits_json)
+  with_new_ledger(Depot { today: "2026-06-15" }, () => {
     write_file(
       "actuals.csv",
       [
@@ -786,7 +806,6 @@ fn with_leaver(scene: fn()) {
         + rows("Bo", 6, [15, 16, 17], "09:00,15:00"),
     )
     write_file("later.csv", header + "CY,2026-06-22,08:00,16:00\n")
-    expect output("init limits.json --zone Europe/London") == "Started rest-owed.ledger.\n"
     expect output("actuals actuals.csv --from 2026-06-01 --to 2026-06-14")
       == "Loaded actual times for 2026-06-01 to 2026-06-14: 18 duties.\nNew drivers: Ann, Bo, Cy\n"
     expect output("roster roster.csv --from 2026-06-15 --to 2026-06-21")
@@ -936,11 +955,8 @@ const export_heading = "Actual times to 2026-10-25, no roster beyond.\n\n"
 // A spreadsheet's export is loaded, for the week in which the clocks went back. Bo's two days away
 // were recorded afterward.
 fn with_export(scene: fn()) {
-  scenarios.run(main, autostart: false, () => {
-    set_clock("2026-10-26T08:00:00Z")
-    write_file("limits.json", limits_json)
+  with_new_ledger(Depot { today: "2026-10-26" }, () => {
     write_file("export.csv", export_csv.replace("\n", "\r\n"))
-    expect output("init limits.json --zone Europe/London") == "Started rest-owed.ledger.\n"
     expect output("actuals export.csv")
       == "Loaded actual times for 2026-10-18 to 2026-10-25: 19 duties.\nNew drivers: Ann, Bo, Cy, Di\n"
     expect output("away Bo 2026-10-21 2026-10-22 --replace")
