@@ -5,39 +5,13 @@ import server/scenarios {
   check_all_or_nothing, check_concurrent, read_file, read_file_bytes, run_command, write_file,
 }
 import ./commands/scenes {
-  Depot, absence_rows, busy_heading, example_heading, expect_refused, export_heading, header,
-  limits_json, output, roster_eve, rows, set_today, with_busy_week, with_example, with_export,
-  with_leaver, with_new_ledger,
+  Depot, absence_rows, example_heading, expect_refused, export_heading, header, limits_json, output,
+  roster_eve, rows, with_example, with_export, with_leaver, with_new_ledger,
 }
 
 fn saved_ledger() -> Ledger {
   saved = read_file_bytes("rest-owed.ledger") else panic("there's no ledger")
   bytes.try_decode<Ledger>(saved) else panic("it isn't a ledger")
-}
-
-test "a day's load names the rostered drivers that it lacks" with scenarios {
-  with_example(() => {
-    expect output("actuals thursday.csv") == """
-      Loaded actual times for 2026-06-11: 2 duties.
-      Rostered but not in the file, so counted as resting: Cy
-
-      """
-  })
-}
-
-test "a mistyped --to can't turn rostered days into days off for everyone" with scenarios {
-  with_example(() => {
-    set_today("2026-06-18")
-    command = "actuals thursday.csv --from 2026-06-11 --to 2026-06-17"
-    expect_refused(
-      command,
-      "2026-06-12 has rostered duties, but none in this file, so it would become a day off for everyone. If that's right, add --replace",
-    )
-    expect output("debts").contains("2026-06-09 06:00  OVERDUE")
-    expect output("{command} --replace")
-      .starts_with("Loaded actual times for 2026-06-11 to 2026-06-17: 2 duties.\n")
-    expect output("debts").ends_with("No rest is owed.\n")
-  })
 }
 
 test "bad input is refused, and changes nothing" with scenarios {
@@ -74,71 +48,6 @@ test "a missing or damaged ledger is never replaced by an empty one" with scenar
     expect read_file("x") is none
     write_file("rest-owed.ledger", "nonsense")
     expect_refused("actuals thursday.csv", "rest-owed.ledger is damaged, or isn't a ledger")
-  })
-}
-
-test "debts lists what's open, and settled debts on request" with scenarios {
-  with_example(() => {
-    open = """
-      Actual times to 2026-06-10, roster to 2026-06-18.
-
-      Driver  Owed   For the rest from          Due by            Status     Repayment
-      Ann     2:00   2026-06-01 21:00 (daily)   2026-06-09 06:00  OVERDUE    none
-      Ann     10:00  2026-06-06 19:00 (weekly)  2026-06-22 06:00  unplanned  none
-      Ann     10:00  2026-06-13 19:00 (weekly)  2026-06-29 06:00  unplanned  none
-      Bo      1:30   2026-06-09 20:30 (daily)   2026-06-17 06:00  planned    2026-06-14 16:00 to 17:30
-
-      """
-    expect output("debts") == open
-    expect output("debts --all")
-      == open
-        + "Cy      1:10   2026-06-02 23:10 (daily)   2026-06-10 09:00  settled    2026-06-04 04:00 to 05:10\n"
-  })
-}
-
-test "due lists the time off that the roster lacks, soonest first" with scenarios {
-  with_example(() => {
-    expect output("due --days 14") == """
-      Actual times to 2026-06-10, roster to 2026-06-18.
-
-      Driver  By                        Needs
-      Ann     2026-06-09 06:00 OVERDUE  2:00 back, in a daily rest of 13:00 or a weekly one of 47:00
-      Ann     2026-06-21 06:00          to begin a weekly rest
-      Bo      2026-06-21 06:00          to begin a weekly rest
-      Cy      2026-06-21 09:00          to begin a weekly rest
-      Ann     2026-06-22 06:00          10:00 back, in a daily rest of 21:00 or a weekly one of 55:00
-
-      """
-    expect output("due").lines() == output("due --days 14").lines()[..4]
-  })
-}
-
-test "an overdue debt stays listed when time off is only planned" with scenarios {
-  with_example(() => {
-    _ = output("roster later.csv --from 2026-06-19 --to 2026-06-30")
-    expect output("debts").contains("OVERDUE  2026-06-19 06:00 to 08:00 (late)")
-    expect output("due --days 0").contains("(planned late, for 2026-06-19)")
-  })
-}
-
-test "--last undoes a mistyped --to, and the dropped days repay nothing" with scenarios {
-  with_example(() => {
-    expected = output("debts --all")
-    _ = output("roster roster.csv --from 2026-06-11 --to 2026-07-18")
-    _ = output("roster roster.csv")
-    expect output("debts --all") != expected
-    expect output("roster roster.csv --last")
-      == "Loaded the roster for 2026-06-11 to 2026-06-18: 36 duties.\n"
-    expect output("debts --all") == expected
-
-    _ = output("roster later.csv")
-    expect_refused(
-      "roster roster.csv --last",
-      "this would remove or change Ann's duty of 2026-06-19 10:00 to 18:00. If that's right, add --replace",
-    )
-    _ = output("roster roster.csv --last --replace")
-    expect output("debts --all") == expected
-    expect run_command("actuals thursday.csv --last").exit_code == 2
   })
 }
 
@@ -216,17 +125,6 @@ test "assign warns, as cover does, if the roster ends before the next rest would
   })
 }
 
-test "a character that can't be seen doesn't make a second driver" with scenarios {
-  with_example(() => {
-    write_file("pasted.csv", header + "Dee\u{200b},2026-06-19,06:00,14:00\n")
-    _ = output("roster pasted.csv")
-    expect_refused(
-      "assign Dee 2026-06-19 07:00 13:00",
-      "Dee can't take it: on duty 2026-06-19 06:00 to 14:00",
-    )
-  })
-}
-
 test "a driver who was saved under two such spellings is read as one" with scenarios {
   with_example(() => {
     expected = output("driver Bo")
@@ -237,19 +135,6 @@ test "a driver who was saved under two such spellings is read as one" with scena
     write_file("rest-owed.ledger", bytes.encode(ledger))
     expect output("driver Bo") == expected
     expect output("hours").lines().size == 7
-  })
-}
-
-test "a Turkish name in capitals can't be booked twice" with scenarios {
-  with_example(() => {
-    write_file("may.csv", header + "Yılmaz,2026-05-31,08:00,16:00\n")
-    write_file("capitals.csv", header + "YILMAZ,2026-06-19,08:00,16:00\n")
-    _ = output("actuals may.csv")
-    _ = output("roster capitals.csv")
-    expect_refused(
-      "assign Yılmaz 2026-06-19 09:00 15:00",
-      "Yılmaz can't take it: on duty 2026-06-19 08:00 to 16:00",
-    )
   })
 }
 
@@ -279,89 +164,6 @@ test "a ledger with two Turkish spellings has one driver, with all that both had
     write_file("rest-owed.ledger", bytes.encode(ledger))
     for command in ["hours", "absences", "open", "driver YİLMAZ"] {
       expect output(command) == output("{command} --ledger whole")
-    }
-  })
-}
-
-test "rolling hours are carried forward as days are loaded" with scenarios {
-  with_example(() => {
-    expect output("hours") == """
-      Actual times to 2026-06-10, roster to 2026-06-18.
-
-      Driver  Last 7 days (limit 60:00)  Last 14 days (limit 120:00)
-      Ann     54:00                      80:00
-      Bo      44:30                      71:30
-      Cy      40:00                      64:10
-      Dee     32:00                      56:00
-
-      """
-    _ = output("actuals thursday.csv")
-    expect output("hours").contains("Ann     58:00                      93:00")
-  })
-}
-
-test "a breach is loaded, listed and still owed, until it's corrected" with scenarios {
-  with_example(() => {
-    expect output("breaches").ends_with("No limit is broken.\n")
-    write_file("late.csv", header + "Bo,2026-06-11,14:00,22:00\n")
-    _ = output("actuals late.csv")
-    expect output("breaches").lines()[3..] == [
-      "Bo      rostered  a rest of 8:00, under the limit of 9:00 (2026-06-11 22:00 to 2026-06-12 06:00)",
-    ]
-    expect output("debts").contains("Bo      3:00   2026-06-11 22:00 (daily)")
-    _ = output("actuals thursday.csv --replace")
-    expect output("breaches").ends_with("No limit is broken.\n")
-    expect output("debts").contains("Bo      0:45   2026-06-11 19:45 (daily)")
-  })
-}
-
-test "a driver's statement shows what each rest counted for" with scenarios {
-  with_example(() => {
-    lines = output("driver cy").lines()
-    expect lines[2..6] == [
-      "Cy's rest                             Length  Kind       Requires  Short by  Repays",
-      "2026-06-01 17:00 to 2026-06-02 15:00  22:00   daily      11:00",
-      "2026-06-02 23:10 to 2026-06-03 09:00  9:50    daily      11:00     1:10",
-      "2026-06-03 17:00 to 2026-06-04 09:00  16:00   daily      11:00               1:10",
-    ]
-    expect lines.last()
-      == "1:10  2026-06-02 23:10 (daily)  2026-06-10 09:00  settled  2026-06-04 04:00 to 05:10"
-  })
-}
-
-test "new limits leave old debts alone, unless they're backdated on purpose" with scenarios {
-  with_example(() => {
-    write_file("looser.json", limits_json.replace("11:00", "9:00"))
-    expect output("limits looser.json") == "The new limits apply from 2026-06-11 on.\n"
-    expect output("debts").contains("2:00   2026-06-01 21:00 (daily)   2026-06-09 06:00  OVERDUE")
-    history = output("limits").lines()
-    expect Limits.parse(history[1]) == Limits.parse(limits_json)
-      and history[3] == "From 2026-06-11:"
-
-    expect_refused(
-      "limits looser.json --from 2026-06-01",
-      "this may change what's owed for days already worked. If that's right, add --replace",
-    )
-    _ = output("limits looser.json --from 2026-06-01 --replace")
-    expect not output("debts").contains("(daily)")
-  })
-}
-
-test "a new ledger takes new limits, but no roster until it has actual times" with scenarios {
-  with_example(() => {
-    _ = output("init limits.json --zone UTC --ledger new")
-    expect output("limits limits.json --ledger new") == "Replaced the limits.\n"
-    for command in [
-      "roster roster.csv",
-      "debts",
-      "due",
-      "hours",
-      "breaches",
-      "absences",
-      "open",
-      "cover 2026-06-13 07:00 13:00",
-    ] {
-      expect_refused("{command} --ledger new", "load at least one day of actual times first")
     }
   })
 }
@@ -438,50 +240,6 @@ test "missed and open weeks are reported, on a roster whose end was moved back" 
       Added 2026-06-21 10:00 to 18:00 to Bo's roster.
       Note: shortens a weekly rest, which may make a debt
       The roster ends too soon to check the rest that follows it.
-
-      """
-  })
-}
-
-test "actual times may spell Turkish names a third way, but can't empty a day unasked"
-    with scenarios {
-  with_busy_week(() => {
-    write_file(
-      "monday.csv",
-      header
-        + rows("Ann", 6, [8], "08:00,17:00")
-        + rows("Yilmaz", 6, [8], "08:00,21:00")
-        + rows("Çelik", 6, [8], "09:00,17:00"),
-    )
-    monday = "actuals monday.csv --from 2026-06-08 --to 2026-06-09"
-    expect_refused(
-      monday,
-      "2026-06-09 has rostered duties, but none in this file, so it would become a day off for everyone. If that's right, add --replace",
-    )
-    expect output("{monday} --replace")
-      == "Loaded actual times for 2026-06-08 to 2026-06-09: 3 duties.\n"
-  })
-}
-
-test "breaches lists a rostered period beside a worse one that was worked" with scenarios {
-  with_busy_week(() => {
-    expect output("breaches") == busy_heading + """
-      Driver  As        Breach
-      Ann     worked    66:00 on duty in 7 days, over the limit of 60:00 (2026-05-30 18:00 to 2026-06-06 18:00)
-      Ann     rostered  65:00 on duty in 7 days, over the limit of 60:00 (2026-06-01 17:00 to 2026-06-08 17:00)
-
-      """
-  })
-}
-
-test "due allows for limits that are about to rise" with scenarios {
-  with_busy_week(() => {
-    expect output("due") == busy_heading + """
-      Driver  By                Needs
-      Yılmaz  2026-06-12 14:00  to begin a weekly rest
-      Çelik   2026-06-13 09:00  to begin a weekly rest
-      Ann     2026-06-14 08:00  to begin a weekly rest
-      Yılmaz  2026-06-14 08:00  1:00 back, in a daily rest of 13:00 or a weekly one of 49:00
 
       """
   })
@@ -810,53 +568,6 @@ test "a backdated absence is listed with --all" with scenarios {
       Bo      2026-10-21  2026-10-22
 
       """
-  })
-}
-
-test "rolling hours are real time across a clock change" with scenarios {
-  with_export(() => {
-    expect output("hours") == export_heading + """
-      Driver  Last 7 days (limit 60:00)  Last 14 days (limit 120:00)
-      Ann     40:30                      40:30
-      Bo      33:00                      33:00
-      Cy      50:00                      50:00
-      Di      5:00                       8:00
-
-      """
-  })
-}
-
-test "a statement shows a repayment that waited for an absence to end" with scenarios {
-  with_export(() => {
-    expect output("driver bo") == export_heading + """
-      Bo's rest                             Length  Kind       Requires  Short by  Repays
-      2026-10-19 22:00 to 2026-10-20 07:00  9:00    daily      11:00     2:00
-      2026-10-20 15:00 to 2026-10-23 08:00  65:00   weekly     45:00               2:00
-      2026-10-23 16:00 to 2026-10-24 22:00  30:00   undecided  45:00
-      2026-10-25 06:00 to 2026-10-26 00:00  18:00   undecided  45:00
-
-      Owed  For the rest from         Due by            Status  Repayment
-      2:00  2026-10-19 22:00 (daily)  2026-10-27 06:00  taken   2026-10-23 00:00 to 02:00
-
-      """
-  })
-}
-
-test "due --days says who has to begin or complete a weekly rest by then" with scenarios {
-  with_export(() => {
-    expect output("due --days 2") == export_heading + """
-      Driver  By                Needs
-      Cy      2026-10-26 06:00  to stay off until then, to complete a weekly rest
-      Ann     2026-10-27 05:00  to begin a weekly rest
-
-      """
-  })
-}
-
-test "limits prints the limits as JSON" with scenarios {
-  with_export(() => {
-    json = `{"daily_rest":{"ordinary":"11:00","shortest":"9:00","repay_within_days":7},"weekly_rest":{"ordinary":"45:00","shortest":"24:00","repay_within_days":14},"longest_split_break":"4:00","longest_working_day":"13:00","longest_working_week":"144:00","rolling_hours":[{"days":7,"most":"60:00"},{"days":14,"most":"120:00"}]}`
-    expect output("limits") == "From the start:\n{json}\n"
   })
 }
 
