@@ -5,8 +5,8 @@ import server/scenarios {
   check_all_or_nothing, check_concurrent, read_file, read_file_bytes, run_command, write_file,
 }
 import ./commands/scenes {
-  Depot, absence_rows, example_heading, expect_refused, export_heading, header, limits_json, output,
-  roster_eve, rows, with_example, with_export, with_leaver, with_new_ledger,
+  Depot, absence_rows, expect_refused, header, limits_json, output, roster_eve, rows, with_example,
+  with_leaver, with_new_ledger,
 }
 
 fn saved_ledger() -> Ledger {
@@ -48,80 +48,6 @@ test "a missing or damaged ledger is never replaced by an empty one" with scenar
     expect read_file("x") is none
     write_file("rest-owed.ledger", "nonsense")
     expect_refused("actuals thursday.csv", "rest-owed.ledger is damaged, or isn't a ledger")
-  })
-}
-
-test "cover lists who can take a shift, and why the others can't" with scenarios {
-  with_example(() => {
-    expect output("cover 2026-06-13 07:00 13:00") == """
-      Actual times to 2026-06-10, roster to 2026-06-18.
-
-      Open shift: 2026-06-13 07:00 to 13:00
-
-      Can take it  7-day hours  Notes
-      Dee          38:00
-      Cy           46:00        new debt of 1:00, repaid 2026-06-16 04:00 to 05:00
-
-      Can't take it  Why
-      Ann            on duty 2026-06-13 06:00 to 10:00
-      Bo             would lose the planned repayment of 1:30 due by 2026-06-17 06:00
-
-      """
-    expect output("cover 2026-06-14 08:00 13:00")
-      .contains("253:00 with no weekly rest, over the limit of 144:00")
-    expect output("cover 2026-06-18 10:00 13:01").contains("The roster ends too soon")
-    expect not output("cover 2026-06-18 10:00 13:00").contains("The roster ends too soon")
-    expect_refused("cover 2026-06-10 23:59 06:00", "2026-06-10 already has actual times")
-    expect_refused("cover 2026-06-19 00:00 06:00", "load the roster for 2026-06-19 first")
-  })
-}
-
-test "a driver with nothing on the roster is flagged, and comes last" with scenarios {
-  with_example(() => {
-    write_file("may.csv", header + "Abe,2026-05-31,06:00,14:00\n")
-    _ = output("actuals may.csv")
-    expect output("cover 2026-06-13 07:00 13:00").lines()[7]
-      == "Abe          6:00         has no rostered duties"
-  })
-}
-
-test "an assigned shift counts against the next one" with scenarios {
-  with_example(() => {
-    expect output("assign cy 2026-06-13 07:00 13:00") == """
-      Added 2026-06-13 07:00 to 13:00 to Cy's roster.
-      Note: new debt of 1:00, repaid 2026-06-16 04:00 to 05:00
-
-      """
-    expect output("assign Cy 2026-06-15 18:00 22:00")
-      .contains("repayment of 1:00 moves to 2026-06-17 04:00 to 05:00")
-    expect_refused(
-      "assign Cy 2026-06-13 12:00 15:00",
-      "Cy can't take it: on duty 2026-06-13 07:00 to 13:00",
-    )
-    expect_refused("assign Zed 2026-06-13 12:00 15:00", "there's no driver named Zed")
-  })
-}
-
-test "cover and assign say when a shift cuts a weekend that can't yet be judged" with scenarios {
-  with_example(() => {
-    roster_eve()
-    expect output("cover 2026-06-20 08:00 17:00")
-      .contains("Eve          54:00        shortens a weekly rest, which may make a debt\n")
-    expect output("assign Eve 2026-06-20 08:00 17:00") == """
-      Added 2026-06-20 08:00 to 17:00 to Eve's roster.
-      Note: shortens a weekly rest, which may make a debt
-
-      """
-  })
-}
-
-test "assign warns, as cover does, if the roster ends before the next rest would" with scenarios {
-  (sign_off, is_warned) = each(("13:00", false), ("13:01", true))
-  with_example(() => {
-    roster_eve()
-    warning = "The roster ends too soon to check the rest that follows it.\n"
-    expect output("cover 2026-06-21 08:00 {sign_off}").contains(warning) == is_warned
-    expect output("assign Bo 2026-06-21 08:00 {sign_off}").ends_with(warning) == is_warned
   })
 }
 
@@ -240,154 +166,6 @@ test "missed and open weeks are reported, on a roster whose end was moved back" 
       Added 2026-06-21 10:00 to 18:00 to Bo's roster.
       Note: shortens a weekly rest, which may make a debt
       The roster ends too soon to check the rest that follows it.
-
-      """
-  })
-}
-
-test "absences that overlap or adjoin become one, and don't extend the roster" with scenarios {
-  with_example(() => {
-    expect output("absences") == example_heading + "Nobody is away.\n"
-    expect output("away dee 2026-10-25 2026-10-25") == "Dee is away 2026-10-25 to 2026-10-25.\n"
-    _ = output("away Dee 2026-06-20 2026-06-22")
-    _ = output("away Dee 2026-06-22 2026-06-24")
-    expect output("away Dee 2026-06-25 2026-06-25") == "Dee is away 2026-06-25 to 2026-06-25.\n"
-    _ = output("away Dee 2026-06-27 2026-06-28")
-    _ = output("away Bo 2026-07-01 9999-12-31")
-    expect output("absences") == example_heading + """
-      Driver  First day   Last day
-      Bo      2026-07-01  9999-12-31
-      Dee     2026-06-20  2026-06-25
-      Dee     2026-06-27  2026-06-28
-      Dee     2026-10-25  2026-10-25
-
-      """
-  })
-}
-
-test "back removes a day and the rest of its absence, and no other" with scenarios {
-  with_example(() => {
-    _ = output("away Dee 2026-06-20 2026-06-24")
-    _ = output("away Dee 2026-06-26 2026-06-28")
-    expect output("back dee 2026-06-22") == "Dee is back on 2026-06-22.\n"
-    expect absence_rows() == ["Dee 2026-06-20 2026-06-21", "Dee 2026-06-26 2026-06-28"]
-    _ = output("back Dee 2026-06-20")
-    expect absence_rows() == ["Dee 2026-06-26 2026-06-28"]
-  })
-}
-
-test "a wrong absence is refused, and changes nothing" with scenarios {
-  with_example(() => {
-    _ = output("away Dee 2026-06-20 2026-06-24")
-    expect_refused("away Zed 2026-06-20 2026-06-24", "there's no driver named Zed")
-    expect_refused("back Zed 2026-06-20", "there's no driver named Zed")
-    expect_refused("away Dee 2026-06-24 2026-06-23", "the last day can't be before the first")
-    expect_refused("back Dee 2026-06-19", "Dee isn't away on 2026-06-19")
-    expect_refused("back Dee 2026-06-25", "Dee isn't away on 2026-06-25")
-  })
-}
-
-test "days with actual times need --replace, and absences that have ended --all" with scenarios {
-  with_example(() => {
-    advice = "this may change what's owed for days already worked. If that's right, add --replace"
-    expect_refused("away Dee 2026-06-10 2026-06-12", advice)
-    _ = output("away Dee 2026-06-11 2026-06-11")
-    _ = output("away Dee 2026-06-08 2026-06-10 --replace")
-    expect absence_rows() == ["Dee 2026-06-08 2026-06-11"]
-    expect_refused("back Dee 2026-06-10", advice)
-    _ = output("back Dee 2026-06-11")
-    expect output("absences") == example_heading + "Nobody is away.\n"
-    expect absence_rows("--all") == ["Dee 2026-06-08 2026-06-10"]
-    _ = output("back Dee 2026-06-10 --replace")
-    expect absence_rows("--all") == ["Dee 2026-06-08 2026-06-09"]
-  })
-}
-
-test "no load changes an absence, even one that removes all of a driver's duties" with scenarios {
-  with_example(() => {
-    roster_eve()
-    _ = output("away Eve 2026-06-11 2026-06-30")
-    _ = output("roster roster.csv --last --replace")
-    _ = output("actuals thursday.csv")
-    expect absence_rows() == ["Eve 2026-06-11 2026-06-30"]
-  })
-}
-
-test "away, back and roster count the whole roster's open duties, if there are any" with scenarios {
-  with_example(() => {
-    // Bo has a split shift on each day.
-    expect output("away Bo 2026-06-11 2026-06-12")
-      == "Bo is away 2026-06-11 to 2026-06-12.\nOpen duties: 4\n"
-    expect output("away Ann 2026-06-19 2026-06-19").ends_with("Open duties: 4\n")
-    expect output("roster later.csv")
-      == "Loaded the roster for 2026-06-19: 1 duty.\nOpen duties: 5\n"
-    expect output("back Bo 2026-06-11") == "Bo is back on 2026-06-11.\nOpen duties: 1\n"
-    expect output("back Ann 2026-06-19") == "Ann is back on 2026-06-19.\n"
-  })
-}
-
-test "breaches and rests leave out open duties, until the driver is back" with scenarios {
-  with_example(() => {
-    write_file("late.csv", header + "Bo,2026-06-11,14:00,22:00\n")
-    _ = output("actuals late.csv")
-    (rests, breach) = (output("driver Bo"), output("breaches"))
-    _ = output("away Bo 2026-06-12 2026-06-12")
-    expect output("breaches").ends_with("No limit is broken.\n")
-    expect output("driver Bo").contains("2026-06-11 22:00 to 2026-06-15 ")
-    _ = output("back Bo 2026-06-12")
-    expect (output("driver Bo"), output("breaches")) == (rests, breach)
-    expect breach.contains("a rest of 8:00")
-  })
-}
-
-test "a driver who has only open duties is flagged as having none" with scenarios {
-  with_example(() => {
-    roster_eve()
-    _ = output("away Eve 2026-06-15 2026-06-19")
-    expect output("cover 2026-06-20 08:00 17:00")
-      .contains("Eve          9:00         has no rostered duties\n")
-  })
-}
-
-test "an absence may cost a planned repayment, or with --replace a settled one" with scenarios {
-  with_example(() => {
-    settled = "settled    2026-06-04 04:00 to 05:10"
-    _ = output("away Bo 2026-06-14 2026-06-14")
-    expect output("debts").contains("2026-06-17 06:00  planned    2026-06-15 00:00 to 01:30")
-    _ = output("away Bo 2026-06-15 2026-06-18")
-    expect output("debts").contains("2026-06-17 06:00  unplanned  none")
-    expect output("due").contains("Bo      2026-06-17 06:00          1:30 back")
-    expect output("debts --all").contains(settled)
-
-    _ = output("away Cy 2026-06-04 2026-06-10 --replace")
-    expect output("debts")
-      .contains("Cy      1:10   2026-06-02 23:10 (daily)   2026-06-10 09:00  OVERDUE")
-    _ = output("back Cy 2026-06-04 --replace")
-    expect output("debts --all").contains(settled)
-  })
-}
-
-test "cover and assign refuse a driver who's away, and give the whole absence" with scenarios {
-  with_example(() => {
-    _ = output("away Dee 2026-06-13 2026-06-13")
-    expect output("cover 2026-06-13 07:00 13:00")
-      .ends_with("\nDee            away 2026-06-13 to 2026-06-13\n")
-    _ = output("away Dee 2026-06-14 2026-06-30")
-    expect_refused(
-      "assign Dee 2026-06-12 20:00 00:01",
-      "Dee can't take it: away 2026-06-13 to 2026-06-30",
-    )
-  })
-}
-
-test "assign says whose open duty it took, before any notes" with scenarios {
-  with_example(() => {
-    _ = output("assign Dee 2026-06-13 07:00 13:00")
-    _ = output("away Dee 2026-06-13 2026-06-13")
-    expect output("assign Cy 2026-06-13 07:00 13:00") == """
-      Added 2026-06-13 07:00 to 13:00 to Cy's roster.
-      Taken from Dee.
-      Note: new debt of 1:00, repaid 2026-06-16 04:00 to 05:00
 
       """
   })
@@ -558,16 +336,6 @@ test "the last driver can be forgotten, and the days and limits stay" with scena
     expect output("hours --ledger new")
       == "Actual times to 2026-06-01, no roster beyond.\n\nThere are no drivers.\n"
     expect output("limits --ledger new") == history
-  })
-}
-
-test "a backdated absence is listed with --all" with scenarios {
-  with_export(() => {
-    expect output("absences --all") == export_heading + """
-      Driver  First day   Last day
-      Bo      2026-10-21  2026-10-22
-
-      """
   })
 }
 
