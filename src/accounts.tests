@@ -1,5 +1,7 @@
 import ./limits { Limits, RestRule }
-import ./samples { at, away_on, hours, never_away, shift, shifts, usual_agreement, usual_limits }
+import ./samples {
+  at, away_on, hours, never_away, shift, shifts, short_rest_then, usual_agreement, usual_limits,
+}
 
 fn account(duties: [Span], actual_days: Int, roster_days: Int) -> Account {
   horizon = Horizon { actual_end: at(actual_days, 0), roster_end: at(roster_days, 0) }
@@ -7,11 +9,6 @@ fn account(duties: [Span], actual_days: Int, roster_days: Int) -> Account {
 }
 
 fn Account.first_status(self) -> Status { @status(@debts[0]) }
-
-// Monday night's rest is two hours short, and each later day leaves just eleven hours.
-fn short_rest_then(days: [Int]) -> List<Span> {
-  shifts(days, 7, 20) + [shift(0, 14, 22), shift(1, 7, 20)]
-}
 
 test "a debt goes from unplanned to planned, taken and settled" {
   expect account(short_rest_then([2]), 2, 3).first_status() == :unplanned

@@ -1,5 +1,7 @@
 import ./limits { Limits, RollingLimit }
-import ./samples { at, away_on, hours, never_away, shift, shifts, usual_agreement, usual_limits }
+import ./samples {
+  at, away_on, hours, never_away, shift, shifts, short_rest_then, usual_agreement, usual_limits,
+}
 
 fn verdict(duties: [Span], open: Span, actual_days: Int, roster_days: Int) -> Verdict {
   horizon = Horizon { actual_end: at(actual_days, 0), roster_end: at(roster_days, 0) }
@@ -7,11 +9,6 @@ fn verdict(duties: [Span], open: Span, actual_days: Int, roster_days: Int) -> Ve
 }
 
 fn no_effects() -> Verdict { :suggested(Effects { new_debts: [], moved_repayments: [] }) }
-
-// Monday night's rest is two hours short, and each later day leaves just eleven hours.
-fn short_rest_then(days: [Int]) -> List<Span> {
-  shifts(days, 7, 20) + [shift(0, 14, 22), shift(1, 7, 20)]
-}
 
 test "a free driver is suggested, and a busy one isn't" {
   expect verdict(shifts([0, 2], 8, 16), shift(1, 8, 16), 1, 7) == no_effects()

@@ -4,12 +4,11 @@ import ./samples { at, shift, usual_agreement }
 
 // Each duty is a driver, a day, and the hours of sign-on and sign-off.
 fn sheet(duties: [(Str, Int, Int, Int)]) -> Sheet {
-  var text = "driver,date,sign_on,sign_off\n"
-  for (name, day, sign_on, sign_off) in duties {
-    text.add("{name},1970-01-{(day + 1).zero_pad(2)},{sign_on}:00,{sign_off}:00\n")
-  }
+  rows = duties.map(((name, day, sign_on, sign_off)) => {
+    "{name},1970-01-{(day + 1).zero_pad(2)},{sign_on}:00,{sign_off}:00\n"
+  })
 
-  Sheet.parse(text, Calendar("UTC"), none)
+  sheets.parse(rows.join(""))
 }
 
 const later = 1_000_000
@@ -52,30 +51,26 @@ test "a loaded duty is removed only on request" {
   expect ledger.horizon() == started().horizon()
 }
 
-// Each duty is a driver, one of five days around a clock change, and a time of sign-on.
-fn random_duties(edit rng: random.Rng) -> List<(Text, Int, Text)> {
-  var duties = List<(Text, Int, Text)>()
+// The clocks go back in London on day 2.
+fn october(day: Int) -> time.Date { time.Date.of(2026, 10, 23 + day) else panic("not a date") }
+
+fn october_days(first: Int, last: Int) -> sheets.DateRange {
+  sheets.DateRange { first: october(first), last: october(last) }
+}
+
+// Each row is a driver, one of five days, and the line of CSV for a duty on that day.
+fn random_october_rows(edit rng: random.Rng) -> List<(Text, Int, Text)> {
+  var rows = List<(Text, Int, Text)>()
   for day in 0..5 {
     for name in ["Ann", "Bo"] {
       if rng.below(3) == 0 {
-        duties.push((name, day, ["00:00", "09:00", "23:30"][rng.below(3)]))
+        times = ["00:00,12:00", "09:00,12:00", "23:30,00:00"][rng.below(3)]
+        rows.push((name, day, "{name},{october(day)},{times}\n"))
       }
     }
   }
 
-  duties
-}
-
-fn october(day: Int) -> time.Date { time.Date.of(2026, 10, 23 + day) else panic("not a date") }
-
-fn sheet_for(duties: [(Text, Int, Text)], first: Int, last: Int, calendar: Calendar) -> Sheet {
-  var text = "driver,date,sign_on,sign_off\n"
-  for (name, day, sign_on) in duties {
-    sign_off = if sign_on == "23:30" { "00:00" } else { "12:00" }
-    if first <= day <= last { text.add("{name},{october(day)},{sign_on},{sign_off}\n") }
-  }
-
-  Sheet.parse(text, calendar, sheets.DateRange { first: october(first), last: october(last) })
+  rows
 }
 
 test "actual times need --replace just when they'd leave a rostered day with no work" {
@@ -83,19 +78,22 @@ test "actual times need --replace just when they'd leave a rostered day with no 
   zone_name = each("Europe/London", "Pacific/Auckland")
   (calendar, now) = (Calendar(zone_name), 100_000_000)
   for _ in 0..300 {
-    (planned, worked) = (random_duties(edit rng), random_duties(edit rng))
+    (planned, worked) = (random_october_rows(edit rng), random_october_rows(edit rng))
     (day_away, last) = (rng.below(5), rng.below(5))
     var ledger = Ledger { zone_name, agreement: usual_agreement() }
-    _ = ledger.load_actuals(sheet_for([("Ann", -1, "09:00")], -1, -1, calendar), now, false)
-    _ = ledger.load_roster(sheet_for(planned, 0, 4, calendar), false)
+    eve = sheets.parse("Ann,{october(-1)},09:00,12:00\n", october_days(-1, -1), zone_name)
+    roster = sheets.parse(planned.map(row => row.2).join(""), october_days(0, 4), zone_name)
+    _ = ledger.load_actuals(eve, now, false)
+    _ = ledger.load_roster(roster, false)
     ledger.add_absence("Ann", calendar.days(october(day_away), october(day_away)), false)
     emptied = planned
       .filter(((name, day, _)) => day <= last and not (name == "Ann" and day == day_away))
       .map(((_, day, _)) => day)
-      .first_where(day => worked.all(duty => duty.1 != day))
+      .first_where(day => worked.all(row => row.1 != day))
     seen.increment(emptied)
 
-    file = sheet_for(worked, 0, last, calendar)
+    lines = worked.filter(row => row.1 <= last).map(row => row.2)
+    file = sheets.parse(lines.join(""), october_days(0, last), zone_name)
     var expected = copy ledger, refusal = ""
     if emptied is none { _ = expected.load_actuals(file, now, true) }
     _ = ledger.load_actuals(file, now, false) catch problem { refusal = problem.message }

@@ -27,6 +27,11 @@ pub fn shifts(days: [Int], sign_on: Int, sign_off: Int) -> List<Span> {
   days.map(day => shift(day, sign_on, sign_off))
 }
 
+// Monday night's rest is two hours short, and each later day leaves just eleven hours.
+pub fn short_rest_then(days: [Int]) -> List<Span> {
+  shifts(days, 7, 20) + [shift(0, 14, 22), shift(1, 7, 20)]
+}
+
 pub fn never_away() -> Timeline { Timeline.of([]) }
 
 pub fn away_on(days: [Int]) -> Timeline { Timeline.of(shifts(days, 0, 24)) }

@@ -4,8 +4,8 @@ const header = "driver,date,sign_on,sign_off\n"
 
 fn june(day: Int) -> Date { Date.of(2026, 6, day) else panic("not a date") }
 
-fn parse(rows: Str, stated: DateRange? = none) -> Sheet {
-  Sheet.parse(header + rows, Calendar("UTC"), stated)
+pub fn parse(rows: Str, stated: DateRange? = none, zone_name: Str = "UTC") -> Sheet {
+  Sheet.parse(header + rows, Calendar(zone_name), stated)
 }
 
 test "a driver's duties are gathered in order, however the name is typed" {
