@@ -1,33 +1,28 @@
 #!/bin/sh
 # Runs every command on a year of split shifts for 500 drivers. Set DRIVERS and YEARS for more.
 set -e
+. "$(dirname "$0")/helpers.sh"
 drivers=${DRIVERS:-500}
 years=${YEARS:-1}
 
 # Odd drivers work six days a week with no time to spare, so their debts pile up unpaid.
 duties() {
-  awk -v drivers="$drivers" -v first="$1" -v last="$2" -v months="$3" 'BEGIN {
-    print "driver,date,sign_on,sign_off"
-    split("31 28 31 30 31 30 31 31 30 31 30 31", lengths)
-    for (year = first; year <= last; year++) for (month = 1; month <= months; month++) {
-      for (day = 1; day <= lengths[month] + (month == 2 && year % 4 == 0); day++) {
-        count++
-        for (driver = 1; driver <= drivers; driver++) {
-          weekday = (count + driver) % 7
-          if (weekday >= 5 + driver % 2) continue
-          row = sprintf("D%d,%d-%02d-%02d,", driver, year, month, day)
-          if (weekday == 0) print row "13:00,21:00"
-          else print row "06:00,10:00\n" row "14:00,19:00"
-        }
-      }
+  echo driver,date,sign_on,sign_off
+  awk -v drivers="$drivers" '{
+    for (driver = 1; driver <= drivers; driver++) {
+      weekday = (NR + driver) % 7
+      if (weekday >= 5 + driver % 2) continue
+      row = "D" driver "," $0 ","
+      if (weekday == 0) print row "13:00,21:00"
+      else print row "06:00,10:00\n" row "14:00,19:00"
     }
   }'
 }
 
-duties $((2026 - years)) 2025 12 > actuals.csv
-duties 2026 2026 1 > roster.csv
+dates $((2026 - years)) 2025 | duties > actuals.csv
+dates 2026 2026 | head -n 31 | duties > roster.csv
 
-"$PROGRAM" init "$(dirname "$0")/../example/limits.json" --zone Europe/London > out
+start_ledger
 "$PROGRAM" actuals actuals.csv > out
 tr -d , < out | grep -q ": $(($(wc -l < actuals.csv) - 1)) duties"
 "$PROGRAM" roster roster.csv --from 2026-01-01 --to 2026-12-31 > out
