@@ -40,28 +40,26 @@ pub fn minute_of(moment: Moment) -> Int { moment.ms().floor_div(60_000) }
 
 fn moment_of(minute: Int) -> Moment { Moment.from_ms(minute * 60_000) }
 
-fn day_after(date: Date) -> Date {
+pub fn day_after(date: Date) -> Date {
   date.plus_days(1) else fail Problem { message: "{date} is too far in the future" }
 }
 
 pub fn Calendar.start_of(self, date: Date) -> Int { minute_of(@zone.start_of_day(date)) }
 
-// This works even for 9999-12-31, which has no next day, and may be given for a driver who has
-// left.
-pub fn Calendar.end_of(self, date: Date) -> Int {
-  next = date.plus_days(1) else return @start_of(date) + minutes_per_day
-  @start_of(next)
-}
-
+// Returns the time from the start of the first day to the end of the last. That may be 9999-12-31,
+// which has no next day, and ends the absence of a driver who has left.
 pub fn Calendar.days(self, first: Date, last: Date) -> Span {
   require first <= last
 
-  Span { start: @start_of(first), end: @start_of(day_after(last)) }
+  end = match last.plus_days(1) {
+    some(next) => @start_of(next)
+    none => @start_of(last) + minutes_per_day
+  }
+
+  Span { start: @start_of(first), end }
 }
 
-pub fn Calendar.date_at(self, moment: Moment) -> Date { @zone.to_local(moment).date }
-
-pub fn Calendar.date(self, minute: Int) -> Date { @date_at(moment_of(minute)) }
+pub fn Calendar.date(self, minute: Int) -> Date { @zone.to_local(moment_of(minute)).date }
 
 // The duty signs on on `date`. If its sign-off is earlier on the clock, that's on the next day.
 pub fn Calendar.duty(self, date: Date, sign_on: ClockTime, sign_off: ClockTime) -> Span {

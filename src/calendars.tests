@@ -45,12 +45,12 @@ test "malformed times and zones are refused" {
 test "a day ends at the depot's next midnight, even if the clocks change" {
   calendar = Calendar("Europe/London")
   day = Date.parse(each("2026-03-29", "2026-06-17", "2026-10-25")) else panic("not a date")
-  expect calendar.time_text(calendar.end_of(day) - 1) == "{day} 23:59"
+  expect calendar.time_text(calendar.days(day, day).end - 1) == "{day} 23:59"
 }
 
 // Only its date is ever printed. The zone library shows no time after the year 9999 ends in UTC.
 test "the last day that can be written has an end too" {
   calendar = Calendar(each("Europe/London", "America/New_York", "Pacific/Auckland"))
   day = Date.parse("9999-12-31") else panic("not a date")
-  expect calendar.date(calendar.end_of(day) - 1) == day
+  expect calendar.date(calendar.days(day, day).end - 1) == day
 }

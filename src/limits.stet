@@ -106,15 +106,6 @@ pub fn Agreement.longest_rest(self, first: Int, last: Int, rule: fn(Limits) -> R
   longest
 }
 
-pub fn Agreement.longest_weekly_rest(self, first: Int, last: Int) -> Int {
-  claim every minute in first..=last { @at(minute).weekly_rest.ordinary.minutes <= result }
-  claim result == @at(first).weekly_rest.ordinary.minutes or any revision in @revisions {
-    first < revision.from <= last and result == revision.limits.weekly_rest.ordinary.minutes
-  }
-
-  @longest_rest(first, last, limits => limits.weekly_rest)
-}
-
 // A gap between duties is either a rest, or a break in a split shift.
 pub fn Agreement.is_rest(self, gap: Span) -> Bool {
   gap.minutes() > @at(gap.start).longest_split_break.minutes

@@ -9,7 +9,6 @@ import ./limits { Agreement, Limits }
 import ./problems { Problem }
 import ./reports
 import ./sheets { DateRange, Sheet }
-import ./spans { Span }
 import ./storage
 
 // Keeps track of the rest that bus drivers are owed.
@@ -163,9 +162,7 @@ fn add_absence(path: Path, driver: Str, first: Date, last: Date, may_replace: Bo
   }
 
   storage.change(path, (edit ledger) => {
-    calendar = ledger.calendar()
-    days = Span { start: calendar.start_of(first), end: calendar.end_of(last) }
-    ledger.add_absence(driver, days, may_replace)
+    ledger.add_absence(driver, ledger.calendar().days(first, last), may_replace)
     "{ledger.driver(driver).name} is away {first} to {last}.\n" + reports.open_count(ledger)
   })
 }

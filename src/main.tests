@@ -5,6 +5,7 @@ import codec
 import server/scenarios {
   check_all_or_nothing, check_concurrent, read_file, read_file_bytes, run_command, write_file,
 }
+import ./spans
 import ./commands/scenes { absence_rows, expect_refused, header, output, with_example, with_leaver }
 
 test "bad input is refused, and changes nothing" with scenarios {

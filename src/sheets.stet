@@ -63,6 +63,9 @@ pub fn Sheet.parse(text: Str, calendar: Calendar, stated: DateRange?) -> Sheet {
     fail on_line(duty.line, "{duty.date} is outside --from and --to")
   }
 
+  // Reports print the time at which the loaded days end, so this refuses 9999-12-31.
+  _ = calendars.day_after(range.last)
+
   days = calendar.days(range.first, range.last)
   var drivers = Map<Text, DriverDuties>()
   for key, own in duties
