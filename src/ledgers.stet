@@ -286,15 +286,15 @@ pub fn Ledger.assign(edit self, name: Str, shift: Span) -> Assignment {
   // The verdict is on all of the driver's duties, and the shift joins that driver's roster alone.
   claim if succeeds {
     (old @loaded) is some(loaded)
-      and (old @drivers).get(sheets.driver_key(name)) is some(was)
+      and (old @drivers).get(sheets.driver_key(name)) is some(before)
       and loaded.horizon.actual_end <= shift.start < loaded.horizon.roster_end
       and result.verdict
-        == cover.assess(counted_duties(was), shift, was.away, old @agreement, loaded.horizon)
+        == cover.assess(counted_duties(before), shift, before.away, old @agreement, loaded.horizon)
       and (result.verdict is :refused(_)
-        or (@drivers.get(sheets.driver_key(name)) is some(now)
-          and now.name == was.name
-          and now.worked == was.worked
-          and now.planned == was.planned + [shift]))
+        or (@drivers.get(sheets.driver_key(name)) is some(after)
+          and after.name == before.name
+          and after.worked == before.worked
+          and after.planned == before.planned + [shift]))
   }
 
   // The only other change is that the first driver who has it as an open duty loses it.
@@ -333,23 +333,28 @@ fn take_open_duty(edit drivers: Map<Text, Driver>, shift: Span) -> Text? {
   driver.name
 }
 
-spec fn is_open(drivers: Map<Text, Driver>, key: Str, duty: Span) -> Bool {
+spec fn has_open_duty(drivers: Map<Text, Driver>, key: Str, duty: Span) -> Bool {
   drivers.get(key) is some(driver) and driver.planned.has(duty) and driver.away.has(duty.start)
 }
 
-spec fn is_first_open(drivers: Map<Text, Driver>, key: Str, duty: Span) -> Bool {
-  is_open(drivers, key, duty)
-    and every other: Text { key <= other or not is_open(drivers, other, duty) }
+spec fn is_first_with_open_duty(drivers: Map<Text, Driver>, key: Str, duty: Span) -> Bool {
+  has_open_duty(drivers, key, duty)
+    and every other: Text { key <= other or not has_open_duty(drivers, other, duty) }
 }
 
 // If it's this driver's to give up, she loses this one planned duty. Nothing else changes.
-spec fn hands_over(was: Map<Text, Driver>, now: Map<Text, Driver>, key: Str, duty: Span) -> Bool {
-  if not is_first_open(was, key, duty) { return now.get(key) == was.get(key) }
-  was.get(key) is some(before)
-    and now.get(key) is some(after)
-    and Driver { ..after, planned: before.planned } == before
-    and before.planned.find(duty) is some(at)
-    and after.planned == before.planned[..at] + before.planned[at + 1..]
+spec fn hands_over(
+  before: Map<Text, Driver>,
+  after: Map<Text, Driver>,
+  key: Str,
+  duty: Span,
+) -> Bool {
+  if not is_first_with_open_duty(before, key, duty) { return after.get(key) == before.get(key) }
+  before.get(key) is some(had)
+    and after.get(key) is some(left)
+    and Driver { ..left, planned: had.planned } == had
+    and had.planned.find(duty) is some(at)
+    and left.planned == had.planned[..at] + had.planned[at + 1..]
 }
 
 spec fn Ledger.knows(self, minute: Int) -> Bool {
@@ -397,37 +402,41 @@ spec fn have_same_duties(a: Map<Text, Driver>, b: Map<Text, Driver>) -> Bool {
 }
 
 // On these days the duties are those listed, and on all others they're as they were.
-spec fn is_replaced(was: [Span], now: [Span], start: Int, end: Int, listed: [Span]) -> Bool {
+spec fn is_replaced(before: [Span], after: [Span], start: Int, end: Int, listed: [Span]) -> Bool {
   every duty: Span {
-    now.has(duty) == if start <= duty.start < end { listed.has(duty) } else { was.has(duty) }
+    after.has(duty) == if start <= duty.start < end { listed.has(duty) } else { before.has(duty) }
   }
 }
 
-// What a load did. A new or absent driver may be a slip in the file, so they're named.
+// What a load did. A new or missing driver may be a slip in the file, so they're named.
 pub data Receipt {
   days: Span,
   duty_count: Int = 0,
   new_drivers: List<Text> = [],
-  absent: List<Text> = [],
+  missing_drivers: List<Text> = [],  // They were rostered on these days, but aren't in the file.
 }
 
 spec fn takes_actuals(
-  was: Map<Text, Driver>,
-  now: Map<Text, Driver>,
+  before: Map<Text, Driver>,
+  after: Map<Text, Driver>,
   sheet: Sheet,
   key: Str,
 ) -> Bool {
   (start, end) = (sheet.days.start, sheet.days.end)
-  is_replaced(worked_by(was, key), worked_by(now, key), start, end, sheet.listed_for(key))
-    and is_replaced(planned_for(was, key), planned_for(now, key), start, end, [])
+  is_replaced(worked_by(before, key), worked_by(after, key), start, end, sheet.listed_for(key))
+    and is_replaced(planned_for(before, key), planned_for(after, key), start, end, [])
 }
 
-spec fn empties_no_day(was: Map<Text, Driver>, now: Map<Text, Driver>, calendar: Calendar) -> Bool {
+spec fn empties_no_day(
+  before: Map<Text, Driver>,
+  after: Map<Text, Driver>,
+  calendar: Calendar,
+) -> Bool {
   every key: Text {
-    every duty in planned_for(was, key) {
-      planned_for(now, key).has(duty)
-        or is_away(was, key, duty.start)
-        or is_day_worked(now, duty.start, calendar)
+    every duty in planned_for(before, key) {
+      planned_for(after, key).has(duty)
+        or is_away(before, key, duty.start)
+        or is_day_worked(after, duty.start, calendar)
     }
   }
 }
@@ -438,7 +447,7 @@ spec fn is_day_worked(drivers: Map<Text, Driver>, minute: Int, calendar: Calenda
   }
 }
 
-pub fn Ledger.load_actuals(edit self, sheet: Sheet, now: Int, may_replace: Bool) -> Receipt {
+pub fn Ledger.load_actuals(edit self, sheet: Sheet, real_clock: Int, may_replace: Bool) -> Receipt {
   // The only time that becomes known is the time that the sheet covers.
   claim every minute: Int {
     if succeeds {
@@ -473,7 +482,7 @@ pub fn Ledger.load_actuals(edit self, sheet: Sheet, now: Int, may_replace: Bool)
 
   days = sheet.days
   calendar = @calendar()
-  refuse_future(sheet, now, calendar)
+  refuse_future(sheet, real_clock, calendar)
   was = @loaded else Loaded {
     start: days.start,
     horizon: Horizon { actual_end: days.start, roster_end: days.start },
@@ -500,7 +509,7 @@ pub fn Ledger.load_actuals(edit self, sheet: Sheet, now: Int, may_replace: Bool)
 
     duties = sheet.duties_of(key)
     if duties.is_empty() and driver.rostered().any(duty => starts_in(duty, days)) {
-      receipt.absent.push(driver.name)
+      receipt.missing_drivers.push(driver.name)
     }
 
     receipt.duty_count += duties.size
@@ -527,16 +536,16 @@ pub fn Ledger.load_actuals(edit self, sheet: Sheet, now: Int, may_replace: Bool)
 }
 
 spec fn takes_roster(
-  was: Map<Text, Driver>,
-  now: Map<Text, Driver>,
+  before: Map<Text, Driver>,
+  after: Map<Text, Driver>,
   sheet: Sheet,
   start: Int,
   end: Int,
   key: Str,
 ) -> Bool {
   listed = sheet.listed_for(key).filter(duty => duty.start < sheet.days.end)
-  worked_by(now, key) == worked_by(was, key)
-    and is_replaced(planned_for(was, key), planned_for(now, key), start, end, listed)
+  worked_by(after, key) == worked_by(before, key)
+    and is_replaced(planned_for(before, key), planned_for(after, key), start, end, listed)
 }
 
 // Rows for days that already have actual times are left out. If the sheet `is_last`, the days after
@@ -658,14 +667,14 @@ fn drop_idle_drivers(edit drivers: Map<Text, Driver>) {
 }
 
 // Hours that are still to come would pass for rest that has been taken.
-fn refuse_future(sheet: Sheet, now: Int, calendar: Calendar) {
-  if sheet.days.end > now {
+fn refuse_future(sheet: Sheet, real_clock: Int, calendar: Calendar) {
+  if sheet.days.end > real_clock {
     day = calendar.date(sheet.days.end - 1)
     fail Problem { message: "{day} isn't over yet, so load its times as roster for now" }
   }
 
   for _, driver in sheet.drivers {
-    if driver.duties.any(duty => duty.end > now) {
+    if driver.duties.any(duty => duty.end > real_clock) {
       fail Problem { message: "{driver.name} has a sign-off that's still in the future" }
     }
   }

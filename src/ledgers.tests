@@ -24,7 +24,13 @@ fn started() -> Ledger {
 test "actual times take the place of that day's roster" {
   var ledger = started()
   expect ledger.load_actuals(sheet([("ann", 3, 7, 17), ("Cy", 3, 6, 14)]), later, false)
-    == Receipt { days: shift(3, 0, 24), duty_count: 2, new_drivers: ["Cy"], absent: ["Bo"] }
+    == Receipt {
+      days: shift(3, 0, 24),
+      duty_count: 2,
+      new_drivers: ["Cy"],
+      missing_drivers: ["Bo"],
+    }
+
   expect ledger.driver("ANN") == Driver {
     name: "Ann",
     worked: [shift(2, 14, 22), shift(3, 7, 17)],
@@ -76,14 +82,14 @@ fn random_october_rows(edit rng: random.Rng) -> List<(Text, Int, Text)> {
 test "actual times need --replace just when they'd leave a rostered day with no work" {
   var rng = random.new(1), seen = Map<Int?, Int>()
   zone_name = each("Europe/London", "Pacific/Auckland")
-  (calendar, now) = (Calendar(zone_name), 100_000_000)
+  (calendar, real_clock) = (Calendar(zone_name), 100_000_000)
   for _ in 0..300 {
     (planned, worked) = (random_october_rows(edit rng), random_october_rows(edit rng))
     (day_away, last) = (rng.below(5), rng.below(5))
     var ledger = Ledger { zone_name, agreement: usual_agreement() }
     eve = sheets.parse("Ann,{october(-1)},09:00,12:00\n", october_days(-1, -1), zone_name)
     roster = sheets.parse(planned.map(row => row.2).join(""), october_days(0, 4), zone_name)
-    _ = ledger.load_actuals(eve, now, false)
+    _ = ledger.load_actuals(eve, real_clock, false)
     _ = ledger.load_roster(roster, false)
     ledger.add_absence("Ann", calendar.days(october(day_away), october(day_away)), false)
     emptied = planned
@@ -95,8 +101,8 @@ test "actual times need --replace just when they'd leave a rostered day with no 
     lines = worked.filter(row => row.1 <= last).map(row => row.2)
     file = sheets.parse(lines.join(""), october_days(0, last), zone_name)
     var expected = copy ledger, refusal = ""
-    if emptied is none { _ = expected.load_actuals(file, now, true) }
-    _ = ledger.load_actuals(file, now, false) catch problem { refusal = problem.message }
+    if emptied is none { _ = expected.load_actuals(file, real_clock, true) }
+    _ = ledger.load_actuals(file, real_clock, false) catch problem { refusal = problem.message }
     expect refusal.cut(' ').0 == (emptied.map(day => "{october(day)}") else "")
     expect ledger == expected
   }
@@ -208,8 +214,11 @@ test "a roster replaces or drops an open duty only on request" {
 test "actual times drop open duties, and don't name a driver for those alone" {
   var ledger = started()
   for name in ["Ann", "Bo"] { ledger.add_absence(name, shift(3, 0, 24), false) }
-  expect ledger.load_actuals(sheet([("Cy", 3, 6, 14), ("Cy", 4, 6, 14)]), later, false).absent
-    == ["Ann"]
+  expect ledger.load_actuals(
+    sheet([("Cy", 3, 6, 14), ("Cy", 4, 6, 14)]),
+    later,
+    false,
+  ).missing_drivers == ["Ann"]
   expect ledger.open_shifts() == []
 }
 

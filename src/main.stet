@@ -120,11 +120,11 @@ fn revise_limits(path: Path, file: cli.File, revise: Revise) -> Text {
 
 fn load_actuals(path: Path, file: cli.File, load: Load) -> Text {
   text = io.read_text(file.path())
-  now = calendars.minute_of(Clock.now())
+  real_clock = calendars.minute_of(Clock.now())
   storage.change(path, (edit ledger) => {
     calendar = ledger.calendar()
     sheet = parse_sheet(file, text, stated_days(load.from, load.to), calendar)
-    receipt = ledger.load_actuals(sheet, now, load.replace)
+    receipt = ledger.load_actuals(sheet, real_clock, load.replace)
     reports.receipt("actual times", receipt, calendar)
   })
 }

@@ -17,7 +17,7 @@ pub fn receipt(what: Str, loaded: Receipt, calendar: Calendar) -> Text {
   days = if first == last { "{first}" } else { "{first} to {last}" }
   "Loaded {what} for {days}: {loaded.duty_count.with_noun("duty", "duties")}.\n"
     + names_line("New drivers", loaded.new_drivers)
-    + names_line("Rostered but not in the file, so counted as resting", loaded.absent)
+    + names_line("Rostered but not in the file, so counted as resting", loaded.missing_drivers)
 }
 
 fn names_line(label: Str, names: [Text]) -> Text {

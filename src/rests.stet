@@ -86,7 +86,7 @@ spec fn has_right_roles(
     every first in 0..chosen + 1 {
       if is_one_week(found, first, chosen) {
         start = if first == 0 { first_sign_on } else { start_after(found[first - 1], agreement) }
-        is_start_known = not follows_open_week(found, gaps, first, agreement)
+        is_start_known = not follows_unfinished_week(found, gaps, first, agreement)
         found[chosen].week_start == start
           and is_right_choice(
             start,
@@ -191,7 +191,7 @@ spec fn stands_in(start: Int, gaps: [Span], first: Int, chosen: Int, agreement: 
 }
 
 // The rest at the roster's end may yet end the week that begins at `start`.
-spec fn is_open(start: Int, gaps: [Span], agreement: Agreement) -> Bool {
+spec fn is_unfinished_week(start: Int, gaps: [Span], agreement: Agreement) -> Bool {
   gaps.last() is some(last)
     and last.start <= start + agreement.at(start).longest_working_week.minutes
 }
@@ -200,13 +200,18 @@ spec fn is_open(start: Int, gaps: [Span], agreement: Agreement) -> Bool {
 spec fn may_improve(start: Int, gaps: [Span], chosen: Int, agreement: Agreement) -> Bool {
   0 <= chosen < gaps.size
     and missing(gaps[chosen], agreement) > 0
-    and (chosen == gaps.size - 1 or is_open(start, gaps, agreement))
+    and (chosen == gaps.size - 1 or is_unfinished_week(start, gaps, agreement))
 }
 
-// Some week whose first rest comes before the one at `first` is still open.
-spec fn follows_open_week(found: [Rest], gaps: [Span], first: Int, agreement: Agreement) -> Bool {
+// Some week whose first rest comes before the one at `first` is unfinished.
+spec fn follows_unfinished_week(
+  found: [Rest],
+  gaps: [Span],
+  first: Int,
+  agreement: Agreement,
+) -> Bool {
   first <= found.size and any at in 0..first {
-    found[at].week_start is some(start) and is_open(start, gaps, agreement)
+    found[at].week_start is some(start) and is_unfinished_week(start, gaps, agreement)
   }
 }
 
@@ -285,7 +290,7 @@ pub fn find(
       or week_start
         == if next == 0 { first_duty.start } else { start_after(rests[next - 1], agreement) }
     invariant next == gaps.size
-      or is_start_certain == not follows_open_week(rests, gaps, next, agreement)
+      or is_start_certain == not follows_unfinished_week(rests, gaps, next, agreement)
     invariant every rest in rests {
       rest.week_start is not some(start) or start <= rest.span.start
     }
@@ -385,7 +390,7 @@ fn week_from(start: Int, gaps: [Span], first: Int, agreement: Agreement) -> Week
   claim result.next_start == gaps[result.chosen].end
   claim result.is_decided == not may_improve(start, gaps, result.chosen, agreement)
   claim result.candidates.has(gaps.size - 1)
-    == (result.chosen == gaps.size - 1 or is_open(start, gaps, agreement))
+    == (result.chosen == gaps.size - 1 or is_unfinished_week(start, gaps, agreement))
 
   last = gaps.size - 1
   var due = week_limit(start, agreement)
@@ -531,10 +536,10 @@ pub fn closed_until(all_rests: [Rest], agreement: Agreement, now: Int) -> Int {
   proved require are_in_order(all_rests)
   claim is_closed_until(result, all_rests, agreement, now)
 
-  open = all_rests.first_where(
+  unclosed = all_rests.first_where(
     rest => rest.week_start is some(start) and week_close(start, agreement) > now
   )
-  open?.span.start else now
+  unclosed?.span.start else now
 }
 
 // The latest wins a tie.

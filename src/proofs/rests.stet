@@ -24,7 +24,7 @@ proof fn adds_week(
     and start == (if next == 0 { first_sign_on } else { start_after(before[next - 1], agreement) })
     and is_right_choice(
       start,
-      not follows_open_week(before, gaps, next, agreement),
+      not follows_unfinished_week(before, gaps, next, agreement),
       gaps,
       next,
       last,
@@ -35,8 +35,8 @@ proof fn adds_week(
   claim has_right_roles(after, gaps, first_sign_on, agreement, miss_before)
 
   prove every first in 0..next + 1 {
-    follows_open_week(after, gaps, first, agreement)
-      == follows_open_week(before, gaps, first, agreement)
+    follows_unfinished_week(after, gaps, first, agreement)
+      == follows_unfinished_week(before, gaps, first, agreement)
   }
 
   prove every chosen in 0..after.size {
