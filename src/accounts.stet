@@ -10,16 +10,25 @@ import ./spans { Span, Timeline, minutes_per_day }
 // of the time from `roster_end` on.
 pub data Horizon { actual_end: Int, roster_end: Int } where actual_end <= roster_end
 
+// Later work can change which rest is a week's weekly one, and with it what's owed and repaid.
+// Three minutes say how much of that is final:
+// - `weeks_closed_until` is about debts. No plan can take away a weekly debt whose rest began
+//   before it, so only such a weekly debt can be overdue.
+// - `settled_until` is about repayments. One that ends by then stands, so its debt is settled and
+//   not just taken.
+// - `role_fixed_at` is about one Rest, and is how far actual times have to reach before only a miss
+//   can change its role. A Week gives its own to each rest that could end it. Unlike the other two,
+//   it may be in the future, and it then holds `settled_until` back.
 pub type Account {
   pub readonly horizon: Horizon,
   pub readonly work: Timeline,
   pub readonly rests: List<Rest>,
   pub readonly debts: List<Debt>,
   pub readonly breaches: List<Breach>,
-  pub readonly closed_until: Int,  // The weekly rests that began before this are in closed weeks.
-  certain_until: Int,
+  pub readonly weeks_closed_until: Int,
+  settled_until: Int,
 }
-  claim @certain_until <= @horizon.actual_end
+  claim @settled_until <= @horizon.actual_end
 
 pub spec fn is_rest_between(gap: Span, duties: [Span], agreement: Agreement) -> Bool {
   spans.is_gap(gap, duties)
@@ -42,7 +51,9 @@ pub fn Account.of(
   claim result.breaches == breaches.find(result.work, agreement)
   claim result.rests == rests.find(result.work, agreement, horizon.roster_end)
   claim result.debts == debts.find(result.rests, away)
-  claim rests.is_closed_until(result.closed_until, result.rests, agreement, horizon.actual_end)
+  claim rests.are_weeks_closed_until(
+    result.weeks_closed_until, result.rests, agreement, horizon.actual_end,
+  )
 
   // These go straight from the duties to the rests and the debts.
   claim every gap: Span {
@@ -104,8 +115,8 @@ pub fn Account.of(
 
   Account {
     horizon,
-    closed_until: rests.closed_until(all_rests, agreement, horizon.actual_end),
-    certain_until: certain_until(all_rests, all_debts, agreement, horizon.actual_end),
+    weeks_closed_until: rests.weeks_closed_until(all_rests, agreement, horizon.actual_end),
+    settled_until: settled_until(all_rests, all_debts, agreement, horizon.actual_end),
     breaches: breaches.find(work, agreement),
     work,
     rests: all_rests,
@@ -116,17 +127,17 @@ pub fn Account.of(
 // Returns the minute up to which repayments stand, whatever is worked from now on. A day off that
 // has been taken may yet have to serve as the weekly rest, if the planned weekend is worked, and so
 // may a long night.
-fn certain_until(all_rests: [Rest], all_debts: [Debt], agreement: Agreement, now: Int) -> Int {
+fn settled_until(all_rests: [Rest], all_debts: [Debt], agreement: Agreement, now: Int) -> Int {
   proved require rests.are_in_order(all_rests)
   claim result <= now
 
   until = rests.first_stand_in(all_rests, agreement, now)?.start else now
-  rest = all_rests.first_where(rest => rest.role_certain_at > now or rest.span.end >= now)
+  rest = all_rests.first_where(rest => rest.role_fixed_at > now or rest.span.end >= now)
     else return until
 
   // As a break goes on it may come to fit a larger debt, which would push out a smaller one.
   is_all_repaid = all_debts.all(debt => debt.rest.start >= now or debt.is_repaid_by(now))
-  if rest.role_certain_at <= now and is_all_repaid { until } else { min(rest.span.start, until) }
+  if rest.role_fixed_at <= now and is_all_repaid { until } else { min(rest.span.start, until) }
 }
 
 pub type Status =
@@ -145,15 +156,15 @@ pub fn Account.status(self, debt: Debt) -> Status {
 
   claim (result is :overdue)
     == (debt.deadline <= @horizon.actual_end
-      and (debt.role is :daily or debt.rest.start < @closed_until)
+      and (debt.role is :daily or debt.rest.start < @weeks_closed_until)
       and not (debt.repayment is some(block) and block.end <= @horizon.actual_end))
 
   claim (result is :planned)
     == (debt.repayment is some(block) and @horizon.actual_end < block.end <= debt.deadline)
 
-  if debt.is_repaid_by(@certain_until) { return :settled }
+  if debt.is_repaid_by(@settled_until) { return :settled }
   if debt.is_repaid_by(@horizon.actual_end) { return :taken }
-  is_final = debt.role is :daily or debt.rest.start < @closed_until
+  is_final = debt.role is :daily or debt.rest.start < @weeks_closed_until
   if is_final and debt.deadline <= @horizon.actual_end { return :overdue }
   if debt.is_repaid_in_time() { :planned } else { :unplanned }
 }

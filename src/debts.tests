@@ -6,7 +6,7 @@ fn daily(day: Int, length: Int) -> Rest {
     span: shift(day, 0, length),
     role: :daily,
     rule: usual_limits().daily_rest,
-    role_certain_at: 0,
+    role_fixed_at: 0,
   }
 }
 

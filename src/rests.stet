@@ -15,7 +15,7 @@ pub data Rest {
   span: Span,
   role: Role,
   rule: RestRule,
-  role_certain_at: Int,     // Once actual times reach this minute, only a miss can change the role.
+  role_fixed_at: Int,       // Once actual times reach this minute, only a miss can change the role.
   week_start: Int? = none,  // When the week that it ends began, unless it's a daily rest.
 }
 
@@ -277,7 +277,7 @@ pub fn find(
     span,
     role: :daily,
     rule: agreement.at(span.start).daily_rest,
-    role_certain_at: span.end + 1,
+    role_fixed_at: span.end + 1,
   })
 
   var next = 0, week_start = first_duty.start, is_start_certain = true
@@ -319,7 +319,7 @@ pub fn find(
 
     week = missed else week_from(week_start, gaps, next, agreement)
     spec before = rests
-    for candidate in week.candidates { rests[candidate].role_certain_at = week.certain_at }
+    for candidate in week.candidates { rests[candidate].role_fixed_at = week.role_fixed_at }
     edit weekly = rests[week.chosen]
     weekly.role = if week.is_decided and is_start_certain { :weekly } else { :undecided }
     weekly.rule = agreement.at(weekly.span.start).weekly_rest
@@ -370,7 +370,14 @@ spec fn begin_in_order(gaps: [Span]) -> Bool {
 }
 
 // The rests that could end one working week, and the one that does, as positions among the gaps.
-data Week { candidates: List<Int>, chosen: Int, is_decided: Bool, certain_at: Int, next_start: Int }
+// Each candidate gets the week's `role_fixed_at`, which the comment on `Account` explains.
+data Week {
+  candidates: List<Int>,
+  chosen: Int,
+  is_decided: Bool,
+  role_fixed_at: Int,
+  next_start: Int,
+}
 
 fn week_limit(start: Int, agreement: Agreement) -> Int {
   start + agreement.at(start).longest_working_week.minutes
@@ -424,7 +431,7 @@ fn week_from(start: Int, gaps: [Span], first: Int, agreement: Agreement) -> Week
     chosen,
     is_decided: weekly_shortfall(gaps[chosen], agreement) == 0 or not candidates.has(last),
     // By then, every rest that began in time has either ended or lasted for a whole weekly rest.
-    certain_at: due + agreement.longest_rest(start, due, rules => rules.weekly_rest),
+    role_fixed_at: due + agreement.longest_rest(start, due, rules => rules.weekly_rest),
     next_start: gaps[chosen].end,
     candidates,
   }
@@ -456,7 +463,7 @@ fn missed_week(
     candidates: [chosen],
     chosen,
     is_decided: true,
-    certain_at: week_close(start, agreement),
+    role_fixed_at: week_close(start, agreement),
     next_start: max(gaps[chosen].end, limit),
   }
 }
@@ -523,7 +530,12 @@ spec fn is_closed(rest: Rest, agreement: Agreement, now: Int) -> Bool {
 
 // The weekly rests that began before `until` are just those whose weeks have closed, along with
 // every earlier week.
-pub spec fn is_closed_until(until: Int, all_rests: [Rest], agreement: Agreement, now: Int) -> Bool {
+pub spec fn are_weeks_closed_until(
+  until: Int,
+  all_rests: [Rest],
+  agreement: Agreement,
+  now: Int,
+) -> Bool {
   every minute in Int.min_value()..now {
     (minute < until)
       == every rest in all_rests { minute < rest.span.start or is_closed(rest, agreement, now) }
@@ -532,9 +544,9 @@ pub spec fn is_closed_until(until: Int, all_rests: [Rest], agreement: Agreement,
 
 // Returns the minute before which no roster can change which rests are weekly ones. An earlier week
 // decides where a later one starts, and may close after it if the limits have changed.
-pub fn closed_until(all_rests: [Rest], agreement: Agreement, now: Int) -> Int {
+pub fn weeks_closed_until(all_rests: [Rest], agreement: Agreement, now: Int) -> Int {
   proved require are_in_order(all_rests)
-  claim is_closed_until(result, all_rests, agreement, now)
+  claim are_weeks_closed_until(result, all_rests, agreement, now)
 
   unclosed = all_rests.first_where(
     rest => rest.week_start is some(start) and week_close(start, agreement) > now
