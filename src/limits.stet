@@ -56,6 +56,17 @@ pub fn Limits.parse(text: Str) -> Limits { json.decode_strict<Limits>(text) }
 
 pub fn Limits.json_text(self) -> Text { json.encode(self) }
 
+pub type RestKind = daily | weekly
+
+pub fn Limits.rule_for(self, kind: RestKind) -> RestRule {
+  claim result == if kind is :daily { @daily_rest } else { @weekly_rest }
+
+  match kind {
+    :daily => @daily_rest
+    :weekly => @weekly_rest
+  }
+}
+
 pub data Revision { from: Int, limits: Limits }
 
 // Old limits are kept, so that a new agreement can't erase the debts that arose under the last one.
@@ -85,21 +96,21 @@ pub fn Agreement.revise(edit self, from: Int, take limits: Limits) {
 }
 
 // Returns the most minutes that an ordinary rest has to last, if it begins between these two.
-pub fn Agreement.longest_rest(self, first: Int, last: Int, rule: fn(Limits) -> RestRule) -> Int {
-  claim every minute in first..=last { rule(@at(minute)).ordinary.minutes <= result }
-  claim result == rule(@at(first)).ordinary.minutes or any revision in @revisions {
-    first < revision.from <= last and result == rule(revision.limits).ordinary.minutes
+pub fn Agreement.longest_rest(self, first: Int, last: Int, kind: RestKind) -> Int {
+  claim every minute in first..=last { @at(minute).rule_for(kind).ordinary.minutes <= result }
+  claim result == @at(first).rule_for(kind).ordinary.minutes or any revision in @revisions {
+    first < revision.from <= last and result == revision.limits.rule_for(kind).ordinary.minutes
   }
 
-  var longest = Int(rule(@at(first)).ordinary.minutes)
+  var longest = Int(@at(first).rule_for(kind).ordinary.minutes)
   for at, revision in @revisions {
-    invariant longest >= rule(@at(first)).ordinary.minutes
+    invariant longest >= @at(first).rule_for(kind).ordinary.minutes
     invariant every seen in @revisions[..at] {
-      if first < seen.from <= last { rule(seen.limits).ordinary.minutes <= longest }
+      if first < seen.from <= last { seen.limits.rule_for(kind).ordinary.minutes <= longest }
     }
 
     if first < revision.from <= last {
-      longest = max(longest, rule(revision.limits).ordinary.minutes)
+      longest = max(longest, revision.limits.rule_for(kind).ordinary.minutes)
     }
   }
 

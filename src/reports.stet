@@ -240,8 +240,8 @@ fn rests_to_repay(debt: Debt, agreement: Agreement, last_sign_off: Int, now: Int
   }
 
   last_start = if debt.deadline <= now { Int.max_value() } else { debt.deadline - 1 }
-  daily = agreement.longest_rest(last_sign_off, last_start, rules => rules.daily_rest)
-  weekly = agreement.longest_rest(last_sign_off, last_start, rules => rules.weekly_rest)
+  daily = agreement.longest_rest(last_sign_off, last_start, :daily)
+  weekly = agreement.longest_rest(last_sign_off, last_start, :weekly)
   RestMinutes { daily: daily + debt.minutes, weekly: weekly + debt.minutes }
 }
 

@@ -386,7 +386,7 @@ fn week_limit(start: Int, agreement: Agreement) -> Int {
 // By then, every rest that began within the grace has ended or lasted for a whole weekly rest.
 fn week_close(start: Int, agreement: Agreement) -> Int {
   latest = week_limit(start, agreement) + grace_minutes
-  latest + agreement.longest_rest(start, latest, rules => rules.weekly_rest)
+  latest + agreement.longest_rest(start, latest, :weekly)
 }
 
 // The weekly rest is the least shortened of those that begin in time, or the latest in a tie, so a
@@ -431,7 +431,7 @@ fn week_from(start: Int, gaps: [Span], first: Int, agreement: Agreement) -> Week
     chosen,
     is_decided: weekly_shortfall(gaps[chosen], agreement) == 0 or not candidates.has(last),
     // By then, every rest that began in time has either ended or lasted for a whole weekly rest.
-    role_fixed_at: due + agreement.longest_rest(start, due, rules => rules.weekly_rest),
+    role_fixed_at: due + agreement.longest_rest(start, due, :weekly),
     next_start: gaps[chosen].end,
     candidates,
   }
@@ -524,8 +524,7 @@ pub fn first_stand_in(all_rests: [Rest], agreement: Agreement, now: Int) -> Span
 spec fn is_closed(rest: Rest, agreement: Agreement, now: Int) -> Bool {
   start = rest.week_start else return true
   latest = cutoff(start, agreement)
-  latest <= now
-    and latest + agreement.longest_rest(start, latest, rules => rules.weekly_rest) <= now
+  latest <= now and latest + agreement.longest_rest(start, latest, :weekly) <= now
 }
 
 // The weekly rests that began before `until` are just those whose weeks have closed, along with
