@@ -1,4 +1,6 @@
 // Works out what a driver is owed for shortened rests, and matches long breaks to those debts.
+import ./calendars { Calendar }
+import ./limits { hours_text }
 import ./rests { Rest, Role }
 import ./spans { Span, Timeline, minutes_per_day }
 
@@ -15,6 +17,10 @@ pub fn Debt.is_repaid_by(self, minute: Int) -> Bool {
 }
 
 pub fn Debt.is_repaid_in_time(self) -> Bool { @is_repaid_by(@deadline) }
+
+pub fn Debt.due_text(self, calendar: Calendar) -> Text {
+  "{hours_text(@minutes)} due by {calendar.time_text(@deadline)}"
+}
 
 pub spec fn is_short(rest: Rest) -> Bool {
   rest.role is not :undecided and rest.span.end - rest.span.start < rest.rule.ordinary.minutes

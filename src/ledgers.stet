@@ -5,7 +5,7 @@ import time { Date }
 import ./accounts { Account, Horizon }
 import ./calendars { Calendar }
 import ./cover { Verdict }
-import ./limits { Agreement, Limits, hours_text }
+import ./limits { Agreement, Limits }
 import ./problems { Problem }
 import ./sheets { Sheet }
 import ./spans { Span, Timeline }
@@ -44,6 +44,13 @@ pub data Ledger {
 }
 
 pub Ledger is Bytes { is_saved = true }
+
+// Whether the scheduler gave --replace, which allows a change that could be a costly slip.
+pub type Consent = no_replace | may_replace
+
+fn needs_replace(harm: Str) -> Problem {
+  Problem { message: "{harm}. If that's right, add --replace" }
+}
 
 pub fn Ledger.calendar(self) -> Calendar { Calendar(@zone_name) }
 
@@ -117,9 +124,9 @@ spec fn is_open_duty_of(open: OpenDuty, driver: Driver) -> Bool {
 }
 
 // Returns the minute from which the limits apply, or none if they replace the original ones.
-pub fn Ledger.revise_limits(edit self, revised: Limits, asked: Int?, may_replace: Bool) -> Int? {
+pub fn Ledger.revise_limits(edit self, revised: Limits, asked: Int?, consent: Consent) -> Int? {
   // Unless that's asked for, days that have been worked keep the limits that they had.
-  claim if not may_replace and (old @loaded) is some(loaded) {
+  claim if consent is :no_replace and (old @loaded) is some(loaded) {
     every minute in Int.min_value()..loaded.horizon.actual_end {
       @agreement.at(minute) == (old @agreement).at(minute)
     }
@@ -133,12 +140,12 @@ pub fn Ledger.revise_limits(edit self, revised: Limits, asked: Int?, may_replace
     return none
   }
 
-  if actual_end is some(end) and not may_replace { refuse_backdating(from, end) }
+  if actual_end is some(end) and consent is :no_replace { refuse_backdating(from, end) }
   @agreement.revise(from, revised)
   from
 }
 
-pub fn Ledger.add_absence(edit self, name: Str, days: Span, may_replace: Bool) {
+pub fn Ledger.add_absence(edit self, name: Str, days: Span, consent: Consent) {
   claim if fails { identical(self, old self) }
   claim identical(self, Ledger { ..old self, drivers: @drivers })
   claim have_same_duties(@drivers, old @drivers)
@@ -152,19 +159,19 @@ pub fn Ledger.add_absence(edit self, name: Str, days: Span, may_replace: Bool) {
     }
   }
 
-  claim if succeeds and not may_replace {
+  claim if succeeds and consent is :no_replace {
     @loaded is some(loaded) and days.start >= loaded.horizon.actual_end
   }
 
   var driver = @driver(name)
   if days.minutes() == 0 { fail Problem { message: "the depot's clocks skip that day" } }
-  if not may_replace { refuse_backdating(days.start, @horizon().actual_end) }
+  if consent is :no_replace { refuse_backdating(days.start, @horizon().actual_end) }
   driver.away = Timeline.of(driver.away.spans + [days])
   @drivers[sheets.driver_key(name)] = driver
 }
 
 // The driver is back on the day that starts at `from`.
-pub fn Ledger.end_absence(edit self, name: Str, from: Int, may_replace: Bool) {
+pub fn Ledger.end_absence(edit self, name: Str, from: Int, consent: Consent) {
   claim if fails { identical(self, old self) }
   claim identical(self, Ledger { ..old self, drivers: @drivers })
   claim have_same_duties(@drivers, old @drivers)
@@ -179,7 +186,7 @@ pub fn Ledger.end_absence(edit self, name: Str, from: Int, may_replace: Bool) {
     }
   }
 
-  claim if succeeds and not may_replace {
+  claim if succeeds and consent is :no_replace {
     @loaded is some(loaded) and from >= loaded.horizon.actual_end
   }
 
@@ -188,16 +195,14 @@ pub fn Ledger.end_absence(edit self, name: Str, from: Int, may_replace: Bool) {
     fail Problem { message: "{driver.name} isn't away on {@calendar().date(from)}" }
   }
 
-  if not may_replace { refuse_backdating(from, @horizon().actual_end) }
+  if consent is :no_replace { refuse_backdating(from, @horizon().actual_end) }
   driver.away.end_at(from)
   @drivers[sheets.driver_key(name)] = driver
 }
 
 fn refuse_backdating(from: Int, actual_end: Int) {
   if from >= actual_end { return }
-  fail Problem {
-    message: "this may change what's owed for days already worked. If that's right, add --replace",
-  }
+  fail needs_replace("this may change what's owed for days already worked")
 }
 
 // Removes the driver, and returns the record that he had.
@@ -233,7 +238,7 @@ pub fn Ledger.forget(edit self, name: Str) -> Driver {
 
   // An overdue debt has to stay visible until it's settled, and would go with his duties.
   if @account(driver).arrears().min_by(debt => debt.deadline) is some(debt) {
-    owed = "{hours_text(debt.minutes)} due by {@calendar().time_text(debt.deadline)}"
+    owed = debt.due_text(@calendar())
     advice = "Only time off that isn't recorded as away can settle it"
     fail Problem {
       message: "{driver.name} has an overdue debt of {owed} that isn't settled. {advice}",
@@ -447,7 +452,7 @@ spec fn is_day_worked(drivers: Map<Text, Driver>, minute: Int, calendar: Calenda
   }
 }
 
-pub fn Ledger.load_actuals(edit self, sheet: Sheet, real_clock: Int, may_replace: Bool) -> Receipt {
+pub fn Ledger.load_actuals(edit self, sheet: Sheet, real_clock: Int, consent: Consent) -> Receipt {
   // The only time that becomes known is the time that the sheet covers.
   claim every minute: Int {
     if succeeds {
@@ -472,7 +477,7 @@ pub fn Ledger.load_actuals(edit self, sheet: Sheet, real_clock: Int, may_replace
   }
 
   // Unless that's asked for, a rostered duty goes only if somebody has worked on its day.
-  claim if succeeds and not may_replace and sheet.keeps_to_its_days() {
+  claim if succeeds and consent is :no_replace and sheet.keeps_to_its_days() {
     empties_no_day(old @drivers, @drivers, (old self).calendar())
   }
 
@@ -490,7 +495,7 @@ pub fn Ledger.load_actuals(edit self, sheet: Sheet, real_clock: Int, may_replace
 
   refuse_gap(was.horizon.actual_end, days.start, calendar)
   refuse_gap(days.end, was.start, calendar)
-  if not may_replace {
+  if consent is :no_replace {
     refuse_emptied_days(@drivers, sheet, calendar)
     @refuse_changes(sheet, days, driver => driver.worked)
   }
@@ -518,7 +523,7 @@ pub fn Ledger.load_actuals(edit self, sheet: Sheet, real_clock: Int, may_replace
   }
 
   drop_idle_drivers(edit @drivers)
-  prove if not may_replace and sheet.keeps_to_its_days() {
+  prove if consent is :no_replace and sheet.keeps_to_its_days() {
     empties_no_day(old @drivers, @drivers, calendar)
   } by {
     load_empties_no_day(old @drivers, @drivers, sheet, calendar)
@@ -548,13 +553,16 @@ spec fn takes_roster(
     and is_replaced(planned_for(before, key), planned_for(after, key), start, end, listed)
 }
 
-// Rows for days that already have actual times are left out. If the sheet `is_last`, the days after
-// it become unloaded again.
+// What becomes of the rostered days after a sheet's last. Those that are dropped are unloaded
+// again.
+pub type LaterDays = keep_later_days | drop_later_days
+
+// Rows for days that already have actual times are left out.
 pub fn Ledger.load_roster(
   edit self,
   sheet: Sheet,
-  may_replace: Bool,
-  is_last: Bool = false,
+  consent: Consent,
+  later_days: LaterDays = :keep_later_days,
 ) -> Receipt {
   claim if fails { identical(self, old self) }
   claim every minute: Int {
@@ -566,7 +574,7 @@ pub fn Ledger.load_roster(
   // A day that's dropped is unknown again, so it can't pass for rest. No other load drops one.
   claim every minute: Int {
     if succeeds and minute >= sheet.days.end {
-      @knows(minute) == (not is_last and (old self).knows(minute))
+      @knows(minute) == (later_days is :keep_later_days and (old self).knows(minute))
     }
   }
 
@@ -580,7 +588,11 @@ pub fn Ledger.load_roster(
           @drivers,
           sheet,
           max(sheet.days.start, loaded.horizon.actual_end),
-          if is_last { max(sheet.days.end, loaded.horizon.roster_end) } else { sheet.days.end },
+          if later_days is :drop_later_days {
+            max(sheet.days.end, loaded.horizon.roster_end)
+          } else {
+            sheet.days.end
+          },
           key,
         )
     }
@@ -598,8 +610,13 @@ pub fn Ledger.load_roster(
   days = Span { start: max(sheet.days.start, was.actual_end), end: sheet.days.end }
   refuse_gap(was.roster_end, days.start, @calendar())
   furthest = max(was.roster_end, days.end)
-  replaced = if is_last { Span { start: days.start, end: furthest } } else { days }
-  if not may_replace { @refuse_changes(sheet, replaced, driver => driver.planned) }
+  replaced = if later_days is :drop_later_days {
+    Span { start: days.start, end: furthest }
+  } else {
+    days
+  }
+
+  if consent is :no_replace { @refuse_changes(sheet, replaced, driver => driver.planned) }
 
   var receipt = Receipt { days, new_drivers: add_drivers(edit @drivers, sheet, days) }
   spec before = @drivers
@@ -620,7 +637,7 @@ pub fn Ledger.load_roster(
 
   drop_idle_drivers(edit @drivers)
   if edit @loaded is some(loaded) {
-    loaded.horizon.roster_end = if is_last { days.end } else { furthest }
+    loaded.horizon.roster_end = if later_days is :drop_later_days { days.end } else { furthest }
   }
 
   receipt
@@ -697,9 +714,7 @@ fn refuse_emptied_days(drivers: Map<Text, Driver>, sheet: Sheet, calendar: Calen
     drivers.filter_map((_, driver) => first_emptied_day(driver, sheet.days, worked, calendar))
   first = emptied.min() else return
   harm = "so it would become a day off for everyone"
-  fail Problem {
-    message: "{first} has rostered duties, but none in this file, {harm}. If that's right, add --replace",
-  }
+  fail needs_replace("{first} has rostered duties, but none in this file, {harm}")
 }
 
 fn first_emptied_day(driver: Driver, days: Span, worked: Set<Date>, calendar: Calendar) -> Date? {
@@ -731,9 +746,7 @@ fn Ledger.refuse_changes(self, sheet: Sheet, days: Span, loaded: fn(Driver) -> L
     for duty in loaded(driver) {
       if starts_in(duty, days) and not listed.has(duty) {
         lost = "{driver.name}'s duty of {@calendar().span_text(duty)}"
-        fail Problem {
-          message: "this would remove or change {lost}. If that's right, add --replace",
-        }
+        fail needs_replace("this would remove or change {lost}")
       }
     }
   }

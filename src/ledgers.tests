@@ -16,14 +16,17 @@ const later = 1_000_000
 // Day 2 has been worked, and days 3 and 4 are on the roster.
 fn started() -> Ledger {
   var ledger = Ledger { zone_name: "UTC", agreement: usual_agreement() }
-  _ = ledger.load_actuals(sheet([("Ann", 2, 14, 22), ("Bo", 2, 6, 14)]), later, false)
-  _ = ledger.load_roster(sheet([("Ann", 3, 9, 17), ("Bo", 3, 6, 14), ("Ann", 4, 5, 9)]), false)
+  _ = ledger.load_actuals(sheet([("Ann", 2, 14, 22), ("Bo", 2, 6, 14)]), later, :no_replace)
+  _ = ledger.load_roster(
+    sheet([("Ann", 3, 9, 17), ("Bo", 3, 6, 14), ("Ann", 4, 5, 9)]),
+    :no_replace,
+  )
   ledger
 }
 
 test "actual times take the place of that day's roster" {
   var ledger = started()
-  expect ledger.load_actuals(sheet([("ann", 3, 7, 17), ("Cy", 3, 6, 14)]), later, false)
+  expect ledger.load_actuals(sheet([("ann", 3, 7, 17), ("Cy", 3, 6, 14)]), later, :no_replace)
     == Receipt {
       days: shift(3, 0, 24),
       duty_count: 2,
@@ -42,17 +45,17 @@ test "actual times take the place of that day's roster" {
 
 test "loading the same file twice changes nothing" {
   var ledger = started()
-  _ = ledger.load_actuals(sheet([("Ann", 2, 14, 22), ("Bo", 2, 6, 14)]), later, false)
+  _ = ledger.load_actuals(sheet([("Ann", 2, 14, 22), ("Bo", 2, 6, 14)]), later, :no_replace)
   expect ledger == started()
 }
 
 test "a loaded duty is removed only on request" {
   var ledger = started()
-  expect ledger.load_actuals(sheet([("Ann", 2, 14, 22)]), later, false) fails Problem { .. }
-  expect ledger.load_roster(sheet([("Ann", 3, 9, 17)]), false) fails Problem { .. }
+  expect ledger.load_actuals(sheet([("Ann", 2, 14, 22)]), later, :no_replace) fails Problem { .. }
+  expect ledger.load_roster(sheet([("Ann", 3, 9, 17)]), :no_replace) fails Problem { .. }
   expect ledger == started()
-  _ = ledger.load_actuals(sheet([("Ann", 2, 14, 22)]), later, true)
-  _ = ledger.load_roster(sheet([("Ann", 3, 9, 17)]), true)
+  _ = ledger.load_actuals(sheet([("Ann", 2, 14, 22)]), later, :may_replace)
+  _ = ledger.load_roster(sheet([("Ann", 3, 9, 17)]), :may_replace)
   expect ledger.drivers.keys() == ["ann"]
   expect ledger.horizon() == started().horizon()
 }
@@ -89,9 +92,9 @@ test "actual times need --replace just when they'd leave a rostered day with no 
     var ledger = Ledger { zone_name, agreement: usual_agreement() }
     eve = sheets.parse("Ann,{october(-1)},09:00,12:00\n", october_days(-1, -1), zone_name)
     roster = sheets.parse(planned.map(row => row.2).join(""), october_days(0, 4), zone_name)
-    _ = ledger.load_actuals(eve, real_clock, false)
-    _ = ledger.load_roster(roster, false)
-    ledger.add_absence("Ann", calendar.days(october(day_away), october(day_away)), false)
+    _ = ledger.load_actuals(eve, real_clock, :no_replace)
+    _ = ledger.load_roster(roster, :no_replace)
+    ledger.add_absence("Ann", calendar.days(october(day_away), october(day_away)), :no_replace)
     emptied = planned
       .filter(((name, day, _)) => day <= last and not (name == "Ann" and day == day_away))
       .map(((_, day, _)) => day)
@@ -101,8 +104,11 @@ test "actual times need --replace just when they'd leave a rostered day with no 
     lines = worked.filter(row => row.1 <= last).map(row => row.2)
     file = sheets.parse(lines.join(""), october_days(0, last), zone_name)
     var expected = copy ledger, refusal = ""
-    if emptied is none { _ = expected.load_actuals(file, real_clock, true) }
-    _ = ledger.load_actuals(file, real_clock, false) catch problem { refusal = problem.message }
+    if emptied is none { _ = expected.load_actuals(file, real_clock, :may_replace) }
+    _ = ledger.load_actuals(file, real_clock, :no_replace) catch problem {
+      refusal = problem.message
+    }
+
     expect refusal.cut(' ').0 == (emptied.map(day => "{october(day)}") else "")
     expect ledger == expected
   }
@@ -112,34 +118,43 @@ test "actual times need --replace just when they'd leave a rostered day with no 
 
 test "no day can be skipped" {
   var ledger = started()
-  expect ledger.load_actuals(sheet([("Ann", each(0, 4), 6, 14)]), later, true) fails Problem { .. }
-  expect ledger.load_roster(sheet([("Ann", 6, 6, 14)]), true) fails Problem { .. }
+  expect ledger.load_actuals(
+    sheet([("Ann", each(0, 4), 6, 14)]),
+    later,
+    :may_replace,
+  ) fails Problem { .. }
+  expect ledger.load_roster(sheet([("Ann", 6, 6, 14)]), :may_replace) fails Problem { .. }
 }
 
 test "earlier history can be added, and brings its debts" {
   var ledger = started()
-  _ = ledger.load_actuals(sheet([("Bo", 1, 13, 21)]), later, false)
+  _ = ledger.load_actuals(sheet([("Bo", 1, 13, 21)]), later, :no_replace)
   expect ledger.account(ledger.driver("Bo")).debts.map(debt => debt.minutes) == [120]
 }
 
 test "actual times can't reach into the future" {
   var ledger = started()
-  expect ledger.load_actuals(sheet([("Ann", 3, 6, 14)]), at(4, 0) - 1, false) fails Problem { .. }
-  expect ledger.load_actuals(sheet([("Ann", 3, 20, 2)]), at(4, 1), false) fails Problem { .. }
-  _ = ledger.load_actuals(sheet([("Ann", 3, 6, 14)]), at(4, 0), false)
+  expect ledger.load_actuals(sheet([("Ann", 3, 6, 14)]), at(4, 0) - 1, :no_replace) fails Problem {
+    ..,
+  }
+
+  expect ledger.load_actuals(sheet([("Ann", 3, 20, 2)]), at(4, 1), :no_replace) fails Problem { .. }
+  _ = ledger.load_actuals(sheet([("Ann", 3, 6, 14)]), at(4, 0), :no_replace)
 }
 
 test "a roster never changes what was worked" {
   var ledger = started()
-  expect ledger.load_roster(sheet([("Ann", 2, 6, 14)]), true) fails Problem { .. }
-  expect ledger.load_roster(sheet([("Ann", 2, 6, 14), ("Cy", 2, 6, 14), ("Ann", 3, 6, 14)]), true)
-    == Receipt { days: shift(3, 0, 24), duty_count: 1 }
+  expect ledger.load_roster(sheet([("Ann", 2, 6, 14)]), :may_replace) fails Problem { .. }
+  expect ledger.load_roster(
+    sheet([("Ann", 2, 6, 14), ("Cy", 2, 6, 14), ("Ann", 3, 6, 14)]),
+    :may_replace,
+  ) == Receipt { days: shift(3, 0, 24), duty_count: 1 }
   expect ledger.driver("Ann").worked == [shift(2, 14, 22)]
 }
 
 test "a night that overran into the next rostered duty is accepted" {
   var ledger = started()
-  _ = ledger.load_actuals(sheet([("Ann", 3, 22, 6)]), later, false)
+  _ = ledger.load_actuals(sheet([("Ann", 3, 22, 6)]), later, :no_replace)
   expect ledger.account(ledger.driver("Ann")).work.spans == [shift(2, 14, 22), shift(3, 22, 33)]
 }
 
@@ -153,24 +168,29 @@ test "an assigned shift joins one driver's roster, and a refused one changes not
 
 test "a last roster drops the days after it, and their duties only on request" {
   var ledger = started()
-  _ = ledger.load_roster(sheet([("Cy", 5, 6, 14)]), false)
+  _ = ledger.load_roster(sheet([("Cy", 5, 6, 14)]), :no_replace)
   short = sheet([("Ann", 3, 9, 17), ("Bo", 3, 6, 14)])
-  _ = ledger.load_roster(short, true)
+  _ = ledger.load_roster(short, :may_replace)
   expect ledger.horizon().roster_end == at(6, 0)
   loaded = copy ledger
-  expect ledger.load_roster(short, false, true) fails Problem { .. }
+  expect ledger.load_roster(short, :no_replace, :drop_later_days) fails Problem { .. }
   expect ledger == loaded
-  expect ledger.load_roster(short, true, true) == Receipt { days: shift(3, 0, 24), duty_count: 2 }
+  expect ledger.load_roster(short, :may_replace, :drop_later_days)
+    == Receipt { days: shift(3, 0, 24), duty_count: 2 }
   expect ledger.horizon() == Horizon { actual_end: at(3, 0), roster_end: at(4, 0) }
   expect ledger.drivers_by_name().map(driver => driver.planned)
     == [[shift(3, 9, 17)], [shift(3, 6, 14)]]
-  expect ledger.load_roster(sheet([("Cy", 5, 6, 14)]), true) fails Problem { .. }
+  expect ledger.load_roster(sheet([("Cy", 5, 6, 14)]), :may_replace) fails Problem { .. }
 }
 
 test "a last roster keeps its own last night, may add days, and can't drop worked ones" {
   var ledger = started()
-  expect ledger.load_roster(sheet([("Ann", 2, 14, 22)]), true, true) fails Problem { .. }
-  _ = ledger.load_roster(sheet([("Ann", 5, 22, 6)]), false, true)
+  expect ledger.load_roster(
+    sheet([("Ann", 2, 14, 22)]),
+    :may_replace,
+    :drop_later_days,
+  ) fails Problem { .. }
+  _ = ledger.load_roster(sheet([("Ann", 5, 22, 6)]), :no_replace, :drop_later_days)
   expect ledger.horizon().roster_end == at(6, 0)
   expect ledger.driver("Ann").planned == [shift(3, 9, 17), shift(4, 5, 9), shift(5, 22, 30)]
 }
@@ -178,16 +198,21 @@ test "a last roster keeps its own last night, may add days, and can't drop worke
 test "a day that the clocks skip is no absence" {
   var ledger = Ledger { ..started(), zone_name: "Pacific/Apia" }
   day = time.Date.of(2011, 12, 30) else panic("not a date")
-  expect ledger.add_absence("Ann", ledger.calendar().days(day, day), true) fails Problem { .. }
+  expect ledger.add_absence("Ann", ledger.calendar().days(day, day), :may_replace) fails Problem {
+    ..,
+  }
 }
 
 fn Ledger.open_shifts(self) -> List<Span> { @open_duties().map(open => open.shift) }
 
 test "a planned duty is open if it signs on during an absence, and a worked one never is" {
   var ledger = started()
-  _ = ledger.load_roster(sheet([("Ann", 5, 22, 6), ("Ann", 6, 22, 6), ("Ann", 7, 22, 6)]), false)
-  ledger.add_absence("Ann", shift(6, 0, 24), false)
-  ledger.add_absence("Ann", shift(2, 0, 24), true)
+  _ = ledger.load_roster(
+    sheet([("Ann", 5, 22, 6), ("Ann", 6, 22, 6), ("Ann", 7, 22, 6)]),
+    :no_replace,
+  )
+  ledger.add_absence("Ann", shift(6, 0, 24), :no_replace)
+  ledger.add_absence("Ann", shift(2, 0, 24), :may_replace)
   expect ledger.open_shifts() == [shift(6, 22, 30)]
   expect ledger.account(ledger.driver("Ann")).work.spans
     == [shift(2, 14, 22), shift(3, 9, 17), shift(4, 5, 9), shift(5, 22, 30), shift(7, 22, 30)]
@@ -195,29 +220,31 @@ test "a planned duty is open if it signs on during an absence, and a worked one 
 
 test "an absence opens a duty at its first midnight, and not at its last" {
   var ledger = started()
-  ledger.add_absence("Bo", shift(5, 0, 24), false)
-  _ = ledger.load_roster(sheet([("Bo", 5, 0, 6), ("Bo", 6, 0, 6)]), false)
+  ledger.add_absence("Bo", shift(5, 0, 24), :no_replace)
+  _ = ledger.load_roster(sheet([("Bo", 5, 0, 6), ("Bo", 6, 0, 6)]), :no_replace)
   expect ledger.open_shifts() == [shift(5, 0, 6)]
 }
 
 test "a roster replaces or drops an open duty only on request" {
   var ledger = started()
-  ledger.add_absence("Ann", shift(4, 0, 24), false)
-  (file, is_last) =
-    each((sheet([("Bo", 4, 5, 9)]), false), (sheet([("Ann", 3, 9, 17), ("Bo", 3, 6, 14)]), true))
-  expect ledger.load_roster(file, false, is_last) fails Problem { .. }
+  ledger.add_absence("Ann", shift(4, 0, 24), :no_replace)
+  (file, later_days) = each(
+    (sheet([("Bo", 4, 5, 9)]), LaterDays.keep_later_days),
+    (sheet([("Ann", 3, 9, 17), ("Bo", 3, 6, 14)]), LaterDays.drop_later_days),
+  )
+  expect ledger.load_roster(file, :no_replace, later_days) fails Problem { .. }
   expect ledger.open_shifts() == [shift(4, 5, 9)]
-  _ = ledger.load_roster(file, true, is_last)
+  _ = ledger.load_roster(file, :may_replace, later_days)
   expect ledger.open_shifts() == []
 }
 
 test "actual times drop open duties, and don't name a driver for those alone" {
   var ledger = started()
-  for name in ["Ann", "Bo"] { ledger.add_absence(name, shift(3, 0, 24), false) }
+  for name in ["Ann", "Bo"] { ledger.add_absence(name, shift(3, 0, 24), :no_replace) }
   expect ledger.load_actuals(
     sheet([("Cy", 3, 6, 14), ("Cy", 4, 6, 14)]),
     later,
-    false,
+    :no_replace,
   ).missing_drivers == ["Ann"]
   expect ledger.open_shifts() == []
 }
@@ -225,9 +252,9 @@ test "actual times drop open duties, and don't name a driver for those alone" {
 test "assign takes an open duty only for its exact times, and from the first driver by name" {
   var ledger = started()
   names = ["Zed", "cy", "Dee", "Abe"]
-  _ = ledger.load_roster(sheet(names.map(name => (name, 5, 8, 16))), false)
-  _ = ledger.load_roster(sheet([("Eve", 6, 8, 16), ("Fay", 6, 8, 16)]), false)
-  for name in names[..3] { ledger.add_absence(name, shift(5, 0, 24), false) }
+  _ = ledger.load_roster(sheet(names.map(name => (name, 5, 8, 16))), :no_replace)
+  _ = ledger.load_roster(sheet([("Eve", 6, 8, 16), ("Fay", 6, 8, 16)]), :no_replace)
+  for name in names[..3] { ledger.add_absence(name, shift(5, 0, 24), :no_replace) }
   expect ledger.open_duties().map(open => open.driver) == ["cy", "Dee", "Zed"]
   expect ledger.assign("Abe", shift(5, 8, 16))
     == Assignment { verdict: :refused(:on_duty(shift(5, 8, 16))) }
@@ -236,6 +263,6 @@ test "assign takes an open duty only for its exact times, and from the first dri
   expect ledger.assign("Fay", shift(5, 8, 16)).taken_from == "cy"
   expect ledger.open_duties().map(open => open.driver) == ["Dee", "Zed"]
 
-  ledger.end_absence("cy", at(5, 0), false)
+  ledger.end_absence("cy", at(5, 0), :no_replace)
   expect ledger.driver("cy").planned == [] and ledger.driver("Abe").planned == [shift(5, 8, 16)]
 }

@@ -4,7 +4,7 @@ import io
 import system
 import time { Date }
 import ./calendars { Calendar, ClockTime }
-import ./ledgers { Ledger }
+import ./ledgers { Consent, LaterDays, Ledger }
 import ./limits { Agreement, Limits }
 import ./problems { Problem }
 import ./reports
@@ -93,6 +93,10 @@ fn stated_days(from: Date?, to: Date?) -> DateRange? {
   }
 }
 
+fn consent(has_replace_flag: Bool) -> Consent {
+  if has_replace_flag { :may_replace } else { :no_replace }
+}
+
 fn read_limits(file: cli.File) -> Limits {
   text = io.read_text(file.path())
   Limits.parse(text) catch e { fail Problem { message: "{file.text()}: {e}" } }
@@ -113,7 +117,8 @@ fn revise_limits(path: Path, file: cli.File, revise: Revise) -> Text {
   storage.change(path, (edit ledger) => {
     calendar = ledger.calendar()
     asked = revise.from.map(date => calendar.start_of(date))
-    from = ledger.revise_limits(revised, asked, revise.replace) else return "Replaced the limits.\n"
+    from = ledger.revise_limits(revised, asked, consent(revise.replace))
+      else return "Replaced the limits.\n"
     "The new limits apply from {calendar.date(from)} on.\n"
   })
 }
@@ -124,7 +129,7 @@ fn load_actuals(path: Path, file: cli.File, load: Load) -> Text {
   storage.change(path, (edit ledger) => {
     calendar = ledger.calendar()
     sheet = parse_sheet(file, text, stated_days(load.from, load.to), calendar)
-    receipt = ledger.load_actuals(sheet, real_clock, load.replace)
+    receipt = ledger.load_actuals(sheet, real_clock, consent(load.replace))
     reports.receipt("actual times", receipt, calendar)
   })
 }
@@ -134,7 +139,8 @@ fn load_roster(path: Path, file: cli.File, load: RosterLoad) -> Text {
   storage.change(path, (edit ledger) => {
     calendar = ledger.calendar()
     sheet = parse_sheet(file, text, stated_days(load.from, load.to), calendar)
-    receipt = ledger.load_roster(sheet, load.replace, load.last)
+    later_days: LaterDays = if load.last { :drop_later_days } else { :keep_later_days }
+    receipt = ledger.load_roster(sheet, consent(load.replace), later_days)
     reports.receipt("the roster", receipt, calendar) + reports.open_count(ledger)
   })
 }
@@ -156,20 +162,20 @@ fn assign(path: Path, driver: Str, date: Date, sign_on: ClockTime, sign_off: Clo
   })
 }
 
-fn add_absence(path: Path, driver: Str, first: Date, last: Date, may_replace: Bool) -> Text {
+fn add_absence(path: Path, driver: Str, first: Date, last: Date, backdate: Backdate) -> Text {
   if last < first {
     fail Problem { message: "the last day can't be before the first" }
   }
 
   storage.change(path, (edit ledger) => {
-    ledger.add_absence(driver, ledger.calendar().days(first, last), may_replace)
+    ledger.add_absence(driver, ledger.calendar().days(first, last), consent(backdate.replace))
     "{ledger.driver(driver).name} is away {first} to {last}.\n" + reports.open_count(ledger)
   })
 }
 
-fn end_absence(path: Path, driver: Str, date: Date, may_replace: Bool) -> Text {
+fn end_absence(path: Path, driver: Str, date: Date, backdate: Backdate) -> Text {
   storage.change(path, (edit ledger) => {
-    ledger.end_absence(driver, ledger.calendar().start_of(date), may_replace)
+    ledger.end_absence(driver, ledger.calendar().start_of(date), consent(backdate.replace))
     "{ledger.driver(driver).name} is back on {date}.\n" + reports.open_count(ledger)
   })
 }
@@ -201,8 +207,8 @@ fn run(options: Options) -> Text {
       reports.candidates(ledger, ledger.calendar().duty(date, sign_on, sign_off))
     }
     :assign(name, date, sign_on, sign_off) => assign(path, name, date, sign_on, sign_off)
-    :away(name, first, last, backdate) => add_absence(path, name, first, last, backdate.replace)
-    :back(name, date, backdate) => end_absence(path, name, date, backdate.replace)
+    :away(name, first, last, backdate) => add_absence(path, name, first, last, backdate)
+    :back(name, date, backdate) => end_absence(path, name, date, backdate)
     :absences(absences) => reports.absence_list(storage.load(path), absences.all)
     :forget(name) => forget(path, name)
   }

@@ -267,22 +267,18 @@ fn breach_text(breach: Breach, calendar: Calendar) -> Text {
 
 fn days_text(count: Int) -> Text { count.with_noun("day", "days") }
 
-fn debt_text(debt: Debt, calendar: Calendar) -> Text {
-  "{hours_text(debt.minutes)} due by {calendar.time_text(debt.deadline)}"
-}
-
 pub fn refusal_text(refusal: Refusal, calendar: Calendar) -> Text {
   match refusal {
     :away(days) => "away {calendar.date(days.start)} to {calendar.date(days.end - 1)}"
     :on_duty(duty) => "on duty {calendar.span_text(duty)}"
     :breaks_limit(breach) => breach_text(breach, calendar)
-    :loses_repayment(debt) => "would lose the planned repayment of {debt_text(debt, calendar)}"
+    :loses_repayment(debt) => "would lose the planned repayment of {debt.due_text(calendar)}"
     :makes_unrepaid_debt(debt) =>
-      "no rostered break would repay a new debt of {debt_text(debt, calendar)}"
+      "no rostered break would repay a new debt of {debt.due_text(calendar)}"
     :hides_debt(debt) =>
-      "the roster would end too soon to check the debt of {debt_text(debt, calendar)}"
+      "the roster would end too soon to check the debt of {debt.due_text(calendar)}"
     :risks_repayment(debt) =>
-      "a short weekly rest could take the planned repayment of {debt_text(debt, calendar)}"
+      "a short weekly rest could take the planned repayment of {debt.due_text(calendar)}"
   }
 }
 

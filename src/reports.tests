@@ -353,7 +353,7 @@ fn ledger_with_absences(edit rng: random.Rng) -> Ledger {
   for _ in 0..3 {
     start = rng.between(now - 200, end)
     name = ledger.drivers_by_name()[rng.below(8)].name
-    ledger.add_absence(name, Span { start, end: start + rng.between(1, 600) }, true)
+    ledger.add_absence(name, Span { start, end: start + rng.between(1, 600) }, :may_replace)
   }
 
   ledger
@@ -393,7 +393,7 @@ test "open duties with the same times each have a row, and a longer one is judge
     ("Cy", [shift(2, 8, 12)]),
     ("Dee", [shift(2, 14, 18)]),
   ])
-  for name in ["Ann", "Bo", "Cy"] { ledger.add_absence(name, shift(2, 0, 24), false) }
+  for name in ["Ann", "Bo", "Cy"] { ledger.add_absence(name, shift(2, 0, 24), :no_replace) }
   expect rows_under(open_list(ledger), "Open duty").map(row => row[1..].join("|"))
     == ["Ann|Dee", "Bo|nobody", "Cy|Dee"]
 }
