@@ -26,100 +26,91 @@ pub data Effects {
 
 pub type Verdict = suggested(Effects) | refused(Refusal)
 
-pub fn assess(
-  duties: [Span],
-  shift: Span,
-  away: Timeline,
-  agreement: Agreement,
-  horizon: Horizon,
-) -> Verdict {
-  // So all that `assess_against` claims holds here too.
-  claim result == assess_against(
-    Account.of(duties, away, agreement, horizon),
-    duties,
-    shift,
-    away,
-    agreement,
-    horizon,
-  )
+// All that one driver's account is worked out from.
+pub data Schedule { duties: List<Span>, away: Timeline, agreement: Agreement, horizon: Horizon }
 
-  before = Account.of(duties, away, agreement, horizon)
-  assess_against(before, duties, shift, away, agreement, horizon)
+fn Schedule.account(self) -> Account {
+  claim result == Account.of(@duties, @away, @agreement, @horizon)
+
+  Account.of(@duties, @away, @agreement, @horizon)
+}
+
+fn Schedule.with_shift(self, shift: Span) -> Schedule {
+  claim result.duties == @duties + [shift]
+  claim result.away == @away and result.agreement == @agreement and result.horizon == @horizon
+
+  Schedule { ..self, duties: @duties + [shift] }
+}
+
+// A schedule whose account has been worked out, so that many shifts can be compared with it.
+type Baseline { schedule: read Schedule, account: Account }
+  claim @schedule.account() returns _ and @account == @schedule.account()
+
+fn Baseline.of(schedule: Schedule) -> Baseline {
+  claim result.schedule == schedule
+
+  Baseline { account: schedule.account(), schedule }
+}
+
+pub fn assess(schedule: Schedule, shift: Span) -> Verdict {
+  // So all that `Baseline.assess` claims holds here too.
+  claim result == Baseline.of(schedule).assess(shift)
+
+  Baseline.of(schedule).assess(shift)
 }
 
 // Judges each shift alone, but works out the account without it only once. Each shift still costs
 // several passes over all of the duties, so none may be given twice.
-pub fn assess_each(
-  duties: [Span],
-  shifts: [Span],
-  away: Timeline,
-  agreement: Agreement,
-  horizon: Horizon,
-) -> List<Verdict> {
+pub fn assess_each(schedule: Schedule, shifts: [Span]) -> List<Verdict> {
   proved require shifts.all_distinct(shift => shift)
   claim result.size == shifts.size
   claim every at, shift in shifts {
-    assess(duties, shift, away, agreement, horizon) returns _
-      and result[at] == assess(duties, shift, away, agreement, horizon)
+    assess(schedule, shift) returns _ and result[at] == assess(schedule, shift)
   }
 
-  before = Account.of(duties, away, agreement, horizon)
-  shifts.map(shift => assess_against(before, duties, shift, away, agreement, horizon))
+  baseline = Baseline.of(schedule)
+  shifts.map(shift => baseline.assess(shift))
 }
 
-fn assess_against(
-  before: Account,
-  duties: [Span],
-  shift: Span,
-  away: Timeline,
-  agreement: Agreement,
-  horizon: Horizon,
-) -> Verdict {
-  proved require Account.of(duties, away, agreement, horizon) returns _
-  proved require before == Account.of(duties, away, agreement, horizon)
+fn Baseline.assess(self, shift: Span) -> Verdict {
   claim (result is :suggested(..))
-    == (away.is_clear_of(shift)
-      and is_safe(
-        Account.of(duties, away, agreement, horizon),
-        with_shift(duties, shift, away, agreement, horizon),
-        shift,
-      )
-      and risks_nothing(duties, shift, away, agreement, horizon))
+    == (@schedule.away.is_clear_of(shift)
+      and is_safe(@account, @schedule.with_shift(shift).account(), shift)
+      and risks_nothing(@schedule, shift))
   claim if result is :suggested(..) {
-    every duty in duties { not duty.overlaps(shift) }
+    every duty in @schedule.duties { not duty.overlaps(shift) }
   }
 
   // One minute away refuses the shift, whatever else would, and with a whole absence.
   claim every minute in shift.start..shift.end {
-    if away.has(minute) {
-      result is :refused(:away(days)) and away.spans.has(days) and days.overlaps(shift)
+    if @schedule.away.has(minute) {
+      result is :refused(:away(days)) and @schedule.away.spans.has(days) and days.overlaps(shift)
     }
   }
 
   claim if result is :suggested(..) {
-    breaches.keeps_limits(
-      with_shift(duties, shift, away, agreement, horizon).work,
-      agreement,
-      shift,
-    )
+    breaches.keeps_limits(@schedule.with_shift(shift).account().work, @schedule.agreement, shift)
   }
 
   claim if result is :suggested(..) {
-    every was in Account.of(duties, away, agreement, horizon).debts {
-      was.rest.overlaps(shift) or is_kept(was, with_shift(duties, shift, away, agreement, horizon))
+    every was in @account.debts {
+      was.rest.overlaps(shift) or is_kept(was, @schedule.with_shift(shift).account())
     }
   }
 
-  if away.spans.first_where(days => days.overlaps(shift)) is some(days) {
+  if @schedule.away.spans.first_where(days => days.overlaps(shift)) is some(days) {
     return :refused(:away(days))
   }
 
+  before = @account
   if before.work.spans.first_where(duty => duty.overlaps(shift)) is some(duty) {
     return :refused(:on_duty(duty))
   }
 
-  after = with_shift(duties, shift, away, agreement, horizon)
+  proposed = @schedule.with_shift(shift)
+  after = proposed.account()
   verdict = judge(before, after, shift)
+  spec agreement = @schedule.agreement
   prove if verdict is :suggested(..) { breaches.keeps_limits(after.work, agreement, shift) } by {
     breaches.clear_shift_keeps_limits(after.breaches, after.work, agreement, shift)
   }
@@ -128,7 +119,7 @@ fn assess_against(
     if verdict is :suggested(..) and not was.rest.overlaps(shift) { is_kept(was, after) }
   } by {
     // The shift is elsewhere, so the debt's rest is still a rest.
-    prove accounts.is_rest_between(was.rest, duties + [shift], agreement)
+    prove accounts.is_rest_between(was.rest, proposed.duties, agreement)
     keeps_debt(was, before, after, shift, agreement)
   }
 
@@ -137,9 +128,9 @@ fn assess_against(
   // An undecided rest makes no debt yet, so see what it would do if no better rest follows it. A
   // later miss can cost a repayment too, but it can also hide that harm, by taking the same break
   // with or without the shift. So it's tried both ways.
-  for counts_later_misses in [false, true] {
-    without = debts_if_busy(duties, away, agreement, horizon, counts_later_misses)
-    with_it = debts_if_busy(duties + [shift], away, agreement, horizon, counts_later_misses)
+  for later_misses in [LaterMisses.ignored, :counted] {
+    without = @schedule.debts_if_busy(later_misses)
+    with_it = proposed.debts_if_busy(later_misses)
     if displaced(before.debts, without, with_it) is some(was) {
       return :refused(:risks_repayment(was))
     }
@@ -148,23 +139,23 @@ fn assess_against(
   verdict
 }
 
+// What to make of a weekly rest that would be missed only by working on after the last real duty.
+type LaterMisses = ignored | counted
+
 // Returns the debts as they'd be if the driver had no more time off after the roster's end.
-fn debts_if_busy(
-  duties: [Span],
-  away: Timeline,
-  agreement: Agreement,
-  horizon: Horizon,
-  counts_later_misses: Bool,
-) -> List<Debt> {
-  claim if counts_later_misses {
-    busy = Timeline.of(duties + [endless_duty(horizon)])
-    result == debts.find(rests.find(busy, agreement, horizon.roster_end), away)
+fn Schedule.debts_if_busy(self, later_misses: LaterMisses) -> List<Debt> {
+  claim if later_misses is :counted {
+    busy = Timeline.of(@duties + [endless_duty(@horizon)])
+    result == debts.find(rests.find(busy, @agreement, @horizon.roster_end), @away)
   }
 
-  last_sign_off = duties.map(duty => duty.end).max() else horizon.roster_end
-  miss_before = if counts_later_misses { Int.max_value() } else { last_sign_off }
-  work = Timeline.of(duties + [endless_duty(horizon)])
-  debts.find(rests.find(work, agreement, horizon.roster_end, miss_before), away)
+  miss_before = match later_misses {
+    :ignored => @duties.map(duty => duty.end).max() else @horizon.roster_end
+    :counted => Int.max_value()
+  }
+
+  work = Timeline.of(@duties + [endless_duty(@horizon)])
+  debts.find(rests.find(work, @agreement, @horizon.roster_end, miss_before), @away)
 }
 
 // Returns a debt that has a repayment, and that's worse off with the shift than without.
@@ -192,18 +183,12 @@ spec fn is_kept(was: Debt, after: Account) -> Bool {
 // Suppose that the driver has no more time off once the roster ends, so that every undecided rest
 // is judged as it stands. Even then, the shift costs no debt the repayment that it has now, whether
 // or not a weekly rest is missed after that.
-spec fn risks_nothing(
-  duties: [Span],
-  shift: Span,
-  away: Timeline,
-  agreement: Agreement,
-  horizon: Horizon,
-) -> Bool {
-  every counts_later_misses in [false, true] {
+spec fn risks_nothing(schedule: Schedule, shift: Span) -> Bool {
+  every later_misses in [LaterMisses.ignored, :counted] {
     displaces_none(
-      Account.of(duties, away, agreement, horizon).debts,
-      debts_if_busy(duties, away, agreement, horizon, counts_later_misses),
-      debts_if_busy(duties + [shift], away, agreement, horizon, counts_later_misses),
+      schedule.account().debts,
+      schedule.debts_if_busy(later_misses),
+      schedule.with_shift(shift).debts_if_busy(later_misses),
     )
   }
 }
@@ -224,18 +209,6 @@ fn endless_duty(horizon: Horizon) -> Span {
 
   length = Int(u32.max_value()) + rests.grace_minutes + 1
   Span { start: horizon.roster_end, end: horizon.roster_end + length }
-}
-
-fn with_shift(
-  duties: [Span],
-  shift: Span,
-  away: Timeline,
-  agreement: Agreement,
-  horizon: Horizon,
-) -> Account {
-  claim result == Account.of(duties + [shift], away, agreement, horizon)
-
-  Account.of(duties + [shift], away, agreement, horizon)
 }
 
 // The shift is part of no breach and causes none. Every debt is repaid in time, or else was owed

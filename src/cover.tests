@@ -3,9 +3,13 @@ import ./samples {
   at, away_on, hours, never_away, shift, shifts, short_rest_then, usual_agreement, usual_limits,
 }
 
-fn verdict(duties: [Span], open: Span, actual_days: Int, roster_days: Int) -> Verdict {
+fn schedule_of(duties: [Span], actual_days: Int, roster_days: Int) -> Schedule {
   horizon = Horizon { actual_end: at(actual_days, 0), roster_end: at(roster_days, 0) }
-  assess(duties, open, never_away(), usual_agreement(), horizon)
+  Schedule { duties, away: never_away(), agreement: usual_agreement(), horizon }
+}
+
+fn verdict(duties: [Span], open: Span, actual_days: Int, roster_days: Int) -> Verdict {
+  assess(schedule_of(duties, actual_days, roster_days), open)
 }
 
 fn no_effects() -> Verdict { :suggested(Effects { new_debts: [], moved_repayments: [] }) }
@@ -113,27 +117,24 @@ test "a shift can't join two spells on duty that are each longer than a rolling 
   rolling_hours: List<RollingLimit> = [RollingLimit { days: 1, most: hours(20) }]
   original = Limits { ..usual_limits(), longest_working_day: hours(100), rolling_hours }
   duties = [shift(0, 0, 25), shift(1, 2, 27)]
-  horizon = Horizon { actual_end: 0, roster_end: at(7, 0) }
-  expect assess(duties, shift(1, 1, 2), never_away(), Agreement { original }, horizon)
-    is :refused(:breaks_limit(_))
+  schedule = Schedule { ..schedule_of(duties, 0, 7), agreement: Agreement { original } }
+  expect assess(schedule, shift(1, 1, 2)) is :refused(:breaks_limit(_))
 }
 
 // Without Wednesday off, only Sunday evening has room for Monday's two hours.
 test "a shift can't leave a debt to be repaid on a day away" {
-  horizon = Horizon { actual_end: at(2, 0), roster_end: at(9, 0) }
-  duties = short_rest_then([3, 4]) + [shift(7, 1, 9), shift(7, 20, 26)]
-  expect assess(duties, shift(2, 7, 20), away_on([5]), usual_agreement(), horizon) is :suggested(_)
-  expect assess(duties, shift(2, 7, 20), away_on([6]), usual_agreement(), horizon)
+  schedule = schedule_of(short_rest_then([3, 4]) + [shift(7, 1, 9), shift(7, 20, 26)], 2, 9)
+  expect assess(Schedule { ..schedule, away: away_on([5]) }, shift(2, 7, 20)) is :suggested(_)
+  expect assess(Schedule { ..schedule, away: away_on([6]) }, shift(2, 7, 20))
     is :refused(:loses_repayment(_))
 }
 
 test "one minute of a day away refuses a shift, before any other reason does" {
-  horizon = Horizon { actual_end: at(1, 0), roster_end: at(9, 0) }
   away = away_on([2, 3, 6])
   for open in [shift(1, 16, 24), shift(4, 0, 8)] {
-    expect assess([], open, away, usual_agreement(), horizon) == no_effects()
+    expect assess(Schedule { ..schedule_of([], 1, 9), away }, open) == no_effects()
     longer = Span { start: open.start - 1, end: open.end + 1 }
-    expect assess([open], longer, away, usual_agreement(), horizon)
+    expect assess(Schedule { ..schedule_of([open], 1, 9), away }, longer)
       == :refused(:away(shift(2, 0, 48)))
   }
 }

@@ -4,7 +4,7 @@ import bytes { Bytes }
 import time { Date }
 import ./accounts { Account, Horizon }
 import ./calendars { Calendar }
-import ./cover { Verdict }
+import ./cover { Schedule, Verdict }
 import ./limits { Agreement, Limits }
 import ./problems { Problem }
 import ./sheets { Sheet }

@@ -275,16 +275,20 @@ fn account_of(roster: Roster, now: Int) -> Account {
   Account.of(roster.duties, roster.away(), roster.agreement, horizon)
 }
 
+fn verdict_of(roster: Roster, shift: Span) -> cover.Verdict {
+  schedule = cover.Schedule {
+    duties: roster.duties,
+    away: roster.away(),
+    agreement: roster.agreement,
+    horizon: Horizon { actual_end: 0, roster_end: roster.end },
+  }
+
+  cover.assess(schedule, shift)
+}
+
 // Expects the model's verdict, and returns it.
 fn checked_verdict(roster: Roster, shift: Span) -> Text {
-  horizon = Horizon { actual_end: 0, roster_end: roster.end }
-  verdict: Text = match cover.assess(
-    roster.duties,
-    shift,
-    roster.away(),
-    roster.agreement,
-    horizon,
-  ) {
+  verdict: Text = match verdict_of(roster, shift) {
     :suggested(effects) => {
       expect effects == model_effects(roster, shift)
       "suggested"
@@ -450,7 +454,7 @@ test "a suggested shift costs no debt its planned repayment, even if no more res
     roster = random_roster(edit rng)
     account = account_of(roster, 0)
     shift = trimming_shift(edit rng, account) else continue
-    verdict = cover.assess(roster.duties, shift, roster.away(), roster.agreement, account.horizon)
+    verdict = verdict_of(roster, shift)
     if verdict is :refused(:risks_repayment(_)) {
       expect model_verdict(roster, shift) == "debt"
       risk_count += 1

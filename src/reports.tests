@@ -122,9 +122,8 @@ test "cover prints each driver once, on the side that their verdict gives, and t
     for name in ["Ann", "Bo", "Cy", "Dee"] {
       driver = ledger.driver(name)
       duties = driver.worked + driver.planned
-      :suggested(effects) = cover.assess(
-        duties, open, driver.away, ledger.agreement, horizon,
-      ) else {
+      schedule = cover.Schedule { duties, away: driver.away, agreement: ledger.agreement, horizon }
+      :suggested(effects) = cover.assess(schedule, open) else {
         unable.push(name)
         continue
       }

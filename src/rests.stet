@@ -74,7 +74,8 @@ pub spec fn has_right_rule(rest: Rest, agreement: Agreement) -> Bool {
   rest.rule == if rest.role is :daily { limits.daily_rest } else { limits.weekly_rest }
 }
 
-// Each week starts when it should, and has the right weekly or undecided rest.
+// Each week starts when it should, and has the right weekly or undecided rest. The comment on
+// `find` says what `miss_before` is for, here and below.
 spec fn has_right_roles(
   found: [Rest],
   gaps: [Span],
@@ -229,7 +230,12 @@ spec fn missing(gap: Span, agreement: Agreement) -> Int {
 }
 
 // The last rest is cut off at `roster_end`, since nothing is known of the time after that.
-// A week whose grace lasts until `miss_before` is never taken to have missed its rest.
+//
+// A week whose grace lasts until `miss_before` is never taken to have missed its rest. An account
+// leaves that out, so that every miss counts. It's for cover.stet, which adds a made-up, endless
+// duty to see what the undecided rests would cost as they stand. That duty would also make the last
+// week miss its rest, which can take a repayment with or without the shift that's being judged, and
+// so hide the shift's own harm. Passing the last real sign-off keeps only the roster's own misses.
 pub fn find(
   work: Timeline,
   agreement: Agreement,

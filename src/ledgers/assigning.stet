@@ -11,14 +11,27 @@ pub fn Ledger.check_open_shift(self, shift: Span) {
   }
 }
 
-pub fn Ledger.assess(self, driver: Driver, shift: Span) -> Verdict {
+fn Ledger.schedule(self, driver: Driver) -> Schedule {
   claim if succeeds {
     @loaded is some(loaded)
-      and result
-        == cover.assess(counted_duties(driver), shift, driver.away, @agreement, loaded.horizon)
+      and result.duties == counted_duties(driver)
+      and result.away == driver.away
+      and result.agreement == @agreement
+      and result.horizon == loaded.horizon
   }
 
-  cover.assess(driver.duties(), shift, driver.away, @agreement, @horizon())
+  Schedule {
+    duties: driver.duties(),
+    away: driver.away,
+    agreement: @agreement,
+    horizon: @horizon(),
+  }
+}
+
+pub fn Ledger.assess(self, driver: Driver, shift: Span) -> Verdict {
+  claim if succeeds { result == cover.assess(@schedule(driver), shift) }
+
+  cover.assess(@schedule(driver), shift)
 }
 
 pub fn Ledger.assess_each(self, driver: Driver, shifts: [Span]) -> List<Verdict> {
@@ -29,7 +42,7 @@ pub fn Ledger.assess_each(self, driver: Driver, shifts: [Span]) -> List<Verdict>
     }
   }
 
-  cover.assess_each(driver.duties(), shifts, driver.away, @agreement, @horizon())
+  cover.assess_each(@schedule(driver), shifts)
 }
 
 // `taken_from` names the absent driver whose open duty it was.
@@ -44,8 +57,7 @@ pub fn Ledger.assign(edit self, name: Str, shift: Span) -> Assignment {
     (old @loaded) is some(loaded)
       and (old @drivers).get(sheets.driver_key(name)) is some(before)
       and loaded.horizon.actual_end <= shift.start < loaded.horizon.roster_end
-      and result.verdict
-        == cover.assess(counted_duties(before), shift, before.away, old @agreement, loaded.horizon)
+      and result.verdict == cover.assess((old self).schedule(before), shift)
       and (result.verdict is :refused(_)
         or (@drivers.get(sheets.driver_key(name)) is some(after)
           and after.name == before.name
