@@ -17,10 +17,8 @@ const later = 1_000_000
 fn started() -> Ledger {
   var ledger = Ledger { zone_name: "UTC", agreement: usual_agreement() }
   _ = ledger.load_actuals(sheet([("Ann", 2, 14, 22), ("Bo", 2, 6, 14)]), later, :no_replace)
-  _ = ledger.load_roster(
-    sheet([("Ann", 3, 9, 17), ("Bo", 3, 6, 14), ("Ann", 4, 5, 9)]),
-    :no_replace,
-  )
+  file = sheet([("Ann", 3, 9, 17), ("Bo", 3, 6, 14), ("Ann", 4, 5, 9)])
+  _ = ledger.load_roster(file, :no_replace)
   ledger
 }
 
@@ -118,11 +116,8 @@ test "actual times need --replace just when they'd leave a rostered day with no 
 
 test "no day can be skipped" {
   var ledger = started()
-  expect ledger.load_actuals(
-    sheet([("Ann", each(0, 4), 6, 14)]),
-    later,
-    :may_replace,
-  ) fails Problem { .. }
+  file = sheet([("Ann", each(0, 4), 6, 14)])
+  expect ledger.load_actuals(file, later, :may_replace) fails Problem { .. }
   expect ledger.load_roster(sheet([("Ann", 6, 6, 14)]), :may_replace) fails Problem { .. }
 }
 
@@ -134,21 +129,17 @@ test "earlier history can be added, and brings its debts" {
 
 test "actual times can't reach into the future" {
   var ledger = started()
-  expect ledger.load_actuals(sheet([("Ann", 3, 6, 14)]), at(4, 0) - 1, :no_replace) fails Problem {
-    ..,
-  }
-
+  file = sheet([("Ann", 3, 6, 14)])
+  expect ledger.load_actuals(file, at(4, 0) - 1, :no_replace) fails Problem { .. }
   expect ledger.load_actuals(sheet([("Ann", 3, 20, 2)]), at(4, 1), :no_replace) fails Problem { .. }
-  _ = ledger.load_actuals(sheet([("Ann", 3, 6, 14)]), at(4, 0), :no_replace)
+  _ = ledger.load_actuals(file, at(4, 0), :no_replace)
 }
 
 test "a roster never changes what was worked" {
   var ledger = started()
   expect ledger.load_roster(sheet([("Ann", 2, 6, 14)]), :may_replace) fails Problem { .. }
-  expect ledger.load_roster(
-    sheet([("Ann", 2, 6, 14), ("Cy", 2, 6, 14), ("Ann", 3, 6, 14)]),
-    :may_replace,
-  ) == Receipt { days: shift(3, 0, 24), duty_count: 1 }
+  file = sheet([("Ann", 2, 6, 14), ("Cy", 2, 6, 14), ("Ann", 3, 6, 14)])
+  expect ledger.load_roster(file, :may_replace) == Receipt { days: shift(3, 0, 24), duty_count: 1 }
   expect ledger.driver("Ann").worked == [shift(2, 14, 22)]
 }
 
@@ -185,11 +176,8 @@ test "a last roster drops the days after it, and their duties only on request" {
 
 test "a last roster keeps its own last night, may add days, and can't drop worked ones" {
   var ledger = started()
-  expect ledger.load_roster(
-    sheet([("Ann", 2, 14, 22)]),
-    :may_replace,
-    :drop_later_days,
-  ) fails Problem { .. }
+  file = sheet([("Ann", 2, 14, 22)])
+  expect ledger.load_roster(file, :may_replace, :drop_later_days) fails Problem { .. }
   _ = ledger.load_roster(sheet([("Ann", 5, 22, 6)]), :no_replace, :drop_later_days)
   expect ledger.horizon().roster_end == at(6, 0)
   expect ledger.driver("Ann").planned == [shift(3, 9, 17), shift(4, 5, 9), shift(5, 22, 30)]
@@ -198,19 +186,16 @@ test "a last roster keeps its own last night, may add days, and can't drop worke
 test "a day that the clocks skip is no absence" {
   var ledger = Ledger { ..started(), zone_name: "Pacific/Apia" }
   day = time.Date.of(2011, 12, 30) else panic("not a date")
-  expect ledger.add_absence("Ann", ledger.calendar().days(day, day), :may_replace) fails Problem {
-    ..,
-  }
+  days = ledger.calendar().days(day, day)
+  expect ledger.add_absence("Ann", days, :may_replace) fails Problem { .. }
 }
 
 fn Ledger.open_shifts(self) -> List<Span> { @open_duties().map(open => open.shift) }
 
 test "a planned duty is open if it signs on during an absence, and a worked one never is" {
   var ledger = started()
-  _ = ledger.load_roster(
-    sheet([("Ann", 5, 22, 6), ("Ann", 6, 22, 6), ("Ann", 7, 22, 6)]),
-    :no_replace,
-  )
+  file = sheet([("Ann", 5, 22, 6), ("Ann", 6, 22, 6), ("Ann", 7, 22, 6)])
+  _ = ledger.load_roster(file, :no_replace)
   ledger.add_absence("Ann", shift(6, 0, 24), :no_replace)
   ledger.add_absence("Ann", shift(2, 0, 24), :may_replace)
   expect ledger.open_shifts() == [shift(6, 22, 30)]
@@ -241,11 +226,8 @@ test "a roster replaces or drops an open duty only on request" {
 test "actual times drop open duties, and don't name a driver for those alone" {
   var ledger = started()
   for name in ["Ann", "Bo"] { ledger.add_absence(name, shift(3, 0, 24), :no_replace) }
-  expect ledger.load_actuals(
-    sheet([("Cy", 3, 6, 14), ("Cy", 4, 6, 14)]),
-    later,
-    :no_replace,
-  ).missing_drivers == ["Ann"]
+  file = sheet([("Cy", 3, 6, 14), ("Cy", 4, 6, 14)])
+  expect ledger.load_actuals(file, later, :no_replace).missing_drivers == ["Ann"]
   expect ledger.open_shifts() == []
 }
 
