@@ -204,7 +204,7 @@ fn run(options: Options) -> Text {
     :open => reports.open_list(storage.load(path))
     :cover(date, sign_on, sign_off) => {
       ledger = storage.load(path)
-      reports.candidates(ledger, ledger.calendar().duty(date, sign_on, sign_off))
+      reports.cover_list(ledger, ledger.calendar().duty(date, sign_on, sign_off))
     }
     :assign(name, date, sign_on, sign_off) => assign(path, name, date, sign_on, sign_off)
     :away(name, first, last, backdate) => add_absence(path, name, first, last, backdate)

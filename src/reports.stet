@@ -1,9 +1,9 @@
 // Words what the commands print.
-import parallel
 import unicode
 import ./accounts { Account, Status }
 import ./breaches { Breach }
 import ./calendars { Calendar }
+import ./candidates { Candidate, RuledOut }
 import ./cover { Effects, Refusal }
 import ./debts { Debt }
 import ./ledgers { Driver, Ledger, Receipt }
@@ -311,79 +311,18 @@ pub fn assignment(
     + roster_end_warning(ledger, shift)
 }
 
-data Candidate { name: Text, is_unrostered: Bool, minutes: Int, new_debt: Int, notes: List<Text> }
-
-// The lowest is the best. Someone who has left, or whose leave isn't recorded, would otherwise come
-// first as the best rested.
-fn Candidate.rank(self) -> (Bool, Int, Int, Int) {
-  (@is_unrostered, @new_debt, @notes.size, @minutes)
-}
-
-// The drivers who can take a shift, best first, and a row for each of the others.
-data Choices { able: List<Candidate>, unable: List<List<Text>> }
-
-pub fn candidates(ledger: Ledger, shift: Span) -> Text {
+pub fn cover_list(ledger: Ledger, shift: Span) -> Text {
   ledger.check_open_shift(shift)
-  found = choices(ledger, shift)
+  calendar = ledger.calendar()
+  found = candidates.for_shift(ledger, shift)
   able_table = table_text(
     ["Can take it", "7-day hours", "Notes"],
-    found.able.map(candidate_cells),
+    found.able.map(each => candidate_cells(each, calendar)),
     "Nobody can take it.",
   )
-  unable_table = table_text(["Can't take it", "Why"], found.unable, "Nobody is ruled out.")
+  refusals = found.unable.map(each => refusal_cells(each, calendar))
+  unable_table = table_text(["Can't take it", "Why"], refusals, "Nobody is ruled out.")
   "{heading(ledger)}{shift_heading(ledger, shift)}\n{able_table}\n{unable_table}"
-}
-
-fn choices(ledger: Ledger, shift: Span) -> Choices {
-  // The drivers who are listed as able are exactly those whose verdict suggests them.
-  claim if succeeds {
-    every each in result.able {
-      any _, driver in ledger.drivers {
-        driver.name == each.name and ledger.assess(driver, shift) is :suggested(..)
-      }
-    }
-  }
-
-  claim if succeeds {
-    every _, driver in ledger.drivers {
-      ledger.assess(driver, shift) is :refused(..)
-        or any each in result.able { each.name == driver.name }
-    }
-  }
-
-  calendar = ledger.calendar()
-  drivers = ledger.drivers_by_name()
-  var able = List<Candidate>(), unable = List<List<Text>>()
-  for at, driver in drivers {
-    invariant every each in able {
-      any done in drivers[..at] {
-        done.name == each.name and ledger.assess(done, shift) is :suggested(..)
-      }
-    }
-
-    invariant every done in drivers[..at] {
-      ledger.assess(done, shift) is :refused(..) or any each in able { each.name == done.name }
-    }
-
-    match ledger.assess(driver, shift) {
-      :refused(refusal) => unable.push([driver.name, refusal_text(refusal, calendar)])
-      :suggested(effects) => able.push(candidate_for(driver, shift, effects, calendar))
-    }
-  }
-
-  able.sort_by(each => each.rank())
-  Choices { able, unable }
-}
-
-fn candidate_for(driver: Driver, shift: Span, effects: Effects, calendar: Calendar) -> Candidate {
-  week = Span { start: shift.end - 7 * minutes_per_day, end: shift.end }
-  Candidate {
-    name: driver.name,
-    is_unrostered: driver.rostered().is_empty(),
-    minutes: Timeline.of(driver.duties() + [shift]).minutes_within(week),
-    new_debt: effects.new_debts.sum(debt => debt.minutes),
-    notes: effect_notes(effects, calendar),
-  }
 }
 
 fn shift_heading(ledger: Ledger, shift: Span) -> Text {
@@ -396,9 +335,14 @@ fn roster_end_warning(ledger: Ledger, shift: Span) -> Text {
   "The roster ends too soon to check the rest that follows it.\n"
 }
 
-fn candidate_cells(candidate: Candidate) -> List<Text> {
+fn candidate_cells(candidate: Candidate, calendar: Calendar) -> List<Text> {
   warnings: List<Text> = if candidate.is_unrostered { ["has no rostered duties"] } else { [] }
-  [candidate.name, hours_text(candidate.minutes), (warnings + candidate.notes).join("; ")]
+  notes = warnings + effect_notes(candidate.effects, calendar)
+  [candidate.name, hours_text(candidate.minutes), notes.join("; ")]
+}
+
+fn refusal_cells(driver: RuledOut, calendar: Calendar) -> List<Text> {
+  [driver.name, refusal_text(driver.refusal, calendar)]
 }
 
 pub fn open_list(ledger: Ledger) -> Text {
@@ -406,8 +350,8 @@ pub fn open_list(ledger: Ledger) -> Text {
   open_duties = ledger.open_duties()
   shifts = Set.of(open_duties.map(open => open.shift)).keys()
   var best = Map<Span, Text>()
-  for at, able in able_for_each(ledger, shifts) {
-    names = able.first_items(3).map(each => each.name)
+  for at, able in candidates.best_for_each(ledger, shifts) {
+    names = able.map(each => each.name)
     best[shifts[at]] = if names.is_empty() { "nobody" } else { names.join(", ") }
   }
 
@@ -417,49 +361,6 @@ pub fn open_list(ledger: Ledger) -> Text {
   }
 
   heading(ledger) + table_text(["Open duty", "Away", "Can take it"], rows, "No duty is open.")
-}
-
-// Returns the drivers who can take each shift, best first, as `choices` does for one. It goes
-// driver by driver, since that shares half of the work among the shifts.
-fn able_for_each(ledger: Ledger, shifts: [Span]) -> List<List<Candidate>> {
-  proved require shifts.all_distinct(shift => shift)
-  claim if succeeds {
-    result.size == shifts.size
-      and every at, shift in shifts { are_suggested(result[at], ledger, shift) }
-  }
-
-  if shifts.is_empty() { return [] }
-  calendar = ledger.calendar()
-  drivers = ledger.drivers_by_name()
-  verdicts = parallel.map(drivers, driver => ledger.assess_each(driver, shifts))
-  prove every row, driver in drivers {
-    verdicts[row].size == shifts.size and every at, shift in shifts {
-      ledger.assess(driver, shift) returns verdict and verdicts[row][at] == verdict
-    }
-  }
-
-  var able = List.filled(shifts.size, List<Candidate>())
-  for row, driver in drivers {
-    invariant every at, shift in shifts { are_suggested(able[at], ledger, shift) }
-
-    for at, verdict in verdicts[row] {
-      invariant every other, shift in shifts { are_suggested(able[other], ledger, shift) }
-
-      if verdict is :suggested(effects) {
-        able[at].push(candidate_for(driver, shifts[at], effects, calendar))
-      }
-    }
-  }
-
-  able.map(listed => listed.sorted_by(each => each.rank()))
-}
-
-spec fn are_suggested(listed: [Candidate], ledger: Ledger, shift: Span) -> Bool {
-  every each in listed {
-    any _, driver in ledger.drivers {
-      driver.name == each.name and ledger.assess(driver, shift) is :suggested(..)
-    }
-  }
 }
 
 pub fn absence_list(ledger: Ledger, includes_ended: Bool) -> Text {

@@ -140,7 +140,7 @@ test "cover prints each driver once, on the side that their verdict gives, and t
       able.push((rank, name))
     }
 
-    report = candidates(ledger, open)
+    report = cover_list(ledger, open)
     expect rows_under(report, "Can take it").map(row => row[0]) == able.sorted().map(each => each.1)
     expect rows_under(report, "Can't take it").map(row => row[0]) == unable
     able_count += able.size
@@ -160,7 +160,7 @@ test "a shift in a weekly rest is noted just when that week no longer has one" {
     horizon = ledger.horizon()
     start = max(horizon.roster_end - rng.between(1, 1000), horizon.actual_end)
     open = Span { start, end: start + rng.between(1, 30) }
-    for row in rows_under(candidates(ledger, open), "Can take it") {
+    for row in rows_under(cover_list(ledger, open), "Can take it") {
       driver = ledger.driver(row[0])
       had = ledger.account(driver).rests.filter(rest => rest.role is :weekly)
       left = Account.of(driver.duties() + [open], driver.away, ledger.agreement, horizon).rests
@@ -204,7 +204,7 @@ test "due, hours and cover go by revised limits" {
   ]
   expect rolling_hours(ledger).lines()[2..4]
     == ["Driver  Last 2 days (limit 30:00)", "Ann     21:00"]
-  expect candidates(ledger, shift(2, 8, 13)).contains("The roster ends too soon")
+  expect cover_list(ledger, shift(2, 8, 13)).contains("The roster ends too soon")
 }
 
 // Tries every minute at which the rest could begin. No limits start after `last_revised`.
@@ -370,7 +370,7 @@ test "open prints each open duty in order, with the first three drivers that cov
           continue
         }
 
-        able = rows_under(candidates(ledger, duty), "Can take it").map(row => row[0])
+        able = rows_under(cover_list(ledger, duty), "Can take it").map(row => row[0])
         best = if able.is_empty() { "nobody" } else { able.first_items(3).join(", ") }
         expected.push((duty.start, driver.name, ledger.calendar().span_text(duty), best))
         seen.increment(min(able.size, 4))
@@ -410,7 +410,7 @@ test "a driver's reports are as if her open duties had never been rostered" {
 
     start = rng.between(ledger.horizon().actual_end, ledger.horizon().roster_end - 1)
     open = Span { start, end: start + rng.between(1, 30) }
-    expect candidates(ledger, open) == candidates(without, open)
+    expect cover_list(ledger, open) == cover_list(without, open)
     expect debt_list(ledger, true) == debt_list(without, true)
     expect time_off(ledger, 7) == time_off(without, 7)
     expect breach_list(ledger) == breach_list(without)
