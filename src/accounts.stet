@@ -178,6 +178,10 @@ pub fn Account.open_debts(self) -> List<Debt> {
   @debts.filter(debt => @status(debt) is not :settled)
 }
 
+pub spec fn is_given_back(debt: Debt, account: Account) -> Bool {
+  debt.repayment is some(block) and block.end <= account.horizon.actual_end
+}
+
 pub spec fn Account.is_in_arrears(self) -> Bool {
   any debt in @debts {
     @status(debt) is :overdue

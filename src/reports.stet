@@ -1,13 +1,14 @@
 // Words what the commands print.
 import unicode
-import ./accounts { Account, Status }
+import ./accounts { Account, Status, is_given_back }
 import ./breaches { Breach }
 import ./calendars { Calendar }
 import ./candidates { Candidate, RuledOut }
 import ./cover { Effects, Refusal }
 import ./debts { Debt }
 import ./ledgers { Driver, Ledger, Receipt }
-import ./limits { Agreement, Limits, hours_text }
+import ./limits { hours_text }
+import ./needs { Need, RestMinutes }
 import ./rests { Rest }
 import ./spans { Span, Timeline, minutes_per_day }
 
@@ -137,112 +138,22 @@ spec fn shows_debts(
   }
 }
 
-spec fn is_given_back(debt: Debt, account: Account) -> Bool {
-  debt.repayment is some(block) and block.end <= account.horizon.actual_end
-}
-
-// Time off that the roster doesn't yet give in time.
-data Need { driver: Text, deadline: Int, is_overdue: Bool, description: Text }
-
 pub fn time_off(ledger: Ledger, days: u16) -> Text {
   calendar = ledger.calendar()
-  rows = needs_by_deadline(ledger, days).map(need => {
-    warning = if need.is_overdue { " OVERDUE" } else { "" }
-    cells: List<Text> = [need.driver, calendar.time_text(need.deadline) + warning, need.description]
-    cells
-  })
-
+  rows = needs.by_deadline(ledger, days).map(need => need_cells(need, calendar))
   nobody = "Nobody needs more time off in the next {days_text(days)}."
   heading(ledger) + table_text(["Driver", "By", "Needs"], rows, nobody)
 }
 
-fn needs_by_deadline(ledger: Ledger, days: u16) -> List<Need> {
-  claim if succeeds {
-    every _, driver in ledger.drivers { shows_overdue(result, driver, ledger.account(driver)) }
+fn need_cells(need: Need, calendar: Calendar) -> List<Text> {
+  warning = if need.is_overdue { " OVERDUE" } else { "" }
+  advice: Text = match need.time_off {
+    :repayment(debt, needed) => repayment_advice(debt, needed, calendar)
+    :begin_weekly_rest => "to begin a weekly rest"
+    :complete_weekly_rest => "to stay off until then, to complete a weekly rest"
   }
 
-  calendar = ledger.calendar()
-  until = ledger.horizon().actual_end + Int(days) * minutes_per_day
-  drivers = ledger.drivers_by_name()
-  var needs = List<Need>()
-  for at, driver in drivers {
-    invariant every done in drivers[..at] { shows_overdue(needs, done, ledger.account(done)) }
-
-    account = ledger.account(driver)
-    needs += debt_needs(driver, account, ledger.agreement, until, calendar)
-      + weekly_needs(driver, account, ledger.agreement, until)
-  }
-
-  needs.sorted_by(need => need.deadline)
-}
-
-// A debt that's past its deadline is among the needs, however long ago it fell due, and is marked
-// as overdue just when `debts` says so.
-spec fn shows_overdue(needs: [Need], driver: Driver, account: Account) -> Bool {
-  every debt in account.debts {
-    debt.deadline > account.horizon.actual_end
-      or is_given_back(debt, account)
-      or any need in needs {
-        need.driver == driver.name
-          and need.deadline == debt.deadline
-          and need.is_overdue == (account.status(debt) is :overdue)
-      }
-  }
-}
-
-fn debt_needs(
-  driver: Driver,
-  account: Account,
-  agreement: Agreement,
-  until: Int,
-  calendar: Calendar,
-) -> List<Need> {
-  proved require until >= account.horizon.actual_end
-  claim shows_overdue(result, driver, account)
-
-  now = account.horizon.actual_end
-  last_sign_off = driver.worked.map(duty => duty.end).max() else now
-  account.pressing_debts(until).map(debt => Need {
-    driver: driver.name,
-    deadline: debt.deadline,
-    is_overdue: account.status(debt) is :overdue,
-    description: repayment_advice(
-      debt,
-      rests_to_repay(debt, agreement, last_sign_off, now),
-      calendar,
-    ),
-  })
-}
-
-fn weekly_needs(driver: Driver, account: Account, agreement: Agreement, until: Int) -> List<Need> {
-  account.weekly_needs(agreement).filter_map(weekly => {
-    (deadline, description) = match weekly {
-      :begin_by(minute) => (minute, "to begin a weekly rest")
-      :stay_off_until(minute) => (minute, "to stay off until then, to complete a weekly rest")
-    }
-
-    if deadline > until { return none }
-    is_overdue = deadline <= account.horizon.actual_end
-    Need { driver: driver.name, deadline, is_overdue, description }
-  })
-}
-
-data RestMinutes { daily: Int, weekly: Int }
-
-// A rest is judged by the limits in force when it begins. The one that repays the debt may be under
-// way already, or may begin under any limits that are to come.
-fn rests_to_repay(debt: Debt, agreement: Agreement, last_sign_off: Int, now: Int) -> RestMinutes {
-  claim every start in last_sign_off..Int.max_value() {
-    if start < debt.deadline or debt.deadline <= now {
-      result.daily - agreement.at(start).daily_rest.ordinary.minutes >= debt.minutes
-        and result.weekly - agreement.at(start).weekly_rest.ordinary.minutes >= debt.minutes
-    }
-  }
-
-  last_start = if debt.deadline <= now { Int.max_value() } else { debt.deadline - 1 }
-  daily = agreement.longest_rest(last_sign_off, last_start, :daily)
-  weekly = agreement.longest_rest(last_sign_off, last_start, :weekly)
-  RestMinutes { daily: daily + debt.minutes, weekly: weekly + debt.minutes }
+  [need.driver, calendar.time_text(need.deadline) + warning, advice]
 }
 
 fn repayment_advice(debt: Debt, needed: RestMinutes, calendar: Calendar) -> Text {

@@ -2,7 +2,7 @@
 import random
 import ./accounts { Horizon }
 import ./ledgers { Loaded }
-import ./limits { RestRule, RollingLimit }
+import ./limits { Agreement, Limits, RestRule, RollingLimit }
 import ./rosters { limits_at, pick, random_agreement, random_duties, random_limits }
 import ./samples { at, hours, shift, shifts, usual_agreement, usual_limits }
 
