@@ -125,9 +125,17 @@ fn overfull_around(at: Int, tally: Tally, agreement: Agreement) -> List<Breach> 
   found
 }
 
+pub data Listed { breach: Breach, is_worked: Bool }
+
+// A breach counts as worked if the worked duties alone give the very same one.
+pub fn for_report(all: [Breach], worked_duties: [Span], agreement: Agreement) -> List<Listed> {
+  worked = Set.of(find(Timeline.of(worked_duties), agreement))
+  without_repeats(all, worked).map(breach => Listed { breach, is_worked: worked.has(breach) })
+}
+
 // One busy spell overfills many overlapping periods. For a report, this keeps the worst of those
 // that were worked, and the worst of the others, which can still be prevented.
-pub fn without_repeats(all: [Breach], worked: Set<Breach>) -> List<Breach> {
+fn without_repeats(all: [Breach], worked: Set<Breach>) -> List<Breach> {
   claim every breach in all { is_shown(breach, result, worked) }
 
   worst_first = all.sorted_by(breach => -breach.minutes)

@@ -10,7 +10,7 @@ import ./ledgers { Driver, Ledger, Receipt }
 import ./limits { hours_text }
 import ./needs { Need, RestMinutes }
 import ./rests { Rest }
-import ./spans { Span, Timeline, minutes_per_day }
+import ./spans { Span, minutes_per_day }
 
 pub fn receipt(what: Str, loaded: Receipt, calendar: Calendar) -> Text {
   first = calendar.date(loaded.days.start)
@@ -241,8 +241,7 @@ fn shift_heading(ledger: Ledger, shift: Span) -> Text {
 }
 
 fn roster_end_warning(ledger: Ledger, shift: Span) -> Text {
-  rested = shift.end + ledger.agreement.at(shift.end).daily_rest.ordinary.minutes
-  if rested <= ledger.horizon().roster_end { return "" }
+  if ledger.shows_rest_after(shift) { return "" }
   "The roster ends too soon to check the rest that follows it.\n"
 }
 
@@ -306,10 +305,10 @@ pub fn breach_list(ledger: Ledger) -> Text {
   calendar = ledger.calendar()
   var rows = List<List<Text>>()
   for driver in ledger.drivers_by_name() {
-    worked = Set.of(breaches.find(Timeline.of(driver.worked), ledger.agreement))
-    for breach in breaches.without_repeats(ledger.account(driver).breaches, worked) {
-      source: Text = if worked.has(breach) { "worked" } else { "rostered" }
-      rows.push([driver.name, source, breach_text(breach, calendar)])
+    found = ledger.account(driver).breaches
+    for listed in breaches.for_report(found, driver.worked, ledger.agreement) {
+      source: Text = if listed.is_worked { "worked" } else { "rostered" }
+      rows.push([driver.name, source, breach_text(listed.breach, calendar)])
     }
   }
 

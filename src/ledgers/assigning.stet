@@ -11,6 +11,11 @@ pub fn Ledger.check_open_shift(self, shift: Span) {
   }
 }
 
+// The roster goes on for at least an ordinary daily rest after the shift.
+pub fn Ledger.shows_rest_after(self, shift: Span) -> Bool {
+  shift.end + @agreement.at(shift.end).daily_rest.ordinary.minutes <= @horizon().roster_end
+}
+
 fn Ledger.schedule(self, driver: Driver) -> Schedule {
   claim if succeeds {
     @loaded is some(loaded)
