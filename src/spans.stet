@@ -113,11 +113,12 @@ pub fn Timeline.cut_from(self, wholes: [Span]) -> List<Span> {
 
   var pieces = List<Span>()
   for done, whole in wholes {
-    // The pieces so far are those of the earlier wholes, and none of their room has been lost.
+    // The pieces so far are those of the earlier wholes.
     invariant every piece in pieces {
       @is_piece_of(piece, wholes) and done > 0 and piece.end <= wholes[done - 1].end
     }
 
+    // None of their room has been lost.
     invariant every earlier in wholes[..done] { @leaves_room(pieces, earlier, earlier.end) }
 
     var start = whole.start
@@ -287,8 +288,10 @@ pub fn Tally.of(work: Timeline) -> Tally {
 
   var before = List<Int>(), total = 0
   for at, span in work.spans {
-    // Each earlier span has its total, and `total` is this one's.
+    // Each earlier span has a total.
     invariant before.size == at
+
+    // Each of those is the time on duty before its span, and `total` is this one's.
     invariant every done in 0..at { before[done] == work.count_before(work.spans[done].start) }
     invariant at == work.spans.size or total == work.count_before(work.spans[at].start)
 
