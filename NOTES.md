@@ -104,6 +104,5 @@ None.
 - Of the overlapping periods that break one rolling limit, `breaches` shows the worst `worked` one and
   the worst `rostered` one, or the earliest in a tie. Limits over the same number of days count as one
   for this, even if one has replaced the other.
-- The daily and weekly rests that `due` asks for are each the debt plus the longest such ordinary rest
-  that could apply from the driver's last worked sign-off on. For a driver who has worked no duty, the
-  end of the actual times stands in for that sign-off.
+- `due` sizes its rests by the limits from the driver's last worked sign-off, as README.md says. For a
+  driver who has worked no duty, the end of the actual times stands in for that sign-off.
