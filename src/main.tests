@@ -120,6 +120,7 @@ const changes: [Str] = [
 ]
 
 test "two commands at once act as if one ran after the other" with scenarios {
+  set_time_limit(120s)
   (first, second) = (each(changes), each(changes))
   with_example(() => check_concurrent(first, second))
 }
